@@ -1,0 +1,69 @@
+// How a wheel answers the power that it's given.
+
+// A wheel at depth 0 is clear of the sand, and one at this depth can sink no further.
+pub const bedrock = 8
+
+pub type Depth = Int where 0 <= it <= bedrock
+pub type Side = left | right
+
+// `drag` is how much the ideal power exceeds the wheel's depth, and `slack` is how far from the
+// ideal the power may be while the wheel still grips.
+pub table Soil | drag: u8 | slack: u8 {
+  gravel       | 3        | 2
+  sand         | 3        | 1
+  dust         | 2        | 1
+  clay         | 4        | 1
+}
+
+pub type Traction = idle | too_weak | grips | surges | spins
+
+pub data Wheel { soil: Soil, depth: Depth }
+
+pub fn Wheel.ideal_power(self) -> Int { @depth + Int(@soil.drag) }
+pub fn Wheel.least_power(self) -> Int { @ideal_power() - Int(@soil.slack) }
+pub fn Wheel.most_power(self) -> Int { @ideal_power() + Int(@soil.slack) }
+
+pub fn Wheel.traction(self, power: Int) -> Traction {
+  if power <= 0 { return :idle }
+  if power < @least_power() { return :too_weak }
+  if power > @most_power() { return :spins }
+  if power == @ideal_power() { :surges } else { :grips }
+}
+
+// The wheel as it is after a sol on this much power.
+pub fn Wheel.driven(self, power: Int) -> Wheel {
+  claim result.soil == @soil
+  claim if power > @most_power() { result.depth == min(@depth + 1, bedrock) }
+  claim if power < @least_power() { result.depth == @depth }
+  claim if @least_power() <= power <= @most_power() {
+    result.depth == max(@depth - (if power == @ideal_power() { 2 } else { 1 }), 0)
+  }
+
+  // A wheel that's left alone never moves, and a single pip never does any harm.
+  claim if power == 0 { result == self }
+  claim if power == 1 { result.depth <= @depth }
+
+  depth = match @traction(power) {
+    :idle | :too_weak => @depth
+    :grips => max(@depth - 1, 0)
+    :surges => max(@depth - 2, 0)
+    :spins => min(@depth + 1, bedrock)
+  }
+
+  Wheel { soil: @soil, depth }
+}
+
+pub data Wheels { left: Wheel, right: Wheel }
+
+pub fn Wheels.on(self, side: Side) -> Wheel {
+  if side == :left { @left } else { @right }
+}
+
+// The left wheel counts as the deeper when they're level.
+pub fn Wheels.deeper_side(self) -> Side {
+  claim @on(result).depth == max(@left.depth, @right.depth)
+
+  if @right.depth > @left.depth { :right } else { :left }
+}
+
+pub fn Wheels.total_depth(self) -> Int { @left.depth + @right.depth }
