@@ -1,0 +1,98 @@
+// Runs a list of instructions on a roll, and records what each of them did.
+import ./cards { Card, Condition, Pick, Target, highest_pair }
+import ./dice { Die, Roll, all_dice, pips }
+import ./wheels { Side, Wheels }
+
+// Where a die's pips end up, once "the deeper wheel" has been settled.
+pub type Outlet = wheel(Side) | battery
+
+pub type Skip = after_stop | no_dice_left | no_die_fits | condition_not_met
+pub type Step = claimed(dice: List<Die>, outlet: Outlet) | stopped | skipped(Skip)
+
+pub fn Step.has_claimed(self, die: Die) -> Bool { self is :claimed(dice, _) and dice.has(die) }
+
+// Returns one step for each instruction.
+pub fn run(program: [Card], roll: Roll, wheels: Wheels) -> List<Step> {
+  // Instructions run in the order sent, and each sees only what those before it did.
+  claim result.size == program.size
+  claim every at, card in program { result[at] == carry_out(card, result[..at], roll, wheels) }
+
+  // No die is claimed by two instructions, or twice by one.
+  claim every later, step in result {
+    every earlier in 0..later {
+      every die: Die {
+        not (step.has_claimed(die) and result[earlier].has_claimed(die))
+      }
+    }
+  }
+
+  claim every step in result { names_each_die_once(step) }
+
+  // An instruction is skipped for a stop exactly when an earlier one stopped.
+  claim every at, step in result {
+    (step == :skipped(:after_stop)) == result[..at].has(:stopped)
+  }
+
+  var steps = List<Step>()
+  for card in program { steps.push(carry_out(card, steps, roll, wheels)) }
+  steps
+}
+
+spec fn names_each_die_once(step: Step) -> Bool {
+  :claimed(dice, _) = step else return true
+  dice.size == 1 or (dice.size == 2 and dice[0] != dice[1])
+}
+
+pub fn unclaimed(steps: [Step]) -> List<Die> {
+  claim every die: Die {
+    result.has(die) == every step in steps { not step.has_claimed(die) }
+  }
+
+  all_dice.filter(die => not steps.any(step => step.has_claimed(die)))
+}
+
+// The pips that these steps have sent to an outlet.
+pub fn power_to(outlet: Outlet, steps: [Step], roll: Roll) -> Int {
+  steps.sum(step => if step is :claimed(dice, to) and to == outlet { pips(roll, dice) } else { 0 })
+}
+
+fn carry_out(card: Card, earlier: [Step], roll: Roll, wheels: Wheels) -> Step {
+  if earlier.has(:stopped) { return :skipped(:after_stop) }
+  match card {
+    :send(pick, target) => claim_dice(pick, outlet_for(target, wheels), earlier, roll, wheels)
+    :stop_if(condition) if is_met(condition, earlier, roll, wheels) => :stopped
+    :stop_if(_) => :skipped(:condition_not_met)
+  }
+}
+
+fn claim_dice(pick: Pick, outlet: Outlet, earlier: [Step], roll: Roll, wheels: Wheels) -> Step {
+  free = unclaimed(earlier)
+  if free.is_empty() { return :skipped(:no_dice_left) }
+  dice = pick.choose(roll, free, room_at(outlet, earlier, roll, wheels))
+  if dice.is_empty() { :skipped(:no_die_fits) } else { :claimed(dice, outlet) }
+}
+
+// How many more pips an outlet can safely take. Any one die is safe for the battery.
+pub fn room_at(outlet: Outlet, earlier: [Step], roll: Roll, wheels: Wheels) -> Int {
+  :wheel(side) = outlet else return 6
+  wheels.on(side).most_power() - power_to(outlet, earlier, roll)
+}
+
+fn outlet_for(target: Target, wheels: Wheels) -> Outlet {
+  match target {
+    :left => :wheel(:left)
+    :right => :wheel(:right)
+    :deeper => :wheel(wheels.deeper_side())
+    :battery => :battery
+  }
+}
+
+fn is_met(condition: Condition, earlier: [Step], roll: Roll, wheels: Wheels) -> Bool {
+  match condition {
+    :two_match => not highest_pair(roll, unclaimed(earlier)).is_empty()
+    :six_remains => unclaimed(earlier).any(die => roll[die] == 6)
+    :wheel_grips => Side.all.any(side => {
+      wheels.on(side).traction(power_to(:wheel(side), earlier, roll)) is :grips | :surges
+    })
+  }
+}
