@@ -1,0 +1,69 @@
+// One sol on the planet: the rover runs its instructions, its wheels move, and its battery fades.
+import ./cards { Card }
+import ./dice { Roll }
+import ./program { Step, power_to }
+import ./wheels { Side, Traction, Wheels }
+
+pub const heater_cost = 2
+pub const cost_per_die = 1
+pub const rest_bonus = 3
+pub const fade_per_sol = 2
+
+pub type Charge = Int where 0 <= it <= 99
+pub type Fate = stuck | free | silent
+
+// `capacity` is the most that the battery can still hold.
+pub data Rover { wheels: Wheels, charge: Charge, capacity: Charge } where charge <= capacity
+
+// A rover that gets clear on its last unit of charge has still escaped.
+pub fn Rover.fate(self) -> Fate {
+  claim (result == :free) == (@wheels.left.depth == 0 and @wheels.right.depth == 0)
+  claim (result == :stuck) == (@wheels.total_depth() > 0 and @charge > 0)
+
+  if @wheels.total_depth() == 0 { return :free }
+  if @charge == 0 { :silent } else { :stuck }
+}
+
+// All that happened on one sol. Only `work_sol` can make one, so its parts always agree.
+pub type Report {
+  pub readonly cards: List<Card>,
+  pub readonly roll: Roll,
+  pub readonly steps: List<Step>,
+  pub readonly before: Rover,
+  pub readonly after: Rover,
+}
+  claim @steps == program.run(@cards, @roll, @before.wheels)
+  claim every side: Side {
+    @after.wheels.on(side) == @before.wheels.on(side).driven(power_to(:wheel(side), @steps, @roll))
+  }
+  // No run of luck keeps a battery going for ever.
+  claim @after.capacity == max(@before.capacity - fade_per_sol, 0)
+
+pub fn work_sol(before: Rover, cards: [Card], roll: Roll) -> Report {
+  claim result.before == before and result.cards == cards and result.roll == roll
+
+  steps = program.run(cards, roll, before.wheels)
+  wheels = Wheels {
+    left: before.wheels.left.driven(power_to(:wheel(:left), steps, roll)),
+    right: before.wheels.right.driven(power_to(:wheel(:right), steps, roll)),
+  }
+
+  capacity = max(before.capacity - fade_per_sol, 0)
+  charge = (before.charge + charge_gained(steps, roll) - charge_spent(steps)).clamp(0, capacity)
+  Report { cards, roll, steps, before, after: Rover { wheels, charge, capacity } }
+}
+
+pub fn charge_gained(steps: [Step], roll: Roll) -> Int {
+  power_to(:battery, steps, roll) + (if steps.has(:stopped) { rest_bonus } else { 0 })
+}
+
+pub fn charge_spent(steps: [Step]) -> Int {
+  dice_driven = steps.sum(step => if step is :claimed(dice, :wheel(_)) { dice.size } else { 0 })
+  heater_cost + dice_driven * cost_per_die
+}
+
+pub fn Report.power(self, side: Side) -> Int { power_to(:wheel(side), @steps, @roll) }
+
+pub fn Report.traction(self, side: Side) -> Traction {
+  @before.wheels.on(side).traction(@power(side))
+}
