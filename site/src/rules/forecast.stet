@@ -1,0 +1,132 @@
+// Exact odds for the orders being drafted. They're counted over every way that the dice could have
+// fallen for the orders in flight, and then every way that they could fall for the new ones.
+import ./cards { Card }
+import ./dice { roll_count, throws }
+import ./mission { Mission }
+import ./rover { Fate, Report, Rover, work_sol }
+import ./wheels { Depth, Side, Traction }
+
+// Something happens in `ways` of the `out_of` cases, which are all equally likely.
+pub data Chance { ways: Int, out_of: Int }
+
+// Each state that the rover may be in by now, and how many rolls would have left it there.
+pub type Outlook { ways: Map<Rover, Int> }
+
+pub fn outlook(mission: Mission) -> Outlook {
+  last_heard = mission.last_heard()
+  var ways = Map<Rover, Int>()
+  for throw in throws {
+    now = match mission.in_flight {
+      some(orders) if last_heard.fate() == :stuck => work_sol(last_heard, orders, throw.roll).after
+      else => last_heard
+    }
+
+    ways.get_or_insert(now, 0) += throw.ways
+  }
+
+  Outlook { ways }
+}
+
+fn Outlook.chance_that(self, holds: fn(Rover) -> Bool) -> Chance {
+  var total = 0
+  for rover, ways in @ways {
+    if holds(rover) { total += ways }
+  }
+
+  Chance { ways: total, out_of: roll_count }
+}
+
+pub fn Outlook.chance_of(self, fate: Fate) -> Chance { @chance_that(rover => rover.fate() == fate) }
+
+// The depths that a wheel may be at, from the shallowest.
+pub fn Outlook.depths(self, side: Side) -> List<(Depth, Chance)> {
+  possible = Set.of(@ways.map((rover, _) => rover.wheels.on(side).depth))
+  var found = List<(Depth, Chance)>()
+  for depth in possible {
+    found.push((depth, @chance_that(rover => rover.wheels.on(side).depth == depth)))
+  }
+
+  found.sorted_by(((depth, _)) => depth)
+}
+
+// Each count is of pairs of rolls, one for the orders in flight and one for the draft. `runs` is
+// how many of those pairs leave the rover still stuck when the draft reaches it.
+pub type Forecast {
+  runs: Int = 0,
+  acts: List<Int>,
+  powers: Map<(Side, Int, Traction), Int> = Map(),
+  charges: Map<Int, Int> = Map(),
+  fates: Map<Fate, Int> = Map(),
+}
+
+pub fn Outlook.forecast(self, draft: [Card]) -> Forecast {
+  var forecast = Forecast { acts: List.filled(draft.size, 0) }
+  for rover, ways in @ways {
+    if rover.fate() != :stuck {
+      forecast.fates.get_or_insert(rover.fate(), 0) += ways * roll_count
+      continue
+    }
+
+    for throw in throws {
+      forecast.count(work_sol(rover, draft, throw.roll), ways * throw.ways)
+    }
+  }
+
+  forecast
+}
+
+fn Forecast.count(edit self, report: Report, ways: Int) {
+  @runs += ways
+  @fates.get_or_insert(report.after.fate(), 0) += ways
+  @charges.get_or_insert(report.after.charge, 0) += ways
+  for side in Side.all {
+    @powers.get_or_insert((side, report.power(side), report.traction(side)), 0) += ways
+  }
+
+  for at, step in report.steps {
+    if step is not :skipped(_) { @acts[at] += ways }
+  }
+}
+
+// How the mission will stand after the draft's sol. This counts an end that has already come.
+pub fn Forecast.chance_of(self, fate: Fate) -> Chance {
+  Chance { ways: @fates.get(fate) else 0, out_of: roll_count * roll_count }
+}
+
+// The rest of the figures suppose that the draft is run at all.
+
+// The chance that an instruction claims a die or stops the rover.
+pub fn Forecast.chance_to_act(self, position: Size) -> Chance {
+  Chance { ways: @acts[position], out_of: @runs }
+}
+
+// The chance that a wheel's power and traction pass a test.
+pub fn Forecast.wheel_chance(self, side: Side, holds: fn(Int, Traction) -> Bool) -> Chance {
+  var total = 0
+  for (wheel, power, traction), ways in @powers {
+    if wheel == side and holds(power, traction) { total += ways }
+  }
+
+  Chance { ways: total, out_of: @runs }
+}
+
+// The least and the most charge that may be left, or none if the draft can't be run.
+pub fn Forecast.charge_range(self) -> (Int, Int)? {
+  (try @charges.keys().min(), try @charges.keys().max())
+}
+
+// Rounds to the nearest percent, except that 0 means never and 100 means always.
+pub fn Chance.percent(self) -> Int {
+  claim 0 <= result <= 100
+  claim (result == 0) == (@ways <= 0)
+  claim (result == 100) == (@ways > 0 and @ways >= @out_of)
+  claim if 0 < @ways < @out_of { -@out_of < result * @out_of - 100 * @ways < @out_of }
+
+  if @ways <= 0 { return 0 }
+  if @ways >= @out_of { return 100 }
+  ((200 * @ways + @out_of) / (2 * @out_of)).clamp(1, 99)
+}
+
+pub fn Chance.fraction(self) -> F64 {
+  if @ways == 0 { 0.0 } else { F64(@ways) / F64(@out_of) }
+}
