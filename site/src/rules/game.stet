@@ -1,0 +1,116 @@
+// A game is a site, a seed and the player's choices. Everything else is worked out from those, so
+// they're all that has to be saved, and a friend with the same seed gets the same cards and dice.
+import json { Json }
+import random
+import ./cards { Card }
+import ./deck { Hand, hand_size }
+import ./dice { Roll, numbered_roll, roll_count }
+import ./forecast { outlook }
+import ./mission { Mission, orders_size }
+import ./sites { Site }
+
+pub type Seed = Int where 0 <= it <= 999_999
+
+// A card's place in the hand.
+pub type Slot = Int where 0 <= it < hand_size
+
+// The cards that have been chosen from a hand, in the order that they'll run.
+pub type Draft = List<Slot> where it.size <= orders_size and has_no_repeats(it)
+
+fn has_no_repeats(slots: [Slot]) -> Bool { slots.all(slot => slots.count(it => it == slot) == 1) }
+
+// `has_listened` means that the last report was waited for, because no more orders could matter.
+pub type Game {
+  pub readonly site: Site,
+  pub readonly seed: Seed,
+  pub readonly sent: List<Draft>,
+  pub readonly draft: Draft,
+  has_listened: Bool,
+} where sent.all(orders => orders.size == orders_size)
+
+pub Game is Json
+
+pub fn Game.new(site: Site, seed: Seed) -> Game {
+  Game { site, seed, sent: [], draft: [], has_listened: false }
+}
+
+fn hand_on(seed: Seed, sol: Int) -> Hand {
+  var rng = random.stream(seed, 2 * sol)
+  deck.deal(edit rng)
+}
+
+// This is private, so the only way to learn a roll is from its report.
+fn roll_on(seed: Seed, sol: Int) -> Roll {
+  var rng = random.stream(seed, 2 * sol + 1)
+  numbered_roll(rng.below(roll_count))
+}
+
+pub fn Game.hand(self) -> Hand { hand_on(@seed, @sent.size + 1) }
+
+pub fn Game.drafted_cards(self) -> List<Card> { cards_at(@draft, @hand()) }
+
+fn cards_at(slots: [Slot], hand: Hand) -> List<Card> { slots.map(slot => hand[slot]) }
+
+pub fn Game.mission(self) -> Mission {
+  var mission = Mission(@site.rover())
+  for index, slots in @sent {
+    sol = index + 1
+    mission.send(cards_at(slots, hand_on(@seed, sol)), roll_on(@seed, sol - 1))
+  }
+
+  if @has_listened { mission.listen(roll_on(@seed, @sent.size)) }
+  mission
+}
+
+// The game is `waiting` when the orders in flight are sure to end it, one way or the other.
+pub type Phase = drafting | waiting | over
+
+pub fn Game.phase(self) -> Phase {
+  mission = @mission()
+  if mission.fate() != :stuck or @has_listened { return :over }
+  if outlook(mission).chance_of(:stuck).ways == 0 { :waiting } else { :drafting }
+}
+
+// Puts a card at the end of the draft if there's room, or takes it out if it's already there.
+pub fn Game.toggle(edit self, slot: Slot) {
+  if @draft.has(slot) {
+    @redraft(@draft.filter(other => other != slot))
+  } else if @draft.size < orders_size {
+    @redraft(@draft + [slot])
+  }
+}
+
+// Moves a drafted card so that `position` others come before it.
+pub fn Game.move(edit self, slot: Slot, position: Size) {
+  if not @draft.has(slot) { return }
+  var slots = @draft.filter(other => other != slot)
+  slots.insert(min(position, slots.size), slot)
+  @redraft(slots)
+}
+
+fn Game.redraft(edit self, take slots: List<Slot>) {
+  // allow(slow-guard): A draft has at most three cards to compare.
+  @draft = slots
+}
+
+pub fn Game.clear_draft(edit self) { @draft = [] }
+
+pub fn Game.send(edit self) {
+  // Orders go as they were drafted, and what has gone before can't be taken back.
+  claim if old @draft.size == orders_size and old @phase() == :drafting {
+    @sent == old @sent + [old @draft] and @draft.is_empty()
+  } else {
+    identical(self, old self)
+  }
+
+  if @draft.size < orders_size or @phase() != :drafting { return }
+  @sent.push(@draft)
+  @draft = []
+}
+
+pub fn Game.listen(edit self) {
+  // Nobody can get a report early by waiting for it while there's still a choice to make.
+  claim old @phase() == :waiting or identical(self, old self)
+
+  if @phase() == :waiting { @has_listened = true }
+}
