@@ -16,7 +16,7 @@ test "the odds for the highest die are the ones worked out by hand" {
   expect forecast.wheel_chance(:left, (_, it) => it == :too_weak).ways == 16 * 1296
   expect forecast.wheel_chance(:left, (_, it) => it == :surges).ways == (256 - 81) * 1296
   expect forecast.wheel_chance(:left, (_, it) => it == :spins).ways == (1296 - 625) * 1296
-  expect forecast.wheel_chance(:right, (_, it) => it == :idle).percent() == 100
+  expect forecast.wheel_chance(:right, (_, it) => it == :coasts).percent() == 100
   expect forecast.chance_of(:free).ways == (625 - 16) * 1296
   expect forecast.charge_range() == (17, 17)
 }

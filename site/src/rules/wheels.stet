@@ -15,7 +15,8 @@ pub table Soil | drag: u8 | slack: u8 {
   clay         | 4        | 1
 }
 
-pub type Traction = idle | too_weak | grips | surges | spins
+// A wheel that `coasts` is already clear, and stays that way.
+pub type Traction = idle | too_weak | grips | surges | spins | coasts
 
 pub data Wheel { soil: Soil, depth: Depth }
 
@@ -24,9 +25,10 @@ pub fn Wheel.least_power(self) -> Int { @ideal_power() - Int(@soil.slack) }
 pub fn Wheel.most_power(self) -> Int { @ideal_power() + Int(@soil.slack) }
 
 pub fn Wheel.traction(self, power: Int) -> Traction {
+  if power > @most_power() { return :spins }
+  if @depth == 0 { return :coasts }
   if power <= 0 { return :idle }
   if power < @least_power() { return :too_weak }
-  if power > @most_power() { return :spins }
   if power == @ideal_power() { :surges } else { :grips }
 }
 
@@ -44,7 +46,7 @@ pub fn Wheel.driven(self, power: Int) -> Wheel {
   claim if power == 1 { result.depth <= @depth }
 
   depth = match @traction(power) {
-    :idle | :too_weak => @depth
+    :idle | :too_weak | :coasts => @depth
     :grips => max(@depth - 1, 0)
     :surges => max(@depth - 2, 0)
     :spins => min(@depth + 1, bedrock)

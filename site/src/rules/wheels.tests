@@ -14,6 +14,11 @@ test "a wheel that's clear can dig itself back in" {
   expect depths_by_power(:sand, 0) == [0, 0, 0, 0, 0, 1, 1, 1, 1, 1, 1]
 }
 
+test "a wheel that's clear has nothing to grip" {
+  expect [0, 3, 4, 5].map(power => Wheel { soil: :sand, depth: 0 }.traction(power))
+    == [:coasts, :coasts, :coasts, :spins]
+}
+
 test "a wheel can't sink through bedrock" {
   expect Wheel { soil: :sand, depth: bedrock }.driven(20).depth == bedrock
 }
