@@ -30,13 +30,39 @@
   --bad: #ff7a7a;
 }
 
-body { background: var(--space); color: var(--text) }
+/* Stet's dialogs, toasts and buttons take their colors from these. */
+:root, .dark {
+  --background: #14121c;
+  --foreground: #f1ebe1;
+  --card: #1e1b2a;
+  --popover: #1e1b2a;
+  --muted: #2a2639;
+  --border: #37324a;
+}
 
 .app { max-width: 1360px; margin: 0 auto; padding: 0 16px 24px }
 
 .masthead { display: flex; align-items: center; gap: 8px; min-height: 56px }
 .masthead h1 { margin: 0 auto 0 0; font-size: 1.25rem; letter-spacing: -0.01em }
 .masthead em { color: var(--accent); font-style: normal }
+
+.panel { min-width: 0; padding: 12px 14px; border: 1px solid var(--line); border-radius: 14px; background: var(--panel) }
+
+.board { display: grid; gap: 12px; grid-template-columns: minmax(0, 1fr) }
+.console { display: grid; gap: 12px; grid-template-columns: 290px minmax(0, 1fr) }
+
+/* The place of an instruction in its orders. */
+.ordinal {
+  display: inline-grid;
+  flex: none;
+  place-items: center;
+  width: 1.4rem;
+  height: 1.4rem;
+  border-radius: 50%;
+  background: var(--tone);
+  color: var(--ink);
+  font: 700 0.8rem var(--font-mono);
+}
 
 .eyebrow {
   margin: 0;
@@ -51,6 +77,11 @@ body { background: var(--space); color: var(--text) }
 .tone-deeper { --tone: var(--deeper) }
 .tone-battery { --tone: var(--battery) }
 .tone-stop { --tone: var(--stop) }
+
+@media (max-width: 800px) {
+  .app { padding-inline: 10px }
+  .console { grid-template-columns: minmax(0, 1fr) }
+}
 
 @media (prefers-reduced-motion: reduce) {
   *, ::before, ::after { animation: none !important; transition: none !important }

@@ -1,5 +1,8 @@
 // The frame of the page.
+import widgets/tooltips
 import ./play
+import ./views/draft { Draft }
+import ./views/hand { Hand }
 import ./views/scene { Scene }
 
 view Page() {
@@ -7,8 +10,13 @@ view Page() {
     <header class="masthead">
       <h1>"Orders " <em>"Before"</em> " the Roll"</h1>
     </header>
-    <main>
+    <main class="board">
       <Scene site={play.game.site} mission={play.mission} outlook={play.outlook}/>
+      if play.phase == :drafting {
+        <Hand/>
+        <div class="console"><Draft/></div>
+      }
     </main>
+    <tooltips.Tooltips/>
   </div>
 }

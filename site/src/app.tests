@@ -1,4 +1,5 @@
-import test_tabs { css, open_tab }
+import test_tabs { BrowserTab, css, open_tab }
+import ./playing { open_game, pick, send }
 
 with test_tabs
 
@@ -7,4 +8,92 @@ test "the first screen shows the rover as it got stuck" {
   expect tab.texts(css(".marker text")) == ["left, gravel", "Depth 5", "right, gravel", "Depth 4"]
   expect tab.texts(css(".battery strong")) == ["22 of 22"]
   expect tab.count(css(".cell.charged")) == 22
+}
+
+fn drafted(tab: BrowserTab) -> List<Text> { tab.texts(css(".instruction .title")) }
+
+test "cards join the orders in the order that they're picked, up to three" {
+  tab = open_game("shoal", 7)
+  expect tab.count(css(".playing-card")) == 7 and tab.is_disabled("Pick 3 more")
+  pick(tab, [6, 0])
+  expect tab.is_disabled("Pick 1 more")
+  pick(tab, [5])
+  tab.press_in("Highest odd die to the left wheel", "enter")
+  expect drafted(tab) == [
+    "Stop if a wheel grips",
+    "Two lowest dice to the left wheel",
+    "Matching pair to the battery",
+  ]
+  expect tab.texts(css(".playing-card .ordinal")) == ["2", "3", "1"]
+  expect not tab.is_disabled("Send orders")
+}
+
+test "a card goes back from the hand, from the orders, or with the rest" {
+  tab = open_game("shoal", 7)
+  pick(tab, [6, 0, 5, 6])
+  tab.click("Put back Two lowest dice to the left wheel")
+  expect drafted(tab) == ["Matching pair to the battery"]
+  tab.click("Clear")
+  expect drafted(tab).is_empty() and tab.count(css(".vacant")) == 3
+}
+
+test "orders can be dragged into another order" {
+  tab = open_game("shoal", 7)
+  pick(tab, [6, 0, 5])
+  tab.drag(css(".drafted li:nth-child(3) .title"), css(".drafted li:nth-child(1) .title"))
+  expect drafted(tab) == [
+    "Matching pair to the battery",
+    "Stop if a wheel grips",
+    "Two lowest dice to the left wheel",
+  ]
+}
+
+test "the picture changes a turn after the orders go" {
+  tab = open_game("shoal", 7)
+  expect tab.count(css(".ghost-wheel")) == 0
+  send(tab, [4, 2, 3])
+  expect tab.texts(css(".marker .depth")) == ["Depth 5", "Depth 4"]
+  expect tab.is_visible("As it got stuck") and tab.count(css(".ghost-wheel")) > 0
+
+  send(tab, [4, 3, 5])
+  expect tab.texts(css(".marker .depth")) == ["Depth 4", "Depth 3"]
+  expect tab.is_visible("As of sol 1") and tab.is_visible("16 of 20")
+  expect (tab.count(css(".cell.charged")), tab.count(css(".cell.faded"))) == (16, 2)
+}
+
+test "a double click sends one set of orders" {
+  tab = open_game("shoal", 7)
+  pick(tab, [4, 2, 3])
+  tab.double_click("Send orders")
+  expect tab.is_visible("Draft sol 2")
+}
+
+test "a reload keeps the game and a half-made draft" {
+  tab = open_tab("/")
+  send(tab, [0, 1, 2])
+  pick(tab, [3, 6])
+  before = tab.screen()
+  tab.reload()
+  expect tab.screen() == before and drafted(tab).size == 2
+}
+
+test "two tabs take turns at the same game" {
+  one = open_game("shoal", 7)
+  other = open_tab("/")
+  pick(one, [4, 2])
+  send(other, [3])
+  expect one.is_visible("Draft sol 2") and drafted(one).is_empty()
+}
+
+test "a save that can't be read gives a new game" {
+  tab = open_game("shoal", 7, sent: "[[1,1,9]]")
+  send(tab, [0, 1, 2])
+  expect tab.is_visible("Draft sol 2")
+}
+
+test "the game can be played when nothing can be saved" {
+  tab = open_tab("/")
+  tab.set_storage_full(true)
+  send(tab, [0, 1, 2])
+  expect tab.is_visible("Draft sol 2")
 }

@@ -1,10 +1,27 @@
 // The game that's being played, and all that the views work out from it.
+import json { Json }
+import storage
 import ./rules/forecast
-import ./rules/game { Game, Seed }
+import ./rules/game { Game, Seed, Slot }
 
-pub var game = Game(:shoal, new_seed())
+data Save { game: Game }
+Save is Json
 
+var first_seed = new_seed()
+live save = storage.slot("orders-before-the-roll", Save { game: Game(:shoal, @first_seed) })
+
+pub live game = @save.value.game
+pub live phase = @game.phase()
+pub live hand = @game.hand()
 pub live mission = @game.mission()
 pub live outlook = forecast.outlook(@mission)
 
 fn new_seed() -> Seed { Random.below(1_000_000) }
+
+pub fn toggle(slot: Slot) { @save.change(it => it.game.toggle(slot)) }
+
+pub fn move(slot: Slot, position: Size) { @save.change(it => it.game.move(slot, position)) }
+
+pub fn clear_draft() { @save.change(it => it.game.clear_draft()) }
+
+pub fn send() { @save.change(it => it.game.send()) }

@@ -1,0 +1,3 @@
+.die { flex: none; width: var(--die-size); height: var(--die-size) }
+rect { fill: var(--die, var(--paper)) }
+circle { fill: var(--ink) }

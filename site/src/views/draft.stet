@@ -1,0 +1,61 @@
+// The orders that are being drafted, which can be put in another order before they're sent.
+import icons { Icon }
+import extra/sortable { Sortable }
+import ../play
+import ../rules/game { Slot }
+import ../rules/mission { orders_size }
+import ./card_text
+
+pub view Draft() {
+  live missing = orders_size - play.game.draft.size
+
+  <section class="panel draft" aria-labelledby="draft-title">
+    <header>
+      <h2 id="draft-title" class="eyebrow">"Your orders, first to last"</h2>
+      <button class="link small" disabled={@missing == orders_size} on.click={play.clear_draft()}>
+        "Clear"
+      </button>
+    </header>
+    <div class="slots" tabindex="-1">
+      if @missing < orders_size { <Picked/> }
+      for position in play.game.draft.size..orders_size {
+        <p class="vacant"><span class="ordinal">"{position + 1}"</span> "Pick a card"</p>
+      }
+    </div>
+    <button class="primary send" disabled={@missing > 0} on.click={play.send()}>
+      <Icon name={icons.radio_tower}/>
+      if @missing > 0 { "Pick {@missing} more" } else { "Send orders" }
+    </button>
+  </section>
+}
+
+view Picked() {
+  <Sortable
+    items={play.game.draft}
+    id={slot => slot}
+    name={slot => card_text.title(play.hand[slot])}
+    label="Drafted orders"
+    class="drafted"
+    on.move={play.move(value.id, value.to.index)}
+  >
+    view row(slot) { <Instruction slot={slot}/> }
+  </Sortable>
+}
+
+view Instruction(slot: Slot) {
+  position = play.game.draft.find(slot) else return
+  card = play.hand[slot]
+  (first, second) = card_text.lines(card)
+
+  <div class="instruction tone-{card_text.tone(card)}">
+    <span class="ordinal">"{position + 1}"</span>
+    <span class="title"><strong>{first}</strong> " " <span>{second}</span></span>
+    <button
+      class="ghost icon small"
+      aria-label="Put back {card_text.title(card)}"
+      on.click={play.toggle(slot)}
+    >
+      <Icon name={icons.x}/>
+    </button>
+  </div>
+}

@@ -1,0 +1,49 @@
+header { display: flex; flex-wrap: wrap; align-items: baseline; gap: 0 12px; margin-bottom: 12px }
+h2 { margin: 0; font-size: 1.1rem }
+header p { margin: 0; color: var(--dim); font-size: 0.88rem }
+
+.cards { display: grid; gap: 8px; grid-template-columns: repeat(7, minmax(0, 1fr)) }
+
+.playing-card {
+  display: flex;
+  flex-direction: column;
+  align-items: stretch;
+  justify-content: start;
+  gap: 0;
+  padding: 0 0 9px;
+  overflow: hidden;
+  border-radius: 9px 20px 9px 9px;
+  background: var(--paper);
+  color: var(--ink);
+  line-height: 1.25;
+  text-align: center;
+  white-space: normal;
+  cursor: pointer;
+  transition: translate 0.15s, opacity 0.15s, box-shadow 0.15s;
+  animation: deal 0.35s backwards;
+}
+
+.playing-card:hover { translate: 0 -2px }
+.playing-card:focus-visible { outline: 3px solid #fff; outline-offset: 3px }
+.playing-card[aria-pressed="true"] { translate: 0 -6px; box-shadow: 0 0 0 2px var(--tone), 0 6px 20px -4px var(--tone) }
+.playing-card[aria-disabled="true"] { translate: none; opacity: 0.5; cursor: not-allowed }
+
+.band { display: flex; align-items: center; justify-content: space-between; height: 30px; padding: 0 9px; background: var(--tone) }
+.band .ordinal { background: var(--ink); color: var(--paper) }
+
+.example { --die-size: 21px; display: flex; align-items: center; justify-content: center; gap: 3px; height: 25px; margin: 9px 4px 6px }
+.chosen { --die: var(--tone); translate: 0 -2px; border-radius: 5px; box-shadow: 0 0 0 1.5px var(--ink) }
+.passed { --die: #cfc3ad; opacity: 0.45 }
+
+strong { padding: 0 3px; font-size: 0.84rem }
+.target { padding: 0 3px; font-size: 0.78rem }
+
+@keyframes deal { from { opacity: 0; transform: translateY(16px) rotate(3deg) } }
+
+@media (max-width: 700px) {
+  .cards { gap: 10px 6px; grid-template-columns: repeat(4, minmax(0, 1fr)) }
+  .example { --die-size: 16px; gap: 2px; margin-block: 5px 2px }
+  .band { height: 26px }
+  strong { font-size: 0.78rem }
+  .target { font-size: 0.72rem }
+}
