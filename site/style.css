@@ -48,7 +48,9 @@
 
 .panel { min-width: 0; padding: 12px 14px; border: 1px solid var(--line); border-radius: 14px; background: var(--panel) }
 
-.board { display: grid; gap: 12px; grid-template-columns: minmax(0, 1fr) }
+.board { display: grid; gap: 12px; grid-template: auto 1fr / minmax(0, 1fr) 330px }
+.board > aside { grid-area: 1 / 2 / 3 }
+.desk { display: grid; gap: 12px; grid-template-columns: minmax(0, 1fr) }
 .console { display: grid; gap: 12px; grid-template-columns: 290px minmax(0, 1fr) }
 
 /* The place of an instruction in its orders. */
@@ -77,6 +79,11 @@
 .tone-deeper { --tone: var(--deeper) }
 .tone-battery { --tone: var(--battery) }
 .tone-stop { --tone: var(--stop) }
+
+@media (max-width: 1140px) {
+  .board { grid-template: none / minmax(0, 1fr) }
+  .board > aside { grid-area: auto }
+}
 
 @media (max-width: 800px) {
   .app { padding-inline: 10px }

@@ -1,6 +1,7 @@
 // The frame of the page.
 import widgets/tooltips
 import ./play
+import ./views/downlink { Downlink }
 import ./views/draft { Draft }
 import ./views/hand { Hand }
 import ./views/scene { Scene }
@@ -12,10 +13,13 @@ view Page() {
     </header>
     <main class="board">
       <Scene site={play.game.site} mission={play.mission} outlook={play.outlook}/>
-      if play.phase == :drafting {
-        <Hand/>
-        <div class="console"><Draft/></div>
-      }
+      <Downlink mission={play.mission}/>
+      <div class="desk">
+        if play.phase == :drafting {
+          <Hand/>
+          <div class="console"><Draft/></div>
+        }
+      </div>
     </main>
     <tooltips.Tooltips/>
   </div>

@@ -1,0 +1,53 @@
+import test_tabs { css, role }
+import ../playing { open_escape, send }
+
+with test_tabs
+
+test "orders wait in flight, with no dice to see, until the next ones go" {
+  tab = open_escape(0)
+  send(tab, [4, 2, 3])
+  expect tab.is_visible("Sol 1: sent, no report yet") and tab.is_visible("Nothing heard yet")
+  expect tab.texts(css(".in-flight .title")) == [
+    "Highest safe die to the deeper wheel",
+    "Highest odd die to the right wheel",
+    "Two lowest dice to the right wheel",
+  ]
+  expect tab.count(css(".rolled")) == 0
+
+  send(tab, [4, 3, 5])
+  expect tab.is_visible("Sol 2: sent, no report yet") and tab.count(css(".rolled")) == 4
+}
+
+test "a report shows who claimed each die, why the rest were skipped, and what came of it" {
+  tab = open_escape(4)
+  for index, face in [3, 6, 3, 4] {
+    expect tab.attribute(css(".roll li:nth-child({index + 1}) .die"), "aria-label") == "{face}"
+    expect tab.count(css(".roll li:nth-child({index + 1}) circle")) == face
+  }
+
+  expect tab.texts(css(".owner")) == ["#1 left", "#2 right", "#1 left", "#2 right"]
+  expect tab.texts(css(".steps .why")) == [
+    "Claimed 3 and 3 for the left wheel.",
+    "Claimed 4 and 6 for the right wheel.",
+    "Skipped: every die had been claimed.",
+  ]
+  expect tab.texts(css(".steps .skipped strong")) == ["Lowest die to the battery"]
+  expect tab.texts(css(".results dd")) == [
+    "Climbed, 3 → 1",
+    "Power 6 was ideal for 4–8.",
+    "Dug in, 2 → 3",
+    "Power 10 was over the limit of 7.",
+    "15 → 9",
+    "Spent 6.",
+  ]
+  expect tab.count(css(".spray")) == 1
+}
+
+test "an old report can be read again, and a new one comes to the front" {
+  tab = open_escape(5)
+  tab.click(role(:tab, "Sol 2"))
+  expect tab.texts(css(".owner")) == ["#1 left", "#2 right", "#2 right", "#3 battery"]
+  send(tab, [0, 1, 2])
+  expect tab.texts(css(".owner")) == ["#2 battery", "unused", "#1 right", "unused"]
+  expect tab.is_visible("Sol 6: sent, but never run")
+}

@@ -1,0 +1,84 @@
+import ../rules/dice { Roll }
+import ../rules/rover { Rover, work_sol }
+import ../rules/samples { high_left, in_sand, low_battery }
+
+fn last_step(cards: [Card], roll: Roll) -> Text {
+  explain_step(work_sol(in_sand(1, 3), cards, roll), cards.size - 1)
+}
+
+test "each reason for a skip names the dice that the instruction saw" {
+  expect last_step([high_left, :send(:highest_odd, :left)], [2, 5, 4, 2])
+    == "Skipped: no odd die remained, only 2, 4 and 2."
+  expect last_step([high_left, :send(:highest_even, :left)], [6, 5, 1, 3])
+    == "Skipped: no even die remained, only 5, 1 and 3."
+  expect last_step([high_left, :send(:pair, :right)], [6, 6, 1, 3])
+    == "Skipped: no pair remained, only 6, 1 and 3."
+  expect last_step([high_left, :stop_if(:two_match)], [6, 6, 1, 3])
+    == "Skipped: no pair remained, only 6, 1 and 3."
+  expect last_step([high_left, :stop_if(:six_remains)], [6, 2, 1, 3])
+    == "Skipped: no 6 remained, only 2, 1 and 3."
+  expect last_step([high_left, :stop_if(:wheel_grips)], [6, 2, 1, 3])
+    == "Skipped: neither wheel had grip."
+  expect last_step([high_left, :send(:highest_safe, :left)], [4, 2, 2, 3])
+    == "Skipped: any die that remained (2, 2 and 3) would have spun the wheel."
+}
+
+test "running short of dice is a reason too" {
+  two = Card.send(:two_lowest, :right)
+  expect last_step([two, high_left, two], [1, 2, 3, 4])
+    == "Skipped: it needs two dice, and only the 3 remained."
+  expect last_step([two, two, high_left], [1, 2, 3, 4]) == "Skipped: every die had been claimed."
+  expect last_step([two, two, :stop_if(:two_match)], [1, 2, 3, 4])
+    == "Skipped: no dice remained to check."
+}
+
+test "a stop says what set it off, and what follows it names the stop" {
+  expect last_step([high_left, :stop_if(:two_match)], [6, 6, 3, 3])
+    == "Stopped: 3 and 3 matched. Resting gave 3 charge."
+  expect last_step([:stop_if(:six_remains)], [6, 1, 3, 3])
+    == "Stopped: a 6 remained. Resting gave 3 charge."
+  expect last_step([high_left, :stop_if(:wheel_grips), low_battery], [4, 1, 3, 3])
+    == "Skipped: instruction 2 had stopped the rover."
+}
+
+test "the deeper wheel is named" {
+  expect last_step([:send(:two_lowest, :deeper)], [4, 1, 3, 6])
+    == "Claimed 1 and 3 for the right wheel."
+}
+
+fn left_wheel(start: Rover, cards: [Card], roll: Roll) -> Text {
+  report = work_sol(start, cards, roll)
+  "{wheel_headline(report, :left)}. {wheel_detail(report, :left)}"
+}
+
+test "a wheel's result is set against the band that it had that morning" {
+  expect left_wheel(in_sand(3, 1), [], [1, 1, 1, 1]) == "Stayed at 3. No power, and it needed 5–7."
+  expect left_wheel(in_sand(3, 1), [high_left], [4, 1, 1, 1])
+    == "Stayed at 3. Power 4 was too little for 5–7."
+  expect left_wheel(in_sand(3, 1), [high_left], [6, 1, 1, 1])
+    == "Climbed, 3 → 1. Power 6 was ideal for 5–7."
+  expect left_wheel(in_sand(1, 1), [high_left], [5, 1, 1, 1])
+    == "Climbed clear. Power 5 was within 3–5."
+  expect left_wheel(in_sand(0, 1), [high_left], [4, 1, 1, 1])
+    == "Stayed clear. Power 4, and it could take 4."
+  expect left_wheel(in_sand(0, 1), [high_left], [5, 1, 1, 1])
+    == "Dug in, 0 → 1. Power 5 was over the limit of 4."
+  expect left_wheel(in_sand(8, 1), [high_left, high_left, high_left], [5, 5, 5, 1])
+    == "Spun on bedrock. Power 15 was over the limit of 12."
+}
+
+test "charge that doesn't fit is accounted for" {
+  expect battery_detail(work_sol(in_sand(1, 1), [low_battery], [5, 5, 6, 6]))
+    == "Spent 2 and gained 5. It had no room for 5."
+}
+
+test "every instruction of every report can be explained" (
+  start: Rover,
+  cards: List<Card>,
+  roll: Roll,
+) {
+  report = work_sol(start, cards, roll)
+  for position, step in report.steps {
+    expect explain_step(report, position).starts_with("Skipped: ") == (step is :skipped(_))
+  }
+}
