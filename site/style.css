@@ -15,7 +15,7 @@
   --dim: #aaa3bd;
   --paper: #f6ecd9;
   --ink: #231d2e;
-  --accent: #f2a65a;
+  --amber: #f2a65a;
 
   /* Where a die can go. */
   --left: #62c8f2;
@@ -30,28 +30,27 @@
   --bad: #ff7a7a;
 }
 
-/* Stet's dialogs, toasts and buttons take their colors from these. */
+/* Stet's dialogs, toasts and buttons take their colors from these. Only the dark ones are used. */
 :root, .dark {
-  --background: #14121c;
-  --foreground: #f1ebe1;
-  --card: #1e1b2a;
-  --popover: #1e1b2a;
-  --muted: #2a2639;
-  --border: #37324a;
+  --background: light-dark(#fff, #14121c);
+  --card: light-dark(#fff, #1e1b2a);
+  --popover: light-dark(#fff, #1e1b2a);
+  --accent: light-dark(#f4f4f4, #2a2639);
+  --border: light-dark(#ddd, #37324a);
 }
 
 .app { max-width: 1360px; margin: 0 auto; padding: 0 16px 24px }
 
 .masthead { display: flex; align-items: center; gap: 8px; min-height: 56px }
 .masthead h1 { margin: 0 auto 0 0; font-size: 1.25rem; letter-spacing: -0.01em }
-.masthead em { color: var(--accent); font-style: normal }
+.masthead em { color: var(--amber); font-style: normal }
 
 .panel { min-width: 0; padding: 12px 14px; border: 1px solid var(--line); border-radius: 14px; background: var(--panel) }
 
 .board { display: grid; gap: 12px; grid-template: auto 1fr / minmax(0, 1fr) 330px }
 .board > aside { grid-area: 1 / 2 / 3 }
 .desk { display: grid; gap: 12px; grid-template-columns: minmax(0, 1fr) }
-.console { display: grid; gap: 12px; grid-template-columns: 290px minmax(0, 1fr) }
+.console { display: grid; gap: 12px; grid-template-columns: 310px minmax(0, 1fr) }
 
 /* The place of an instruction in its orders. */
 .ordinal {

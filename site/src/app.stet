@@ -3,6 +3,7 @@ import widgets/tooltips
 import ./play
 import ./views/downlink { Downlink }
 import ./views/draft { Draft }
+import ./views/forecast_panel { ForecastPanel }
 import ./views/hand { Hand }
 import ./views/scene { Scene }
 
@@ -17,7 +18,9 @@ view Page() {
       <div class="desk">
         if play.phase == :drafting {
           <Hand/>
-          <div class="console"><Draft/></div>
+          <div class="console">
+            <Draft/><ForecastPanel mission={play.mission} outlook={play.outlook} odds={play.odds}/>
+          </div>
         }
       </div>
     </main>

@@ -15,6 +15,7 @@ pub live phase = @game.phase()
 pub live hand = @game.hand()
 pub live mission = @game.mission()
 pub live outlook = forecast.outlook(@mission)
+pub live odds = @outlook.forecast(@game.drafted_cards())
 
 fn new_seed() -> Seed { Random.below(1_000_000) }
 

@@ -33,7 +33,7 @@ fn Outlook.chance_that(self, holds: fn(Rover) -> Bool) -> Chance {
     if holds(rover) { total += ways }
   }
 
-  Chance { ways: total, out_of: roll_count }
+  Chance { ways: total, out_of: @ways.values().sum() }
 }
 
 pub fn Outlook.chance_of(self, fate: Fate) -> Chance { @chance_that(rover => rover.fate() == fate) }
@@ -47,6 +47,13 @@ pub fn Outlook.depths(self, side: Side) -> List<(Depth, Chance)> {
   }
 
   found.sorted_by(((depth, _)) => depth)
+}
+
+// The outlook that matters to new orders, which are run only if the rover is still stuck.
+pub fn Outlook.if_stuck(self) -> Outlook {
+  var ways = @ways
+  ways.retain((rover, _) => rover.fate() == :stuck)
+  Outlook { ways }
 }
 
 // Each count is of pairs of rolls, one for the orders in flight and one for the draft. `runs` is

@@ -33,6 +33,13 @@ test "orders in flight spread a wheel over the depths that they could have left 
   expect depths.map(((depth, chance)) => (Int(depth), chance.ways)) == [(0, 609), (1, 16), (2, 671)]
 }
 
+test "new orders needn't allow for a rover that's already free" {
+  depths = outlook(sent_once(in_sand(1, 0), [high_left, low_battery, low_battery]))
+    .if_stuck()
+    .depths(:left)
+  expect depths == [(1, Chance { ways: 16, out_of: 687 }), (2, Chance { ways: 671, out_of: 687 })]
+}
+
 test "a draft that can't be run has no odds of its own" {
   forecast =
     outlook(sent_once(in_sand(5, 5, charge: 1, capacity: 2), left_first)).forecast([high_left])

@@ -2,12 +2,12 @@
 .reports { display: flex; flex: 1; flex-direction: column; gap: 8px }
 
 .no-reports { display: grid; flex: 1; place-content: center; justify-items: center; gap: 6px; padding: 12px 8px; text-align: center }
-.no-reports :global(svg) { width: 44px; height: 44px; color: var(--accent); stroke-width: 1.3 }
+.no-reports :global(svg) { width: 44px; height: 44px; color: var(--amber); stroke-width: 1.3 }
 .no-reports p { max-width: 17rem; margin: 0; color: var(--dim); font-size: 0.88rem }
 
 .sols { display: flex; gap: 2px; border: 0; box-shadow: none }
 .sols :global([role="tab"]) { flex: 0 1 30px; min-width: 22px; min-height: 28px; margin: 0; padding: 0; border: 0; border-radius: 7px; box-shadow: none; font: 600 0.82rem var(--font-mono) }
-.sols :global([aria-selected="true"]) { background: var(--accent); color: var(--ink) }
+.sols :global([aria-selected="true"]) { background: var(--amber); color: var(--ink) }
 .sol { padding: 0 }
 
 .in-flight { border-style: dashed; background: none }

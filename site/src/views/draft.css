@@ -19,8 +19,10 @@ header button { font-size: 0.8rem }
 .drafted :global(li) { background: var(--well) }
 .vacant { --tone: var(--weak); gap: 8px; padding-left: 32px; border-style: dashed; color: var(--dim); font-size: 0.85rem }
 
-.instruction { display: flex; flex: 1; align-items: center; gap: 8px; min-width: 0 }
+.instruction { display: flex; flex: 1; align-items: center; gap: 6px; min-width: 0 }
 .title { display: grid; flex: 1; font-size: 0.84rem; line-height: 1.25; white-space: nowrap }
 .title span { color: var(--tone); font-size: 0.78rem }
+.acts { display: grid; color: var(--dim); font-size: 0.68rem; line-height: 1.2; text-align: right }
+.acts b { color: var(--text); font-size: 0.8rem }
 
 .send { min-height: 42px; margin-top: auto; font-weight: 700 }

@@ -50,6 +50,9 @@ view Instruction(slot: Slot) {
   <div class="instruction tone-{card_text.tone(card)}">
     <span class="ordinal">"{position + 1}"</span>
     <span class="title"><strong>{first}</strong> " " <span>{second}</span></span>
+    <span class="acts" data-tip="The chance that this instruction acts, and isn't skipped">
+      <b>"{play.odds.chance_to_act(position).percent()}%"</b> " acts"
+    </span>
     <button
       class="ghost icon small"
       aria-label="Put back {card_text.title(card)}"

@@ -3,6 +3,7 @@ import icons { Icon }
 import ../play
 import ../rules/cards { Card }
 import ../rules/dice { Roll, all_dice }
+import ../rules/game { Slot }
 import ../rules/mission { orders_size }
 import ./card_text
 import ./die { Die }
@@ -17,7 +18,7 @@ pub view Hand() {
     </header>
     <div class="cards" key={(play.game.seed, @sol)}>
       for slot, card in play.hand key slot {
-        position = play.game.draft.find(slot)
+        position = play.game.draft.find(Slot(slot))
         <HandCard
           card={card}
           position={position}

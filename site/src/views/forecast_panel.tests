@@ -1,0 +1,54 @@
+import test_tabs { BrowserTab, css }
+import ../playing { open_escape, pick, send }
+
+with test_tabs
+
+fn effects(tab: BrowserTab, side: Str) -> List<Text> { tab.texts(css("#odds-{side} .effects li")) }
+
+fn bar(tab: BrowserTab, power: Int, effect: Str) -> Text? {
+  tab.attribute(css("#odds-right .column:nth-of-type({power + 1}) .effect-{effect}"), "height")
+}
+
+// Of the 1,296 rolls, the highest odd die is a 5 in 671, a 3 in 369 and a 1 in 175, and 81 have
+// none. The right wheel starts at depth 4 in gravel, where it grips from 5 to 9.
+test "the forecast follows the draft, card by card" {
+  tab = open_escape(0)
+  expect effects(tab, "right") == ["100% stays put", "0% climbs", "0% digs in"]
+  pick(tab, [2])
+  expect effects(tab, "right") == ["48% stays put", "52% climbs", "0% digs in"]
+  expect effects(tab, "left") == ["100% stays put", "0% climbs", "0% digs in"]
+  expect tab.texts(css(".totals dd")) == ["0%", "0%", "19–20"]
+  expect [bar(tab, 5, "climbs"), bar(tab, 5, "stays"), bar(tab, 3, "stays"), bar(tab, 0, "stays")]
+    == ["52", "0", "28.6", "6.3"]
+  expect tab.attribute(css("#odds-right .column:nth-of-type(2)"), "data-tip") == "Power 1: 14%"
+
+  // The stop is set off by a 5, and the last card acts only if it isn't.
+  pick(tab, [6, 0])
+  expect tab.texts(css(".acts b")) == ["94%", "52%", "48%"]
+}
+
+test "a band is drawn under the columns at which its wheel grips" {
+  tab = open_escape(0)
+  column_5 = tab.attribute(css("#odds-right .column:nth-of-type(6) .track"), "x")
+  expect tab.attribute(css("#odds-right .grip"), "x") == column_5
+  expect tab.attribute(css("#odds-right .grip"), "width") == "74"
+  expect tab.attribute(css("#odds-left svg"), "aria-label") == "At depth 5 (100%) it needs 6–10."
+}
+
+test "the forecast allows for orders in flight, without knowing how they went" {
+  // Sol 1's roll has no 5, so the right wheel hasn't moved, but Earth can't know that yet.
+  tab = open_escape(0)
+  send(tab, [2, 5, 6])
+  expect tab.texts(css("#odds-right .band text")) == ["Depth 3", "52%", "Depth 4", "48%"]
+  expect tab.texts(css("#odds-left .band text")) == ["Depth 5"]
+  expect tab.count(css(".ghost-wheel.tone-right")) == 2
+}
+
+test "the forecast says when the rover may be free already" {
+  // The left wheel is clear, and the right needs a 3 or a 5, which 1,040 of the rolls have.
+  tab = open_escape(5)
+  expect tab.texts(css(".footnote"))
+    == ["Sol 5 may already have freed the rover (80%). The charts suppose that it hasn't."]
+  expect tab.texts(css("#odds-right .band text")) == ["Depth 1"]
+  expect tab.texts(css(".totals dd"))[..2] == ["80%", "0%"]
+}
