@@ -3,6 +3,7 @@ import widgets/tooltips
 import ./play
 import ./views/downlink { Downlink }
 import ./views/draft { Draft }
+import ./views/ending { Debrief, LastWait }
 import ./views/forecast_panel { ForecastPanel }
 import ./views/hand { Hand }
 import ./views/scene { Scene }
@@ -16,14 +17,21 @@ view Page() {
       <Scene site={play.game.site} mission={play.mission} outlook={play.outlook}/>
       <Downlink mission={play.mission}/>
       <div class="desk">
-        if play.phase == :drafting {
-          <Hand/>
-          <div class="console">
-            <Draft/><ForecastPanel mission={play.mission} outlook={play.outlook} odds={play.odds}/>
-          </div>
+        match play.phase {
+          :drafting => <Drafting/>
+          :waiting => <LastWait/>
+          :over => <Debrief/>
         }
       </div>
     </main>
     <tooltips.Tooltips/>
+  </div>
+}
+
+view Drafting() {
+  <Hand/>
+  <div class="console">
+    <Draft/>
+    <ForecastPanel mission={play.mission} outlook={play.outlook} odds={play.odds}/>
   </div>
 }

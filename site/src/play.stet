@@ -3,6 +3,7 @@ import json { Json }
 import storage
 import ./rules/forecast
 import ./rules/game { Game, Seed, Slot }
+import ./rules/sites { Site }
 
 data Save { game: Game }
 Save is Json
@@ -26,3 +27,10 @@ pub fn move(slot: Slot, position: Size) { @save.change(it => it.game.move(slot, 
 pub fn clear_draft() { @save.change(it => it.game.clear_draft()) }
 
 pub fn send() { @save.change(it => it.game.send()) }
+
+pub fn listen() { @save.change(it => it.game.listen()) }
+
+pub fn start(site: Site) {
+  seed = new_seed()
+  @save.change(it => it.game = Game(site, seed))
+}

@@ -44,6 +44,12 @@ test "the forecast allows for orders in flight, without knowing how they went" {
   expect tab.count(css(".ghost-wheel.tone-right")) == 2
 }
 
+test "the chances of each ending count both the sol in flight and the draft" {
+  tab = open_escape(4)
+  pick(tab, [3, 4, 6])
+  expect tab.texts(css(".totals dd")) == ["49%", "16%", "0–10"]
+}
+
 test "the forecast says when the rover may be free already" {
   // The left wheel is clear, and the right needs a 3 or a 5, which 1,040 of the rolls have.
   tab = open_escape(5)

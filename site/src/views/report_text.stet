@@ -74,6 +74,7 @@ pub fn wheel_headline(report: Report, side: Side) -> Text {
 pub fn wheel_detail(report: Report, side: Side) -> Text {
   (power, wheel) = (report.power(side), report.before.wheels.on(side))
   match report.traction(side) {
+    :coasts if power == 0 => "No power, and it needed none."
     :coasts => "Power {power}, and it could take {wheel.most_power()}."
     :idle => "No power, and it needed {band(wheel)}."
     :too_weak => "Power {power} was too little for {band(wheel)}."

@@ -14,6 +14,7 @@
 .asleep .eye, .asleep .lamp { fill: #3a3548; transition: fill 1s 1s }
 
 .tire { transition: transform 1.3s 0.45s ease-in-out }
+:global(.fate-free) .tire { animation: roll 1.2s 2s linear infinite }
 .cleats { fill: none; stroke: #1d1a27; stroke-width: 6; stroke-dasharray: 1.1 0.9 }
 .rubber { fill: #1d1a2766; stroke: #1d1a27; stroke-width: 8 }
 .spoke { fill: none; stroke: #e4deea; stroke-width: 2.5 }
@@ -23,4 +24,5 @@
 .grain { fill: #f3cf9b; opacity: 0; animation: spray 0.8s ease-out }
 
 @keyframes blink { 0%, 94%, 100% { transform: none } 97% { transform: scaleY(0.1) } }
+@keyframes roll { to { rotate: 360deg } }
 @keyframes spray { from { opacity: 1 } 70% { opacity: 0.8 } to { transform: translateY(-95px) } }

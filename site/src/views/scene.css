@@ -32,7 +32,8 @@ figcaption small { max-width: 10.5rem; color: #d6d0e3; font-size: 0.76rem }
 .cell.faded { transform: scaleY(0.12) }
 
 .chassis, .marker { transition: transform 1.1s 0.55s ease-in-out }
-.fate-free .getaway { animation: hop 0.55s 1.7s 3 }
+.fate-free .getaway { animation: drive-off 3s 2s ease-in, lap 8s 5s linear infinite }
+.fate-free .ruler { opacity: 0; transition: opacity 0.5s 2s }
 
 .ghost-wheel { fill: none; stroke: #fff; stroke-width: 1.5; stroke-dasharray: 4 5 }
 
@@ -47,7 +48,8 @@ figcaption small { max-width: 10.5rem; color: #d6d0e3; font-size: 0.76rem }
 .signal path { fill: none; stroke: #fff; stroke-width: 2.5; stroke-linecap: round; stroke-dasharray: 0 12; opacity: 0.25 }
 .signal.busy path { opacity: 0.9; animation: pulse 0.8s linear infinite }
 
-@keyframes hop { 50% { transform: translateY(-14px) } }
+@keyframes drive-off { to { transform: translateX(850px) } }
+@keyframes lap { from { transform: translateX(-850px) } to { transform: translateX(850px) } }
 @keyframes pulse { to { stroke-dashoffset: -12 } }
 
 @media (max-width: 640px) {

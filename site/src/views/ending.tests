@@ -1,0 +1,51 @@
+import test_tabs { BrowserTab, css }
+import ../playing { open_escape, open_game, pick, send }
+
+with test_tabs
+
+fn line(tab: BrowserTab, name: Str) -> Text? {
+  tab.attribute(css(".line.tone-{name}"), "aria-label")
+}
+
+test "a whole game can be won, and the debrief charts it" {
+  tab = open_escape(0)
+  for slots in [[4, 2, 3], [4, 3, 5], [1, 2, 5], [2, 0, 5], [3, 5, 6], [0, 1, 2]] {
+    send(tab, slots)
+  }
+
+  expect tab.texts(css(".ending h2")) == ["Free on sol 5!"]
+  expect tab.is_visible("Both wheels are clear, with 11 charge to spare.")
+  expect tab.is_visible("The dice were kind: your orders climbed 9, and would average 6.1.")
+  expect tab.texts(css(".marker .depth")) == ["Clear", "Clear"]
+    and tab.count(css(".playing-card")) == 0
+  expect line(tab, "left") == "left: 5, 4, 3, 1, 0, 0"
+  expect line(tab, "right") == "right: 4, 3, 2, 3, 1, 0"
+  expect line(tab, "battery") == "battery: 22, 16, 15, 9, 10, 11"
+  expect tab.attribute(css(".line.tone-left polyline"), "points")
+    == "38,122 92,100 146,78 200,34 254,12 308,12"
+  expect tab.attribute(css(".line.tone-battery polyline"), "points")
+    == "38,12 92,42 146,47 200,77 254,72 308,67"
+
+  tab.click("Play again")
+  expect tab.is_visible("Draft sol 1") and tab.is_visible("Nothing heard yet")
+}
+
+// These orders never charge the battery, and leave it too low to last through sol 5.
+const doomed = "[[0,1,2],[0,1,2],[0,1,2],[0,1,2],[0,1,2]]"
+
+test "once no orders can matter, the last report is simply waited for" {
+  tab = open_game("shoal", 7, sent: doomed)
+  expect tab.is_visible("It's out of your hands") and tab.count(css(".playing-card")) == 0
+  expect tab.has_text(css(".ending p"), "freed the rover is 0%.")
+  tab.click("Listen for the report")
+  expect tab.texts(css(".ending h2")) == ["The rover fell silent on sol 5"]
+  tab.reload()
+  expect tab.texts(css(".ending h2")) == ["The rover fell silent on sol 5"]
+}
+
+test "a double click on the last Send doesn't skip the debrief" {
+  tab = open_escape(5)
+  pick(tab, [0, 1, 2])
+  tab.double_click("Send orders")
+  expect tab.is_visible("Free on sol 5!")
+}
