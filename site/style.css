@@ -73,6 +73,13 @@
   text-transform: uppercase;
 }
 
+/* Each site's sky and hills. */
+.site-shoal { --zenith: #35285c; --haze: #b8607a; --horizon: #ffbf85; --hills: #70394f }
+.site-dunes { --zenith: #5a2c4a; --haze: #d9703f; --horizon: #ffd27d; --hills: #8f452f }
+.site-crater { --zenith: #2b3560; --haze: #8f7fae; --horizon: #f6d5c0; --hills: #625275 }
+.site-lakebed { --zenith: #17394d; --haze: #4f8f8b; --horizon: #f0dda0; --hills: #3f5358 }
+.site-pass { --zenith: #121738; --haze: #3d508f; --horizon: #b9c8ee; --hills: #2f3358 }
+
 .tone-left { --tone: var(--left) }
 .tone-right { --tone: var(--right) }
 .tone-deeper { --tone: var(--deeper) }

@@ -1,4 +1,5 @@
 // The frame of the page.
+import icons { Icon }
 import widgets/tooltips
 import ./play
 import ./views/downlink { Downlink }
@@ -7,11 +8,17 @@ import ./views/ending { Debrief, LastWait }
 import ./views/forecast_panel { ForecastPanel }
 import ./views/hand { Hand }
 import ./views/scene { Scene }
+import ./views/site_picker { SitePicker }
 
 view Page() {
+  var is_choosing_site = false
+
   <div class="app dark">
     <header class="masthead">
       <h1>"Orders " <em>"Before"</em> " the Roll"</h1>
+      <button class="ghost" on.click={@is_choosing_site = true}>
+        <Icon name={icons.map}/><span class="caption">"New mission"</span>
+      </button>
     </header>
     <main class="board">
       <Scene site={play.game.site} mission={play.mission} outlook={play.outlook}/>
@@ -24,6 +31,15 @@ view Page() {
         }
       </div>
     </main>
+    if @is_choosing_site {
+      <SitePicker
+        on.choose={
+          play.start(value)
+          @is_choosing_site = false
+        }
+        on.close={@is_choosing_site = false}
+      />
+    }
     <tooltips.Tooltips/>
   </div>
 }

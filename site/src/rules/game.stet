@@ -71,6 +71,8 @@ pub fn Game.phase(self) -> Phase {
   if outlook(mission).chance_of(:stuck).ways == 0 { :waiting } else { :drafting }
 }
 
+pub fn Game.is_under_way(self) -> Bool { not @sent.is_empty() and @phase() != :over }
+
 // Puts a card at the end of the draft if there's room, or takes it out if it's already there.
 pub fn Game.toggle(edit self, slot: Slot) {
   if @draft.has(slot) {

@@ -22,3 +22,5 @@ pub fn Site.rover(self) -> Rover {
 
   Rover { wheels, charge: Charge(@battery), capacity: Charge(@battery) }
 }
+
+pub fn Site.next(self) -> Site? { Site.all.get(Int(self) + 1) }

@@ -27,7 +27,13 @@ pub view Debrief() {
         <p>{verdict_on_luck(play.mission)}</p>
       </div>
       <div class="actions">
-        <button class="primary" on.click={play.start(play.game.site)}>"Play again"</button>
+        next = if play.mission.fate() == :free { play.game.site.next() } else { none }
+        if next is some(site) {
+          <button class="primary" on.click={play.start(site)}>"On to {site.title}"</button>
+        }
+        <button class.primary={next is none} on.click={play.start(play.game.site)}>
+          "Play again"
+        </button>
       </div>
     </header>
     <HistoryCharts mission={play.mission}/>

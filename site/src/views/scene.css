@@ -1,12 +1,6 @@
 .scene { position: relative; margin: 0; overflow: hidden; border-radius: 14px }
 .scene > svg { display: block; width: 100%; height: clamp(230px, 32vh, 330px) }
 
-.site-shoal { --zenith: #35285c; --haze: #b8607a; --horizon: #ffbf85; --hills: #70394f }
-.site-dunes { --zenith: #5a2c4a; --haze: #d9703f; --horizon: #ffd27d; --hills: #8f452f }
-.site-crater { --zenith: #2b3560; --haze: #8f7fae; --horizon: #f6d5c0; --hills: #625275 }
-.site-lakebed { --zenith: #17394d; --haze: #4f8f8b; --horizon: #f0dda0; --hills: #3f5358 }
-.site-pass { --zenith: #121738; --haze: #3d508f; --horizon: #b9c8ee; --hills: #2f3358 }
-
 figcaption, .battery {
   position: absolute;
   top: 10px;

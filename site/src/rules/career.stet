@@ -1,0 +1,18 @@
+// All that's kept between visits: the game in hand, and the quickest escape from each site.
+import json { Json }
+import ./game { Game }
+import ./sites { Site }
+
+pub data Career { game: Game, records: Map<Site, Int> = Map() }
+pub Career is Json
+
+// Keeps the game's result if it's the quickest escape from its site so far.
+pub fn Career.note_result(edit self) {
+  // A record is never lost, and never gets worse.
+  claim every site, sols in old @records { @records.has(site) and @records[site] <= sols }
+
+  mission = @game.mission()
+  if mission.fate() != :free { return }
+  sols = mission.reports.size
+  @records[@game.site] = min(sols, @records.get(@game.site) else sols)
+}

@@ -1,0 +1,47 @@
+// The dialog in which to choose where the next rover is stuck.
+import widgets/dialog
+import ../play
+import ../rules/rover { fade_per_sol }
+import ../rules/sites { Site }
+import ../rules/wheels { Side }
+
+table blurb(site: Site) -> Str {
+  :shoal   => "Gravel forgives a rough guess. Start here."
+  :dunes   => "Sand grips only in a narrow band."
+  :crater  => "A long way down, and dust spins at a touch."
+  :lakebed => "Clay takes more than one die to shift."
+  :pass    => "One heavy wheel, one light, and little time."
+}
+
+pub view SitePicker(on.choose: Site, on.close) {
+  <dialog.Dialog aria-labelledby="sites-title" class="site-picker" on.close={on.close()}>
+    <h2 id="sites-title">"Choose a site"</h2>
+    if play.game.is_under_way() {
+      <p class="caution">"A new mission abandons the one that you're on."</p>
+    }
+    <ul>
+      for site in Site.all {
+        <li><SiteButton site={site} on.click={on.choose(site)}/></li>
+      }
+    </ul>
+    <footer><button on.click={on.close()}>"Cancel"</button></footer>
+  </dialog.Dialog>
+}
+
+view SiteButton(site: Site, ...button) {
+  wheels = Side.all
+    .map(side => site.rover().wheels.on(side))
+    .map(it => "{it.depth} deep in {it.soil.name}")
+
+  <button class="plain site" aria-label={site.title} aria-describedby="about-{site.name}" ...>
+    <span class="postcard site-{site.name}"></span>
+    <span class="about" id="about-{site.name}">
+      <strong>{site.title}</strong>
+      <span>{blurb(site)}</span>
+      <small>"{wheels.join(", ")}, at most {Int(site.battery) / fade_per_sol} sols"</small>
+    </span>
+    if play.records.get(site) is some(sols) {
+      <span class="badge success record">"Best: {sols} sols"</span>
+    }
+  </button>
+}
