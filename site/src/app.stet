@@ -1,6 +1,9 @@
 // The frame of the page.
 import icons { Icon }
+import widgets/dialog
+import widgets/toasts
 import widgets/tooltips
+import ./challenge
 import ./play
 import ./views/downlink { Downlink }
 import ./views/draft { Draft }
@@ -12,6 +15,8 @@ import ./views/site_picker { SitePicker }
 
 view Page() {
   var is_choosing_site = false
+
+  task open_link { await challenge.accept_link() }
 
   <div class="app dark">
     <header class="masthead">
@@ -40,6 +45,8 @@ view Page() {
         on.close={@is_choosing_site = false}
       />
     }
+    <dialog.ConfirmDialog/>
+    <toasts.ToastList/>
     <tooltips.Tooltips/>
   </div>
 }

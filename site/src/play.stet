@@ -38,7 +38,6 @@ pub fn listen() {
   })
 }
 
-pub fn start(site: Site) {
-  seed = new_seed()
-  @career.change(it => it.game = Game(site, seed))
-}
+pub fn start(site: Site) { start_with_seed(site, new_seed()) }
+
+pub fn start_with_seed(site: Site, seed: Seed) { @career.change(it => it.game = Game(site, seed)) }

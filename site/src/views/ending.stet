@@ -1,8 +1,10 @@
 // The wait for the last report, and the look back once it has come.
 import icons { Icon }
+import ../challenge
 import ../play
 import ../rules/luck
 import ../rules/mission { Mission }
+import ../rules/sites { Site }
 import ./history_chart { HistoryCharts }
 
 pub view LastWait() {
@@ -34,6 +36,9 @@ pub view Debrief() {
         <button class.primary={next is none} on.click={play.start(play.game.site)}>
           "Play again"
         </button>
+        <button on.click={challenge.copy_link(boast(play.mission, play.game.site))}>
+          <Icon name={icons.link}/> "Challenge a friend"
+        </button>
       </div>
     </header>
     <HistoryCharts mission={play.mission}/>
@@ -43,6 +48,11 @@ pub view Debrief() {
 pub fn headline(mission: Mission) -> Text {
   sol = mission.reports.size
   if mission.fate() == :free { "Free on sol {sol}!" } else { "The rover fell silent on sol {sol}" }
+}
+
+fn boast(mission: Mission, site: Site) -> Text {
+  if mission.fate() != :free { return "I lost a rover at {site.title}. Can you save it?" }
+  "I freed the rover at {site.title} in {mission.reports.size} sols. Can you beat that?"
 }
 
 fn summary(mission: Mission) -> Text {
