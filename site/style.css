@@ -47,11 +47,6 @@
 
 .panel { min-width: 0; padding: 12px 14px; border: 1px solid var(--line); border-radius: 14px; background: var(--panel) }
 
-.board { display: grid; gap: 12px; grid-template: auto 1fr / minmax(0, 1fr) 330px }
-.board > aside { grid-area: 1 / 2 / 3 }
-.desk { display: grid; gap: 12px; grid-template-columns: minmax(0, 1fr) }
-.console { display: grid; gap: 12px; grid-template-columns: 310px minmax(0, 1fr) }
-
 /* The place of an instruction in its orders. */
 .ordinal {
   display: inline-grid;
@@ -86,14 +81,11 @@
 .tone-battery { --tone: var(--battery) }
 .tone-stop { --tone: var(--stop) }
 
-@media (max-width: 1140px) {
-  .board { grid-template: none / minmax(0, 1fr) }
-  .board > aside { grid-area: auto }
-}
-
-@media (max-width: 800px) {
+@media (max-width: 560px) {
   .app { padding-inline: 10px }
-  .console { grid-template-columns: minmax(0, 1fr) }
+  .masthead { gap: 0 }
+  .masthead h1 { font-size: 1.1rem }
+  .masthead .caption { position: absolute; width: 1px; height: 1px; overflow: hidden; clip-path: inset(50%) }
 }
 
 @media (prefers-reduced-motion: reduce) {

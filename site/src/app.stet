@@ -1,60 +1,66 @@
-// The frame of the page.
+// The frame of the page, with its keys and its dialogs.
 import icons { Icon }
 import widgets/dialog
+import widgets/shortcuts
 import widgets/toasts
 import widgets/tooltips
 import ./challenge
+import ./commands { Action }
 import ./play
-import ./views/downlink { Downlink }
-import ./views/draft { Draft }
-import ./views/ending { Debrief, LastWait }
-import ./views/forecast_panel { ForecastPanel }
-import ./views/hand { Hand }
-import ./views/scene { Scene }
+import ./views/board { Board }
+import ./views/help { Help }
 import ./views/site_picker { SitePicker }
 
+type Overlay = help | sites
+
+var overlay: Overlay? = none
+var keys = shortcuts.Listener()
+
+task open_link { await challenge.accept_link() }
+
+fn run(chosen: Action) {
+  match chosen {
+    :toggle(slot) => play.toggle(slot)
+    :undo => if play.game.draft.last() is some(slot) { play.toggle(slot) }
+    :send => play.send()
+    :choose_site => @overlay = :sites
+    :show_help => @overlay = :help
+  }
+}
+
 view Page() {
-  var is_choosing_site = false
-
-  task open_link { await challenge.accept_link() }
-
-  <div class="app dark">
+  <div
+    class="app dark"
+    on.keydown={
+      if @keys.press(event, commands.available(play.phase == :drafting)) is some(chosen) {
+        run(chosen)
+      }
+    }
+  >
     <header class="masthead">
       <h1>"Orders " <em>"Before"</em> " the Roll"</h1>
-      <button class="ghost" on.click={@is_choosing_site = true}>
-        <Icon name={icons.map}/><span class="caption">"New mission"</span>
+      <button class="ghost" on.click={run(:choose_site)}>
+        <Icon name={icons.map}/>
+        <span class="caption">"New mission"</span>
+      </button>
+      <button class="ghost" on.click={run(:show_help)}>
+        <Icon name={icons.book_open}/>
+        <span class="caption">"How to play"</span>
       </button>
     </header>
-    <main class="board">
-      <Scene site={play.game.site} mission={play.mission} outlook={play.outlook}/>
-      <Downlink mission={play.mission}/>
-      <div class="desk">
-        match play.phase {
-          :drafting => <Drafting/>
-          :waiting => <LastWait/>
-          :over => <Debrief/>
-        }
-      </div>
-    </main>
-    if @is_choosing_site {
+    <Board/>
+    if @overlay == Overlay.help { <Help on.close={@overlay = none}/> }
+    if @overlay == Overlay.sites {
       <SitePicker
         on.choose={
           play.start(value)
-          @is_choosing_site = false
+          @overlay = none
         }
-        on.close={@is_choosing_site = false}
+        on.close={@overlay = none}
       />
     }
     <dialog.ConfirmDialog/>
     <toasts.ToastList/>
     <tooltips.Tooltips/>
-  </div>
-}
-
-view Drafting() {
-  <Hand/>
-  <div class="console">
-    <Draft/>
-    <ForecastPanel mission={play.mission} outlook={play.outlook} odds={play.odds}/>
   </div>
 }

@@ -1,4 +1,4 @@
-import test_tabs { BrowserTab, css, open_tab }
+import test_tabs { BrowserTab, css, open_tab, wait }
 import ./playing { open_game, pick, send }
 
 with test_tabs
@@ -96,4 +96,46 @@ test "the game can be played when nothing can be saved" {
   tab.set_storage_full(true)
   send(tab, [0, 1, 2])
   expect tab.is_visible("Draft sol 2")
+}
+
+test "a turn can be played from the keyboard" {
+  tab = open_game("shoal", 7)
+  for key in ["5", "1", "backspace", "3", "s"] { tab.press(key) }
+  expect drafted(tab)
+    == ["Highest safe die to the deeper wheel", "Highest odd die to the right wheel"]
+  for key in ["4", "s", "s"] { tab.press(key) }
+  expect tab.is_visible("Draft sol 2") and tab.is_focused(css("#board"))
+}
+
+test "the help gives the rules' own numbers, and keeps the keys from the game" {
+  tab = open_game("shoal", 7)
+  tab.press("?")
+  expect tab.has_text(css("dialog"), "4–8 in gravel, 5–7 in sand, 4–6 in dust, 6–8 in clay")
+  tab.press("1")
+  tab.click("Close")
+  expect tab.count(css("dialog")) == 0 and drafted(tab).is_empty()
+}
+
+test "a screen reader is told each report" {
+  tab = open_game("shoal", 7)
+  send(tab, [4, 2, 3])
+  send(tab, [4, 3, 5])
+  expect tab.texts(css("#news"))
+    == ["Report for sol 1, left wheel: Climbed, 5 → 4; right wheel: Climbed, 4 → 3; charge: 16."]
+}
+
+test "the page fits a phone, and a turn brings the news into view" {
+  tab = open_game("shoal", 7, sent: "[[4,2,3]]")
+  tab.resize(360, 700)
+  pick(tab, [4, 3, 5])
+  expect not tab.overflows_horizontally(css("html"))
+  tab.click("Send orders")
+  wait(1s)
+  expect 0.0 <= tab.bounding_box(css(".scene")).y < 50.0
+}
+
+test "no run of clicks and reloads breaks the page" {
+  set_time_limit(120s)
+  tab = open_game("shoal", 7, sent: "[[4,2,3],[4,3,5],[1,2,5]]")
+  tab.run_random_steps(150)
 }

@@ -25,10 +25,13 @@ pub fn move(slot: Slot, position: Size) { @career.change(it => it.game.move(slot
 pub fn clear_draft() { @career.change(it => it.game.clear_draft()) }
 
 pub fn send() {
+  sent_before = @game.sent.size
   @career.change(it => {
     it.game.send()
     it.note_result()
   })
+
+  if @game.sent.size > sent_before { show_board() }
 }
 
 pub fn listen() {
@@ -36,8 +39,20 @@ pub fn listen() {
     it.game.listen()
     it.note_result()
   })
+
+  show_board()
 }
 
-pub fn start(site: Site) { start_with_seed(site, new_seed()) }
+pub fn start(site: Site) {
+  start_with_seed(site, new_seed())
+  show_board()
+}
 
 pub fn start_with_seed(site: Site, seed: Seed) { @career.change(it => it.game = Game(site, seed)) }
+
+// The button that was pressed has gone or been disabled, so the focus needs a new home. When the
+// page is one column, the news is also out of sight above it.
+fn show_board() {
+  Window.focus("board")
+  if Window.matches_media("(max-width: 1140px)") { Window.scroll_to("board") }
+}

@@ -14,4 +14,10 @@
 ol { display: grid; gap: 5px; margin: 8px 0 0; padding: 0; animation: launch 0.5s ease-out }
 li { display: flex; align-items: center; gap: 9px; margin: 0; font-size: 0.85rem }
 
+/* Under the picture, the report and the orders in flight share a row if there's room. */
+@media (701px <= width <= 1140px) {
+  .downlink { display: grid; grid-template-columns: repeat(auto-fit, minmax(0, 1fr)); align-items: start }
+  .downlink:has(.in-flight) { grid-template-columns: 2fr 1fr }
+}
+
 @keyframes launch { from { opacity: 0; transform: translateX(-30px) } }

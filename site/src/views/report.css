@@ -20,6 +20,12 @@ dt { grid-row: span 2; color: var(--tone); font: 600 0.72rem/1.6 var(--font-mono
 .traction-grips, .traction-surges { color: var(--good) }
 .traction-spins { color: var(--bad) }
 
+@media (701px <= width <= 1140px) {
+  .report { grid-template-columns: 1fr 1fr }
+  .roll { grid-column: 1 / -1 }
+  .results { padding: 0; border: 0 }
+}
+
 /* The dice land, then the instructions are read out in turn, and then the results. */
 .rolled { animation: tumble 0.5s calc(var(--turn, 0) * 70ms) backwards ease-out }
 .steps li { animation: appear 0.3s calc(350ms + var(--turn, 0) * 130ms) backwards }

@@ -1,0 +1,15 @@
+.board { display: grid; gap: 12px; grid-template: auto 1fr / minmax(0, 1fr) 330px; outline: none; scroll-margin-top: 8px }
+.board > :global(aside) { grid-area: 1 / 2 / 3 }
+.desk { display: grid; gap: 12px; grid-template-columns: minmax(0, 1fr) }
+.console { display: grid; gap: 12px; grid-template-columns: 310px minmax(0, 1fr) }
+
+@media (max-width: 1140px) {
+  .board { grid-template: none / minmax(0, 1fr) }
+  .board > :global(aside) { grid-area: auto }
+}
+
+/* In one column, the forecast goes next to the hand, so that a pick's effect can be seen. */
+@media (max-width: 800px) {
+  .console { grid-template-columns: minmax(0, 1fr) }
+  .console > :global(.draft) { order: 1 }
+}

@@ -1,0 +1,62 @@
+// The rules, for the player.
+import icons { Icon }
+import widgets/dialog
+import widgets/shortcuts
+import ../commands
+import ../rules/rover { cost_per_die, fade_per_sol, heater_cost, rest_bonus }
+import ../rules/wheels { Soil, Wheel, bedrock }
+import ./report_text
+
+pub view Help(on.close) {
+  <dialog.Dialog aria-labelledby="help-title" class="help" on.close={on.close()}>
+    <header>
+      <h2 id="help-title">"How to play"</h2>
+      <button class="ghost icon" aria-label="Close" on.click={on.close()}>
+        <Icon name={icons.x}/>
+      </button>
+    </header>
+    <p>
+      "Get both wheels clear of the ground before the battery runs out, in as few sols as you can. A sol is a day."
+    </p>
+    <Rule icon={icons.dices} title="Give orders before the roll">
+      "Each sol the rover rolls four dice, and runs your three cards in the order that you sent them. "
+      "A card chooses among the dice that earlier cards left, and is skipped if none of them fits."
+    </Rule>
+    <Rule icon={icons.loader_pinwheel} title="Give each wheel just enough">
+      "A wheel's power is the sum of its dice. Inside its band it climbs 1 notch, or 2 in the exact middle. "
+      "With less it stays put. With more it digs in 1, even if it was clear, down to bedrock at {bedrock}. "
+      "The band rises by 1 with each notch of depth. At depth 3 it's {soil_bands()}."
+    </Rule>
+    <Rule icon={icons.satellite_dish} title="Hear back a turn late">
+      "A sol's report arrives only after you've sent the next sol's orders. "
+      "The forecast starts from the last report, and counts every roll that could have happened since."
+    </Rule>
+    <Rule icon={icons.battery_medium} title="Mind the battery">
+      "Each sol costs {heater_cost} charge, and {cost_per_die} more for each die that drives a wheel. "
+      "A die sent to the battery adds its pips, and a stop that's set off adds {rest_bonus}. "
+      "But the most that the battery can hold fades by {fade_per_sol} every sol."
+    </Rule>
+    <section class="keys">
+      <h3>"Keys"</h3>
+      <p>
+        <shortcuts.KeyCaps keys="1"/>
+        " to "
+        <shortcuts.KeyCaps keys="7"/>
+        " pick a card, or put it back."
+      </p>
+      <shortcuts.Sheet commands={commands.listed}/>
+    </section>
+  </dialog.Dialog>
+}
+
+fn soil_bands() -> Text {
+  Soil.all.map(soil => "{report_text.band(Wheel { soil, depth: 3 })} in {soil.name}").join(", ")
+}
+
+view Rule(icon: icons.Drawing, title: Str, children: view()) {
+  <section class="rule">
+    <Icon name={icon}/>
+    <h3>{title}</h3>
+    <p>children()</p>
+  </section>
+}
