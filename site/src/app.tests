@@ -5,7 +5,7 @@ with test_tabs
 
 test "the first screen shows the rover as it got stuck" {
   tab = open_tab("/")
-  expect tab.texts(css(".marker text")) == ["left, gravel", "Depth 5", "right, gravel", "Depth 4"]
+  expect tab.texts(css(".marker text")) == ["left, sand", "Depth 5", "right, sand", "Depth 4"]
   expect tab.texts(css(".battery strong")) == ["22 of 22"]
   expect tab.count(css(".cell.charged")) == 22
 }
@@ -13,7 +13,7 @@ test "the first screen shows the rover as it got stuck" {
 fn drafted(tab: BrowserTab) -> List<Text> { tab.texts(css(".instruction .title")) }
 
 test "cards join the orders in the order that they're picked, up to three" {
-  tab = open_game("shoal", 7)
+  tab = open_game("dunes", 7)
   expect tab.count(css(".playing-card")) == 7 and tab.is_disabled("Pick 3 more")
   pick(tab, [6, 0])
   expect tab.is_disabled("Pick 1 more")
@@ -29,7 +29,7 @@ test "cards join the orders in the order that they're picked, up to three" {
 }
 
 test "a card goes back from the hand, from the orders, or with the rest" {
-  tab = open_game("shoal", 7)
+  tab = open_game("dunes", 7)
   pick(tab, [6, 0, 5, 6])
   tab.click("Put back Two lowest dice to the left wheel")
   expect drafted(tab) == ["Matching pair to the battery"]
@@ -38,7 +38,7 @@ test "a card goes back from the hand, from the orders, or with the rest" {
 }
 
 test "orders can be dragged into another order" {
-  tab = open_game("shoal", 7)
+  tab = open_game("dunes", 7)
   pick(tab, [6, 0, 5])
   tab.drag(css(".drafted li:nth-child(3) .title"), css(".drafted li:nth-child(1) .title"))
   expect drafted(tab) == [
@@ -49,7 +49,7 @@ test "orders can be dragged into another order" {
 }
 
 test "the picture changes a turn after the orders go" {
-  tab = open_game("shoal", 7)
+  tab = open_game("dunes", 7)
   expect tab.count(css(".ghost-wheel")) == 0
   send(tab, [4, 2, 3])
   expect tab.texts(css(".marker .depth")) == ["Depth 5", "Depth 4"]
@@ -62,7 +62,7 @@ test "the picture changes a turn after the orders go" {
 }
 
 test "a double click sends one set of orders" {
-  tab = open_game("shoal", 7)
+  tab = open_game("dunes", 7)
   pick(tab, [4, 2, 3])
   tab.double_click("Send orders")
   expect tab.is_visible("Draft sol 2")
@@ -78,7 +78,7 @@ test "a reload keeps the game and a half-made draft" {
 }
 
 test "two tabs take turns at the same game" {
-  one = open_game("shoal", 7)
+  one = open_game("dunes", 7)
   other = open_tab("/")
   pick(one, [4, 2])
   send(other, [3])
@@ -86,7 +86,7 @@ test "two tabs take turns at the same game" {
 }
 
 test "a save that can't be read gives a new game" {
-  tab = open_game("shoal", 7, sent: "[[1,1,9]]")
+  tab = open_game("dunes", 7, sent: "[[1,1,9]]")
   send(tab, [0, 1, 2])
   expect tab.is_visible("Draft sol 2")
 }
@@ -99,7 +99,7 @@ test "the game can be played when nothing can be saved" {
 }
 
 test "a turn can be played from the keyboard" {
-  tab = open_game("shoal", 7)
+  tab = open_game("dunes", 7)
   for key in ["5", "1", "backspace", "3", "s"] { tab.press(key) }
   expect drafted(tab)
     == ["Highest safe die to the deeper wheel", "Highest odd die to the right wheel"]
@@ -108,16 +108,16 @@ test "a turn can be played from the keyboard" {
 }
 
 test "the help gives the rules' own numbers, and keeps the keys from the game" {
-  tab = open_game("shoal", 7)
+  tab = open_game("dunes", 7)
   tab.press("?")
-  expect tab.has_text(css("dialog"), "4–8 in gravel, 5–7 in sand, 4–6 in dust, 6–8 in clay")
+  expect tab.has_text(css("dialog"), "4–8 in sand, 5–7 in gravel, 4–6 in dust, 6–8 in clay")
   tab.press("1")
   tab.click("Close")
   expect tab.count(css("dialog")) == 0 and drafted(tab).is_empty()
 }
 
 test "a screen reader is told each report" {
-  tab = open_game("shoal", 7)
+  tab = open_game("dunes", 7)
   send(tab, [4, 2, 3])
   send(tab, [4, 3, 5])
   expect tab.texts(css("#news"))
@@ -125,7 +125,7 @@ test "a screen reader is told each report" {
 }
 
 test "the page fits a phone, and a turn brings the news into view" {
-  tab = open_game("shoal", 7, sent: "[[4,2,3]]")
+  tab = open_game("dunes", 7, sent: "[[4,2,3]]")
   tab.resize(360, 700)
   pick(tab, [4, 3, 5])
   expect not tab.overflows_horizontally(css("html"))
@@ -136,6 +136,6 @@ test "the page fits a phone, and a turn brings the news into view" {
 
 test "no run of clicks and reloads breaks the page" {
   set_time_limit(120s)
-  tab = open_game("shoal", 7, sent: "[[4,2,3],[4,3,5],[1,2,5]]")
+  tab = open_game("dunes", 7, sent: "[[4,2,3],[4,3,5],[1,2,5]]")
   tab.run_random_steps(150)
 }

@@ -7,10 +7,10 @@ test "a friend who opens the link gets the same cards and dice" {
   tab = open_escape(6)
   tab.click("Challenge a friend")
   message = "{tab.copied() else ""}"
-  expect message.starts_with("I freed the rover at Pebble Shoal in 5 sols.")
-  expect message.ends_with("/?site=shoal&seed=7")
+  expect message.starts_with("I freed the rover at Amber Dunes in 5 sols.")
+  expect message.ends_with("/?site=dunes&seed=7")
 
-  friend = open_tab("/?site=shoal&seed=7", browser: "phone")
+  friend = open_tab("/?site=dunes&seed=7", browser: "phone")
   send(friend, [4, 2, 3])
   send(friend, [4, 3, 5])
   expect friend.texts(css(".steps .why"))[0] == "Claimed 6 for the left wheel."
@@ -32,7 +32,7 @@ test "a link doesn't replace a mission that's under way without asking" {
 
 test "opening the link of the game in hand carries on with it" {
   tab = open_escape(2)
-  tab.visit("/?site=shoal&seed=7")
+  tab.visit("/?site=dunes&seed=7")
   expect tab.count(css("dialog")) == 0 and tab.is_visible("Draft sol 3")
 }
 

@@ -6,7 +6,7 @@ import ./rules/game { Game, Seed, Slot }
 import ./rules/sites { Site }
 
 var first_seed = new_seed()
-live career = storage.slot("orders-before-the-roll", Career { game: Game(:shoal, @first_seed) })
+live career = storage.slot("orders-before-the-roll", Career { game: Game(:dunes, @first_seed) })
 
 pub live game = @career.value.game
 pub live records = @career.value.records

@@ -22,11 +22,11 @@ pub fn send(tab: BrowserTab, slots: [Int]) {
   tab.click("Send orders")
 }
 
-// With seed 7 at Pebble Shoal, the first five rolls are 1 3 2 6, 5 1 3 4, 3 6 3 4, 2 6 6 4 and
+// With seed 7 at Amber Dunes, the first five rolls are 1 3 2 6, 5 1 3 4, 3 6 3 4, 2 6 6 4 and
 // 4 3 5 4. These orders were worked through by hand, and free the rover on sol 5.
 const escape: List<List<Int>> = [[4, 2, 3], [4, 3, 5], [1, 2, 5], [2, 0, 5], [3, 5, 6], [0, 1, 2]]
 
 // Opens that game once this many of its orders have been sent.
 pub fn open_escape(sols_sent: Size) -> BrowserTab {
-  open_game("shoal", 7, sent: json.encode(escape[..sols_sent].list()))
+  open_game("dunes", 7, sent: json.encode(escape[..sols_sent].list()))
 }

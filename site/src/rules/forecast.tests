@@ -1,6 +1,6 @@
 import ./dice { Roll, numbered_roll }
 import ./mission { Orders }
-import ./samples { high_left, high_right, in_sand, low_battery }
+import ./samples { high_left, high_right, in_gravel, low_battery }
 
 const left_first: Orders = [high_left, high_right, low_battery]
 
@@ -12,7 +12,7 @@ fn sent_once(start: Rover, orders: Orders) -> Mission {
 
 test "the odds for the highest die are the ones worked out by hand" {
   // At depth 1 a wheel grips from 3 to 5. The highest of four dice is at most n in n⁴ rolls.
-  forecast = outlook(Mission(in_sand(1, 0))).forecast([high_left])
+  forecast = outlook(Mission(in_gravel(1, 0))).forecast([high_left])
   expect forecast.wheel_chance(:left, (_, it) => it == :too_weak).ways == 16 * 1296
   expect forecast.wheel_chance(:left, (_, it) => it == :surges).ways == (256 - 81) * 1296
   expect forecast.wheel_chance(:left, (_, it) => it == :spins).ways == (1296 - 625) * 1296
@@ -23,18 +23,18 @@ test "the odds for the highest die are the ones worked out by hand" {
 
 test "an instruction after a stop acts only when the stop doesn't" {
   // All four dice differ in 6 × 5 × 4 × 3 = 360 rolls.
-  forecast = outlook(Mission(in_sand(3, 3))).forecast([:stop_if(:two_match), high_left])
+  forecast = outlook(Mission(in_gravel(3, 3))).forecast([:stop_if(:two_match), high_left])
   expect forecast.chance_to_act(0).ways == (1296 - 360) * 1296
   expect forecast.chance_to_act(1).ways == 360 * 1296
 }
 
 test "orders in flight spread a wheel over the depths that they could have left it at" {
-  depths = outlook(sent_once(in_sand(1, 5), left_first)).depths(:left)
+  depths = outlook(sent_once(in_gravel(1, 5), left_first)).depths(:left)
   expect depths.map(((depth, chance)) => (Int(depth), chance.ways)) == [(0, 609), (1, 16), (2, 671)]
 }
 
 test "new orders needn't allow for a rover that's already free" {
-  depths = outlook(sent_once(in_sand(1, 0), [high_left, low_battery, low_battery]))
+  depths = outlook(sent_once(in_gravel(1, 0), [high_left, low_battery, low_battery]))
     .if_stuck()
     .depths(:left)
   expect depths == [(1, Chance { ways: 16, out_of: 687 }), (2, Chance { ways: 671, out_of: 687 })]
@@ -42,7 +42,7 @@ test "new orders needn't allow for a rover that's already free" {
 
 test "a draft that can't be run has no odds of its own" {
   forecast =
-    outlook(sent_once(in_sand(5, 5, charge: 1, capacity: 2), left_first)).forecast([high_left])
+    outlook(sent_once(in_gravel(5, 5, charge: 1, capacity: 2), left_first)).forecast([high_left])
   expect forecast.chance_of(:silent).percent() == 100
   expect forecast.chance_to_act(0).percent() == 0 and forecast.charge_range() is none
 }
@@ -86,7 +86,7 @@ fn play_every_roll(mission: Mission, draft: Orders, visit: fn(Mission, Int)) {
 
 test "the forecast agrees with playing out every roll" {
   draft: Orders = [:send(:highest_safe, :deeper), :stop_if(:two_match), :send(:two_lowest, :right)]
-  mission = sent_once(in_sand(1, 2, charge: 5), left_first)
+  mission = sent_once(in_gravel(1, 2, charge: 5), left_first)
   var fates = [0, 0, 0], runs = 0, right_spins = 0, third_acts = 0
   play_every_roll(mission, draft, (heard, ways) => {
     fates[Int(heard.fate())] += ways

@@ -7,12 +7,12 @@ fn drafted(site: Site, seed: Seed, slots: [Slot]) -> Game {
 }
 
 test "a draft keeps the order of its picks, and holds no more than three" {
-  expect drafted(:shoal, 1, [4, 0, 2, 6]).draft == [4, 0, 2]
-  expect drafted(:shoal, 1, [4, 0, 2, 0, 6]).draft == [4, 2, 6]
+  expect drafted(:dunes, 1, [4, 0, 2, 6]).draft == [4, 0, 2]
+  expect drafted(:dunes, 1, [4, 0, 2, 0, 6]).draft == [4, 2, 6]
 }
 
 test "a drafted card can be moved, and one that isn't drafted can't" {
-  var game = drafted(:shoal, 1, [4, 0, 2])
+  var game = drafted(:dunes, 1, [4, 0, 2])
   game.move(2, 0)
   expect game.draft == [2, 4, 0]
   game.move(2, 9)
@@ -21,7 +21,7 @@ test "a drafted card can be moved, and one that isn't drafted can't" {
 }
 
 test "only a full draft can be sent, and it goes in the order drafted" {
-  var game = drafted(:shoal, 1, [4, 0])
+  var game = drafted(:dunes, 1, [4, 0])
   hand = game.hand()
   game.send()
   expect game.mission().in_flight is none
@@ -32,7 +32,7 @@ test "only a full draft can be sent, and it goes in the order drafted" {
 }
 
 test "a hand has seven different cards, with two for each wheel" (seed: Seed) {
-  hand = Game(:shoal, seed).hand()
+  hand = Game(:dunes, seed).hand()
   expect Set.of(hand).size == 7
   expect hand[..2].all(card => card is :send(_, :left))
   expect hand[2..4].all(card => card is :send(_, :right))
@@ -40,12 +40,12 @@ test "a hand has seven different cards, with two for each wheel" (seed: Seed) {
 
 test "the dice in flight make no difference to what Earth sees" {
   // These two seeds are the first that deal the same three cards and then roll differently.
-  first = drafted(:dunes, 0, [0, 2, 6])
+  first = drafted(:shoal, 0, [0, 2, 6])
   var seed: Seed = 1
-  while drafted(:dunes, seed, [0, 2, 6]).drafted_cards() != first.drafted_cards() { seed += 1 }
+  while drafted(:shoal, seed, [0, 2, 6]).drafted_cards() != first.drafted_cards() { seed += 1 }
   expect roll_on(0, 1) != roll_on(seed, 1)
 
-  var one = first, other = drafted(:dunes, seed, [0, 2, 6])
+  var one = first, other = drafted(:shoal, seed, [0, 2, 6])
   one.send()
   other.send()
   expect one.mission() == other.mission()
@@ -71,7 +71,7 @@ test "every game ends before its battery has faded away" (site: Site, seed: Seed
 }
 
 test "a saved game with a repeated card or short orders isn't read" {
-  saved = json.encode(drafted(:shoal, 1, [4, 0, 2]))
+  saved = json.encode(drafted(:dunes, 1, [4, 0, 2]))
   expect json.try_decode<Game>(saved) is not none
   expect json.try_decode<Game>(saved.replace("[4,0,2]", "[4,0,4]")) is none
   expect json.try_decode<Game>(saved.replace(`"sent":[]`, `"sent":[[1,2]]`)) is none

@@ -2,8 +2,8 @@ import ./wheels { Wheel }
 
 // The left wheel grips from 4 to 6, and the right from 6 to 8.
 const bogged = Wheels {
-  left: Wheel { soil: :sand, depth: 2 },
-  right: Wheel { soil: :sand, depth: 4 },
+  left: Wheel { soil: :gravel, depth: 2 },
+  right: Wheel { soil: :gravel, depth: 4 },
 }
 
 const left = Outlet.wheel(:left)

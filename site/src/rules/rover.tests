@@ -1,30 +1,30 @@
-import ./samples { high_left, high_right, in_sand, low_battery }
+import ./samples { high_left, high_right, in_gravel, low_battery }
 
 test "each wheel answers its own dice, and the battery pays for each die" {
-  report = work_sol(in_sand(2, 4), [:send(:two_lowest, :right), high_left], [3, 4, 6, 5])
+  report = work_sol(in_gravel(2, 4), [:send(:two_lowest, :right), high_left], [3, 4, 6, 5])
   expect (report.power(:left), report.traction(:left)) == (6, :grips)
   expect (report.power(:right), report.traction(:right)) == (7, :surges)
-  expect report.after == in_sand(1, 2, charge: 15, capacity: 18)
+  expect report.after == in_gravel(1, 2, charge: 15, capacity: 18)
 }
 
 test "too much power digs in, and too little only spends charge" {
-  report = work_sol(in_sand(1, 4), [high_left, high_right], [6, 5, 1, 1])
-  expect report.after == in_sand(2, 4, charge: 16, capacity: 18)
+  report = work_sol(in_gravel(1, 4), [high_left, high_right], [6, 5, 1, 1])
+  expect report.after == in_gravel(2, 4, charge: 16, capacity: 18)
 }
 
 test "a die sent to the battery adds its pips, up to what the battery can still hold" {
-  expect work_sol(in_sand(2, 2, charge: 10), [low_battery], [5, 5, 6, 6]).after.charge == 13
-  expect work_sol(in_sand(2, 2, charge: 19), [low_battery], [5, 5, 6, 6]).after.charge == 18
+  expect work_sol(in_gravel(2, 2, charge: 10), [low_battery], [5, 5, 6, 6]).after.charge == 13
+  expect work_sol(in_gravel(2, 2, charge: 19), [low_battery], [5, 5, 6, 6]).after.charge == 18
 }
 
 test "a stop earns a rest only if it's triggered" {
-  tired = in_sand(2, 2, charge: 10)
+  tired = in_gravel(2, 2, charge: 10)
   expect work_sol(tired, [:stop_if(:two_match)], [1, 1, 2, 3]).after.charge == 11
   expect work_sol(tired, [:stop_if(:two_match)], [1, 4, 2, 3]).after.charge == 8
 }
 
 test "the last unit of charge is enough to escape on" {
-  dying = in_sand(1, 0, charge: 1)
+  dying = in_gravel(1, 0, charge: 1)
   expect work_sol(dying, [high_left], [4, 1, 1, 1]).after.fate() == :free
   expect work_sol(dying, [high_left], [2, 1, 1, 1]).after.fate() == :silent
 }

@@ -7,10 +7,10 @@ pub const high_left = Card.send(:highest, :left)
 pub const high_right = Card.send(:highest, :right)
 pub const low_battery = Card.send(:lowest, :battery)
 
-pub fn in_sand(left: Depth, right: Depth, charge: Charge = 20, capacity: Charge = 20) -> Rover {
+pub fn in_gravel(left: Depth, right: Depth, charge: Charge = 20, capacity: Charge = 20) -> Rover {
   wheels = Wheels {
-    left: Wheel { soil: :sand, depth: left },
-    right: Wheel { soil: :sand, depth: right },
+    left: Wheel { soil: :gravel, depth: left },
+    right: Wheel { soil: :gravel, depth: right },
   }
 
   Rover { wheels, charge, capacity }

@@ -5,10 +5,10 @@ import ./wheels { Soil, Wheel, Wheels }
 
 pub table Site | title: Str | left: Soil | left_depth: u8 | right: Soil | right_depth: u8
     | battery: u8 {
-  shoal   | "Pebble Shoal" | :gravel | 5 | :gravel | 4 | 22
-  dunes   | "Amber Dunes"  | :sand   | 3 | :sand   | 5 | 24
-  crater  | "Flour Crater" | :dust   | 5 | :gravel | 6 | 24
-  lakebed | "Old Lakebed"  | :sand   | 4 | :clay   | 5 | 24
+  dunes   | "Amber Dunes"  | :sand   | 5 | :sand   | 4 | 22
+  shoal   | "Pebble Shoal" | :gravel | 3 | :gravel | 5 | 24
+  crater  | "Flour Crater" | :dust   | 5 | :sand   | 6 | 24
+  lakebed | "Old Lakebed"  | :gravel | 4 | :clay   | 5 | 24
   pass    | "Winter Pass"  | :clay   | 4 | :dust   | 5 | 20
 }
 

@@ -9,8 +9,8 @@ pub type Side = left | right
 // `drag` is how much the ideal power exceeds the wheel's depth, and `slack` is how far from the
 // ideal the power may be while the wheel still grips.
 pub table Soil | drag: u8 | slack: u8 {
-  gravel       | 3        | 2
-  sand         | 3        | 1
+  sand         | 3        | 2
+  gravel       | 3        | 1
   dust         | 2        | 1
   clay         | 4        | 1
 }

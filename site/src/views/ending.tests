@@ -34,7 +34,7 @@ test "a whole game can be won, and the debrief charts it" {
 const doomed = "[[0,1,2],[0,1,2],[0,1,2],[0,1,2],[0,1,2]]"
 
 test "once no orders can matter, the last report is simply waited for" {
-  tab = open_game("shoal", 7, sent: doomed)
+  tab = open_game("dunes", 7, sent: doomed)
   expect tab.is_visible("It's out of your hands") and tab.count(css(".playing-card")) == 0
   expect tab.has_text(css(".ending p"), "freed the rover is 0%.")
   tab.click("Listen for the report")

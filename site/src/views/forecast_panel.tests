@@ -10,7 +10,7 @@ fn bar(tab: BrowserTab, power: Int, effect: Str) -> Text? {
 }
 
 // Of the 1,296 rolls, the highest odd die is a 5 in 671, a 3 in 369 and a 1 in 175, and 81 have
-// none. The right wheel starts at depth 4 in gravel, where it grips from 5 to 9.
+// none. The right wheel starts at depth 4 in sand, where it grips from 5 to 9.
 test "the forecast follows the draft, card by card" {
   tab = open_escape(0)
   expect effects(tab, "right") == ["100% stays put", "0% climbs", "0% digs in"]

@@ -1,9 +1,9 @@
 import ../rules/dice { Roll }
 import ../rules/rover { Rover, work_sol }
-import ../rules/samples { high_left, in_sand, low_battery }
+import ../rules/samples { high_left, in_gravel, low_battery }
 
 fn last_step(cards: [Card], roll: Roll) -> Text {
-  explain_step(work_sol(in_sand(1, 3), cards, roll), cards.size - 1)
+  explain_step(work_sol(in_gravel(1, 3), cards, roll), cards.size - 1)
 }
 
 test "each reason for a skip names the dice that the instruction saw" {
@@ -52,23 +52,24 @@ fn left_wheel(start: Rover, cards: [Card], roll: Roll) -> Text {
 }
 
 test "a wheel's result is set against the band that it had that morning" {
-  expect left_wheel(in_sand(3, 1), [], [1, 1, 1, 1]) == "Stayed at 3. No power, and it needed 5–7."
-  expect left_wheel(in_sand(3, 1), [high_left], [4, 1, 1, 1])
+  expect left_wheel(in_gravel(3, 1), [], [1, 1, 1, 1])
+    == "Stayed at 3. No power, and it needed 5–7."
+  expect left_wheel(in_gravel(3, 1), [high_left], [4, 1, 1, 1])
     == "Stayed at 3. Power 4 was too little for 5–7."
-  expect left_wheel(in_sand(3, 1), [high_left], [6, 1, 1, 1])
+  expect left_wheel(in_gravel(3, 1), [high_left], [6, 1, 1, 1])
     == "Climbed, 3 → 1. Power 6 was ideal for 5–7."
-  expect left_wheel(in_sand(1, 1), [high_left], [5, 1, 1, 1])
+  expect left_wheel(in_gravel(1, 1), [high_left], [5, 1, 1, 1])
     == "Climbed clear. Power 5 was within 3–5."
-  expect left_wheel(in_sand(0, 1), [high_left], [4, 1, 1, 1])
+  expect left_wheel(in_gravel(0, 1), [high_left], [4, 1, 1, 1])
     == "Stayed clear. Power 4, and it could take 4."
-  expect left_wheel(in_sand(0, 1), [high_left], [5, 1, 1, 1])
+  expect left_wheel(in_gravel(0, 1), [high_left], [5, 1, 1, 1])
     == "Dug in, 0 → 1. Power 5 was over the limit of 4."
-  expect left_wheel(in_sand(8, 1), [high_left, high_left, high_left], [5, 5, 5, 1])
+  expect left_wheel(in_gravel(8, 1), [high_left, high_left, high_left], [5, 5, 5, 1])
     == "Spun on bedrock. Power 15 was over the limit of 12."
 }
 
 test "charge that doesn't fit is accounted for" {
-  expect battery_detail(work_sol(in_sand(1, 1), [low_battery], [5, 5, 6, 6]))
+  expect battery_detail(work_sol(in_gravel(1, 1), [low_battery], [5, 5, 6, 6]))
     == "Spent 2 and gained 5. It had no room for 5."
 }
 

@@ -6,8 +6,8 @@ import ../rules/sites { Site }
 import ../rules/wheels { Side }
 
 table blurb(site: Site) -> Str {
-  :shoal   => "Gravel forgives a rough guess. Start here."
-  :dunes   => "Sand grips only in a narrow band."
+  :dunes   => "Firm sand forgives a rough guess. Start here."
+  :shoal   => "Gravel grips only in a narrow band."
   :crater  => "A long way down, and dust spins at a touch."
   :lakebed => "Clay takes more than one die to shift."
   :pass    => "One heavy wheel, one light, and little time."

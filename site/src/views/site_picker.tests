@@ -10,10 +10,10 @@ test "choosing a site starts a mission there" {
   tab.click("New mission")
   expect not tab.is_visible(caution)
   expect tab.texts(css("#about-lakebed small"))
-    == ["4 deep in sand, 5 deep in clay, at most 12 sols"]
+    == ["4 deep in gravel, 5 deep in clay, at most 12 sols"]
   tab.click("Old Lakebed")
   expect tab.count(css("dialog")) == 0
-  expect tab.texts(css(".marker text")) == ["left, sand", "Depth 4", "right, clay", "Depth 5"]
+  expect tab.texts(css(".marker text")) == ["left, gravel", "Depth 4", "right, clay", "Depth 5"]
 }
 
 test "a mission that's under way is warned of, and outlasts a change of mind" {
@@ -27,7 +27,7 @@ test "a mission that's under way is warned of, and outlasts a change of mind" {
 test "an escape sets a record for its site, and leads on to the next" {
   tab = open_escape(5)
   send(tab, [0, 1, 2])
-  tab.click("On to Amber Dunes")
+  tab.click("On to Pebble Shoal")
   expect tab.is_visible("24 of 24")
   tab.reload()
   tab.click("New mission")
