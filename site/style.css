@@ -36,6 +36,7 @@
   --card: light-dark(#fff, #1e1b2a);
   --popover: light-dark(#fff, #1e1b2a);
   --accent: light-dark(#f4f4f4, #2a2639);
+  --secondary: light-dark(#f4f4f4, #2f2a41);
   --border: light-dark(#ddd, #37324a);
 }
 

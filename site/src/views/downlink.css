@@ -5,6 +5,10 @@
 .no-reports :global(svg) { width: 44px; height: 44px; color: var(--amber); stroke-width: 1.3 }
 .no-reports p { max-width: 17rem; margin: 0; color: var(--dim); font-size: 0.88rem }
 
+.briefing { display: grid; gap: 14px; margin: 14px 0 0; padding: 0; list-style: none; text-align: left }
+.briefing li { display: block; padding-left: 12px; border-left: 2px solid var(--amber); color: var(--dim); font-size: 0.88rem }
+.briefing b { display: block; color: var(--text) }
+
 .sols { display: flex; gap: 2px; border: 0; box-shadow: none }
 .sols :global([role="tab"]) { flex: 0 1 30px; min-width: 22px; min-height: 28px; margin: 0; padding: 0; border: 0; border-radius: 7px; box-shadow: none; font: 600 0.82rem var(--font-mono) }
 .sols :global([aria-selected="true"]) { background: var(--amber); color: var(--ink) }
@@ -18,6 +22,13 @@ li { display: flex; align-items: center; gap: 9px; margin: 0; font-size: 0.85rem
 @media (701px <= width <= 1140px) {
   .downlink { display: grid; grid-template-columns: repeat(auto-fit, minmax(0, 1fr)); align-items: start }
   .downlink:has(.in-flight) { grid-template-columns: 2fr 1fr }
+  .briefing { grid-auto-flow: column; grid-auto-columns: 1fr }
+}
+
+@media (max-width: 1140px) {
+  .no-reports { padding-top: 0 }
+  .no-reports :global(svg) { display: none }
+  .briefing { gap: 8px; margin-top: 4px }
 }
 
 @keyframes launch { from { opacity: 0; transform: translateX(-30px) } }

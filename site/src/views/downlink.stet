@@ -26,17 +26,29 @@ pub view Downlink(mission: Mission) {
   </aside>
 }
 
+// Until there's a report to show, its panel explains the game.
 view NoReports(has_sent: Bool) {
   <div class="no-reports">
     <Icon name={icons.satellite_dish}/>
     <strong>"Nothing heard yet"</strong>
-    <p>
-      if has_sent {
-        "The rover has rolled for sol 1. You'll see the dice once you've sent sol 2."
-      } else {
-        "A sol is a day on this planet. Signals are so slow that each sol's report arrives after you've sent the next sol's orders."
-      }
-    </p>
+    if has_sent {
+      <p>"The rover has rolled for sol 1. You'll see the dice once you've sent sol 2."</p>
+    } else {
+      <p>"Your rover is bogged down, far from Earth, and its battery is fading."</p>
+      <ul class="briefing">
+        <li>
+          <b>"Orders go first."</b>
+          " Each sol, or day, you send three cards. Only then does the rover roll its four dice."
+        </li>
+        <li>
+          <b>"Power has to be just right."</b>
+          " Too little wastes the sol, and too much digs a wheel deeper."
+        </li>
+        <li>
+          <b>"News comes late."</b> " You hear how a sol went only after you've sent the next one."
+        </li>
+      </ul>
+    }
   </div>
 }
 

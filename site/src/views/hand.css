@@ -29,6 +29,8 @@ header p { margin: 0; color: var(--dim); font-size: 0.88rem }
 .playing-card[aria-disabled="true"] { translate: none; opacity: 0.5; cursor: not-allowed }
 
 .band { display: flex; align-items: center; justify-content: space-between; height: 30px; padding: 0 9px; background: var(--tone) }
+.bonus { display: flex; align-items: center; margin: 0 auto 0 5px; font-size: 0.75rem; font-weight: 700 }
+.bonus :global(svg) { width: 12px; height: 12px }
 .band .ordinal { background: var(--ink); color: var(--paper) }
 
 .example { --die-size: 21px; display: flex; align-items: center; justify-content: center; gap: 3px; height: 25px; margin: 9px 4px 6px }
@@ -43,7 +45,7 @@ strong { padding: 0 3px; font-size: 0.84rem }
 @media (max-width: 700px) {
   .cards { gap: 10px 6px; grid-template-columns: repeat(4, minmax(0, 1fr)) }
   .example { --die-size: 16px; gap: 2px; margin-block: 5px 2px }
-  .band { height: 26px }
+  .band { height: 26px; padding: 0 6px }
   strong { font-size: 0.78rem }
   .target { font-size: 0.72rem }
 }

@@ -5,6 +5,7 @@ import ../rules/cards { Card }
 import ../rules/dice { Roll, all_dice }
 import ../rules/game { Slot }
 import ../rules/mission { orders_size }
+import ../rules/rover { rest_bonus }
 import ./card_text
 import ./die { Die }
 
@@ -54,6 +55,9 @@ view HandCard(card: Card, position: Int?, is_shut_out: Bool, ...button) {
     (first, second) = card_text.lines(card)
     <span class="band">
       <Icon name={emblem(card)}/>
+      if card is :stop_if(_) {
+        <span class="bonus">"+{rest_bonus}" <Icon name={icons.zap}/></span>
+      }
       if position is some(at) { <span class="ordinal">"{at + 1}"</span> }
     </span>
     <Example card={card}/>

@@ -16,11 +16,12 @@ pub view Help(on.close) {
       </button>
     </header>
     <p>
-      "Get both wheels clear of the ground before the battery runs out, in as few sols as you can. A sol is a day."
+      "Get both wheels clear of the ground before the battery runs out, in as few sols as you can."
     </p>
     <Rule icon={icons.dices} title="Give orders before the roll">
-      "Each sol the rover rolls four dice, and runs your three cards in the order that you sent them. "
-      "A card chooses among the dice that earlier cards left, and is skipped if none of them fits."
+      "Each sol, or day, the rover rolls four dice, and runs your three cards in the order that you sent them. "
+      "A card chooses among the dice that earlier cards left, and is skipped if none of them fits. "
+      "A safe die is one that won't make its wheel dig in. If the wheels are level, the left counts as the deeper."
     </Rule>
     <Rule icon={icons.loader_pinwheel} title="Give each wheel just enough">
       "A wheel's power is the sum of its dice. Inside its band it climbs 1 notch, or 2 in the exact middle. "

@@ -1,6 +1,6 @@
 // The planet: its sky, its hills and the ground that the rover is stuck in. The picture is far
 // wider than the rover, and a narrow screen crops it to the middle.
-import ../rules/wheels { Side, Soil }
+import ../rules/wheels { Soil }
 
 pub const surface_y = 205
 
@@ -25,7 +25,7 @@ pub view Sky(daylight: F64) {
     x="-700"
     width="1400"
     height={surface_y}
-    style.opacity={0.85 - 0.85 * daylight}
+    style.opacity={0.6 - 0.6 * daylight}
   />
   <g class="stars" style.opacity={1.0 - 0.75 * daylight}>
     for i, (x, y, size) in stars key i { <circle cx={x} cy={y} r={0.6 + 0.3 * F64(size)}/> }
@@ -43,12 +43,19 @@ pub view Sky(daylight: F64) {
 
 // The ground is drawn twice, once behind the wheels and once, half clear, in front of them.
 pub view Ground(left: Soil, right: Soil) {
-  for (side, soil) in [(Side.left, left), (Side.right, right)] key side {
-    x = if side == :left { -700 } else { 0 }
-    <rect class="soil-{soil.name}" x={x} y={surface_y} width="700.5" height="120"/>
-    <rect class="grain-{soil.name}" x={x} y={surface_y} width="700" height="120"/>
-  }
+  <Stratum soil={left} outline="M-700 {surface_y}H60v120H-700z"/>
+  <Stratum soil={right} outline="M700 {surface_y}H24c-70 18 20 34-22 56s-6 40-40 64H700z"/>
   <rect x="-700" y={surface_y} width="1400" height="120" fill="url(#shade)"/>
+}
+
+// Dims everything that's been drawn so far, as the light goes.
+pub view Dusk(daylight: F64) {
+  <rect class="night" x="-700" width="1400" height="330" style.opacity={0.5 - 0.5 * daylight}/>
+}
+
+view Stratum(soil: Soil, outline: Str) {
+  <path class="soil-{soil.name}" d={outline}/>
+  <path class="grain-{soil.name}" d={outline}/>
 }
 
 pub view Bedrock(y: Int) {

@@ -1,4 +1,4 @@
-.wheel { display: grid; align-content: start; gap: 5px; min-width: 0 }
+.wheel { container-type: inline-size; display: grid; align-content: start; gap: 5px; min-width: 0 }
 h3 { margin: 0; color: var(--tone); font-size: 0.9rem }
 h3::first-letter { text-transform: uppercase }
 
@@ -6,6 +6,8 @@ h3::first-letter { text-transform: uppercase }
 .effects li { margin: 0 }
 .effects b { color: var(--effect); font-size: 1rem; font-variant-numeric: tabular-nums }
 .effects .impossible b { color: var(--dim); font-weight: 400 }
+
+@container (width < 285px) { .effects b { display: block; line-height: 1.1 } }
 
 .effect-stays { --effect: #b3adc7 }
 .effect-climbs { --effect: var(--good) }

@@ -1,5 +1,5 @@
 .scene { position: relative; margin: 0; overflow: hidden; border-radius: 14px }
-.scene > svg { display: block; width: 100%; height: clamp(230px, 32vh, 330px) }
+.scene > svg { display: block; width: 100%; height: clamp(230px, 100vh - 530px, 380px) }
 
 figcaption, .battery {
   position: absolute;
@@ -45,6 +45,8 @@ figcaption small { max-width: 10.5rem; color: #d6d0e3; font-size: 0.76rem }
 @keyframes drive-off { to { transform: translateX(850px) } }
 @keyframes lap { from { transform: translateX(-850px) } to { transform: translateX(850px) } }
 @keyframes pulse { to { stroke-dashoffset: -12 } }
+
+@media (max-width: 1140px) { .scene > svg { height: 260px } }
 
 @media (max-width: 640px) {
   .scene > svg { height: auto; aspect-ratio: 560 / 310; margin-top: 52px }

@@ -33,6 +33,7 @@ pub view Scene(site: Site, mission: Mission, outlook: Outlook) {
       <Signal is_busy={@is_out_of_date}/>
       <StuckRover mission={mission}/>
       <g opacity="0.42"><landscape.Ground left={site.left} right={site.right}/></g>
+      <landscape.Dusk daylight={@daylight}/>
       for side in Side.all {
         if @is_out_of_date { <Ghosts side={side} outlook={outlook}/> }
         <Ruler side={side} wheel={@rover.wheels.on(side)}/>
