@@ -1,5 +1,5 @@
 import test_tabs { BrowserTab, css, open_tab, wait }
-import ./playing { open_game, pick, send }
+import ./playing { open_escape, open_game, pick, send }
 
 with test_tabs
 
@@ -61,6 +61,13 @@ test "the picture changes a turn after the orders go" {
   expect (tab.count(css(".cell.charged")), tab.count(css(".cell.faded"))) == (16, 2)
 }
 
+test "the rover is drawn at the depths that were reported" {
+  // At depths 1 and 3 the axle is 20 below its height when clear, and falls 20 over its 190.
+  tab = open_escape(4)
+  expect tab.attribute(css(".chassis"), "style") == "transform: translateY(185px) rotate(6deg);"
+  expect tab.attribute(css(".ruler.tone-right .marker"), "style") == "transform: translateY(30px);"
+}
+
 test "a double click sends one set of orders" {
   tab = open_game("dunes", 7)
   pick(tab, [4, 2, 3])
@@ -85,8 +92,18 @@ test "two tabs take turns at the same game" {
   expect one.is_visible("Draft sol 2") and drafted(one).is_empty()
 }
 
+test "the same draft sent from two tabs goes once" {
+  one = open_game("dunes", 7)
+  pick(one, [4, 2, 3])
+  other = open_tab("/")
+  one.press("s")
+  other.press("s")
+  expect one.is_visible("Draft sol 2") and other.is_visible("Draft sol 2")
+}
+
 test "a save that can't be read gives a new game" {
   tab = open_game("dunes", 7, sent: "[[1,1,9]]")
+  expect tab.is_visible("Draft sol 1")
   send(tab, [0, 1, 2])
   expect tab.is_visible("Draft sol 2")
 }

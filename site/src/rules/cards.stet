@@ -18,13 +18,21 @@ pub fn Pick.choose(self, roll: Roll, free: [Die], room: Int) -> List<Die> {
     :highest_even => is_best(result, roll, free, face => face % 2 == 0)
     :highest_safe => is_best(result, roll, free, face => face <= room)
     :lowest => result.size == min(free.size, 1) and are_lowest(result, roll, free)
-    :two_lowest => (result.size == 2 or result.is_empty()) and are_lowest(result, roll, free)
+    :two_lowest => if result.is_empty() {
+      every a in free {
+        every b in free { a == b }
+      }
+    } else {
+      result.size == 2 and are_lowest(result, roll, free)
+    }
     :pair => if result.is_empty() {
       every a in free {
         every b in free { a == b or roll[a] != roll[b] }
       }
     } else {
-      result.size == 2 and roll[result[0]] == roll[result[1]]
+      result.size == 2 and roll[result[0]] == roll[result[1]] and every a in free {
+        every b in free { a == b or roll[a] != roll[b] or roll[a] <= roll[result[0]] }
+      }
     }
   }
 

@@ -66,6 +66,12 @@ test "shuffling the dice changes nothing but which is which" (
   expect one.steps.map(step => step is :skipped(_)) == other.steps.map(step => step is :skipped(_))
 }
 
+test "no case is lost or counted twice" (start: Rover, sent: Orders, draft: Orders) {
+  forecast = outlook(sent_once(start, sent)).forecast(draft)
+  expect Fate.all.sum(fate => forecast.chance_of(fate).ways) == 1296 * 1296
+  expect Side.all.all(side => forecast.wheel_chance(side, (_, _) => true).ways == forecast.runs)
+}
+
 // This plays the mission on with every roll in turn, and takes none of the forecast's shortcuts.
 fn play_every_roll(mission: Mission, draft: Orders, visit: fn(Mission, Int)) {
   var by_state = Map<Rover, (Mission, Int)>()

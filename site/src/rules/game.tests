@@ -39,7 +39,7 @@ test "a hand has seven different cards, with two for each wheel" (seed: Seed) {
 }
 
 test "the dice in flight make no difference to what Earth sees" {
-  // These two seeds are the first that deal the same three cards and then roll differently.
+  // Look for another seed that deals the same three cards, and check that it rolls differently.
   first = drafted(:shoal, 0, [0, 2, 6])
   var seed: Seed = 1
   while drafted(:shoal, seed, [0, 2, 6]).drafted_cards() != first.drafted_cards() { seed += 1 }

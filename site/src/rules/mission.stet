@@ -56,6 +56,11 @@ pub fn Mission.send(edit self, orders: Orders, earlier_roll: Roll) {
 
 // Hears how the orders in flight went, without sending any more.
 pub fn Mission.listen(edit self, roll: Roll) {
+  claim if old @fate() != :stuck or old @in_flight is none { identical(self, old self) }
+  claim if old @fate() == :stuck and old @in_flight is some(orders) {
+    @in_flight is none and @reports == old @reports + [work_sol(old @last_heard(), orders, roll)]
+  }
+
   if @fate() != :stuck { return }
   orders = @in_flight.take() else return
   @reports.push(work_sol(@last_heard(), orders, roll))

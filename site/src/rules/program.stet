@@ -57,6 +57,24 @@ pub fn power_to(outlet: Outlet, steps: [Step], roll: Roll) -> Int {
 }
 
 fn carry_out(card: Card, earlier: [Step], roll: Roll, wheels: Wheels) -> Step {
+  // Dice go only where the card says, and a stop card never takes any.
+  claim if result is :claimed(_, outlet) {
+    match card {
+      :send(_, :left) => outlet == :wheel(:left)
+      :send(_, :right) => outlet == :wheel(:right)
+      :send(_, :deeper) => outlet == :wheel(wheels.deeper_side())
+      :send(_, :battery) => outlet == :battery
+      :stop_if(_) => false
+    }
+  }
+
+  // A report that blames a lack of dice is telling the truth.
+  claim if result == :skipped(:no_dice_left) {
+    every die: Die {
+      any step in earlier { step.has_claimed(die) }
+    }
+  }
+
   if earlier.has(:stopped) { return :skipped(:after_stop) }
   match card {
     :send(pick, target) => claim_dice(pick, outlet_for(target, wheels), earlier, roll, wheels)
