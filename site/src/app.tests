@@ -58,6 +58,7 @@ test "the picture changes a turn after the orders go" {
   send(tab, [4, 3, 5])
   expect tab.texts(css(".marker .depth")) == ["Depth 4", "Depth 3"]
   expect tab.is_visible("As of sol 1") and tab.is_visible("16 of 20")
+  expect tab.is_visible("You've heard up to sol 1. Sol 2's report arrives after you send these.")
   expect (tab.count(css(".cell.charged")), tab.count(css(".cell.faded"))) == (16, 2)
 }
 

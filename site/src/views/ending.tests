@@ -21,6 +21,7 @@ test "a whole game can be won, and the debrief charts it" {
   expect line(tab, "left") == "left: 5, 4, 3, 1, 0, 0"
   expect line(tab, "right") == "right: 4, 3, 2, 3, 1, 0"
   expect line(tab, "battery") == "battery: 22, 16, 15, 9, 10, 11"
+  expect line(tab, "capacity") == "capacity: 22, 20, 18, 16, 14, 12"
   expect tab.attribute(css(".line.tone-left polyline"), "points")
     == "38,122 92,100 146,78 200,34 254,12 308,12"
   expect tab.attribute(css(".line.tone-battery polyline"), "points")
@@ -39,6 +40,7 @@ test "once no orders can matter, the last report is simply waited for" {
   expect tab.has_text(css(".ending p"), "freed the rover is 0%.")
   tab.click("Listen for the report")
   expect tab.texts(css(".ending h2")) == ["The rover fell silent on sol 5"]
+  expect tab.is_visible("Its battery ran out with 7 notches still to climb.")
   tab.reload()
   expect tab.texts(css(".ending h2")) == ["The rover fell silent on sol 5"]
 }
@@ -48,4 +50,14 @@ test "a double click on the last Send doesn't skip the debrief" {
   pick(tab, [0, 1, 2])
   tab.double_click("Send orders")
   expect tab.is_visible("Free on sol 5!")
+}
+
+test "an escape that's heard by listening counts like any other" {
+  sent = "[[2,3,6],[4,6,5],[0,4,3],[5,6,3],[3,0,5],[0,4,3],[5,3,4],[3,2,5],[2,3,0],[3,2,0]]"
+  tab = open_game("dunes", 13, sent: sent)
+  expect tab.has_text(css(".ending p"), "freed the rover is 25%.")
+  tab.click("Listen for the report")
+  expect tab.is_visible("Free on sol 10!")
+  tab.click("New mission")
+  expect tab.texts(css(".record")) == ["Best: 10 sols"]
 }

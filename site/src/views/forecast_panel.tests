@@ -1,5 +1,5 @@
 import test_tabs { BrowserTab, css }
-import ../playing { open_escape, pick, send }
+import ../playing { open_escape, open_game, pick, send }
 
 with test_tabs
 
@@ -32,6 +32,8 @@ test "a band is drawn under the columns at which its wheel grips" {
   column_5 = tab.attribute(css("#odds-right .column:nth-of-type(6) .track"), "x")
   expect tab.attribute(css("#odds-right .grip"), "x") == column_5
   expect tab.attribute(css("#odds-right .grip"), "width") == "74"
+  middle_of_7 = tab.attribute(css("#odds-right .column:nth-of-type(8) .power"), "x") else "?"
+  expect tab.attribute(css("#odds-right .ideal"), "d")?.starts_with("M{middle_of_7} ") == true
   expect tab.attribute(css("#odds-left svg"), "aria-label") == "At depth 5 (100%) it needs 6–10."
 }
 
@@ -42,6 +44,7 @@ test "the forecast allows for orders in flight, without knowing how they went" {
   expect tab.texts(css("#odds-right .band text")) == ["Depth 3", "52%", "Depth 4", "48%"]
   expect tab.texts(css("#odds-left .band text")) == ["Depth 5"]
   expect tab.count(css(".ghost-wheel.tone-right")) == 2
+  expect tab.count(css(`.ghost-wheel.tone-right:is([cy="195"], [cy="205"])`)) == 2
 }
 
 test "the chances of each ending count both the sol in flight and the draft" {
@@ -57,4 +60,34 @@ test "the forecast says when the rover may be free already" {
     == ["Sol 5 may already have freed the rover (80%). The charts suppose that it hasn't."]
   expect tab.texts(css("#odds-right .band text")) == ["Depth 1"]
   expect tab.texts(css(".totals dd"))[..2] == ["80%", "0%"]
+}
+
+test "the forecast says when the battery may be dead already" {
+  // There's 6 charge left. The orders in flight spend it all if there's a pair, as 936 rolls have.
+  tab = open_game("dunes", 34, sent: "[[1,0,4],[6,4,3],[2,4,1],[1,3,2]]")
+  expect tab.has_text(css(".footnote"), "Sol 4 may already have drained the battery (72%).")
+}
+
+test "a power that has two possible effects is drawn as a stack" {
+  // The two lowest dice most often add up to 4, which grips at depth 3 but not at depth 4.
+  tab = open_escape(0)
+  send(tab, [2, 5, 6])
+  pick(tab, [3])
+  expect effects(tab, "right") == ["42% stays put", "55% climbs", "3% digs in"]
+  expect (bar(tab, 4, "stays"), bar(tab, 4, "climbs")) == ("25.1", "26.9")
+  expect tab.attribute(css("#odds-right .column:nth-of-type(5) .effect-stays"), "y") == "28.9"
+  expect tab.attribute(css("#odds-right .column:nth-of-type(5) .effect-climbs"), "y") == "2"
+}
+
+test "the last column holds every power from 14 up" {
+  // These cards give 14 in 16 rolls and 15 in 5. The tallest column, at 7, has 164.
+  tab = open_escape(0)
+  pick(tab, [0, 1])
+  expect tab.attribute(css("#odds-left .column:nth-of-type(15) .effect-sinks"), "height") == "6.7"
+}
+
+test "each wheel's band is for its own soil" {
+  tab = open_game("pass", 7)
+  expect tab.attribute(css("#odds-left svg"), "aria-label") == "At depth 4 (100%) it needs 7–9."
+  expect tab.attribute(css("#odds-right svg"), "aria-label") == "At depth 5 (100%) it needs 6–8."
 }
