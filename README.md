@@ -52,10 +52,11 @@ For every roll, every list of cards and every state of the rover:
 - No die is claimed twice. A card's dice go where the card says, and a stop card takes none.
 - An instruction is skipped for a stop exactly when an earlier one stopped, and for lack of dice
   only when all four are claimed.
-- Given the dice that remain, each kind of card picks the ones that it names, and picks nothing only
-  if none fit. The room that a "safe" die has to fit in is only tested.
-- A wheel climbs, stays or sinks as above, by the dice that its report shows it was sent. The bands'
-  own numbers are only tested.
+- From the dice that it's offered, each kind of card picks the ones that it names, and picks nothing
+  only if none fit. That it's offered all that remain, and the limit for a "safe" die, are only
+  tested.
+- A wheel climbs, stays or sinks as above, by the power that its report gives it. Adding up that
+  power from the dice, and the bands' own numbers, are only tested.
 - Sending orders brings in just one report, for the orders before them, and the first orders bring
   none. Each sol begins where the last one ended, and none is run after the mission's end.
 - The battery's capacity falls by 2 every sol until it's gone.
