@@ -40,7 +40,7 @@ figcaption small { max-width: 10.5rem; color: #d6d0e3; font-size: 0.76rem }
 .signal circle { fill: #a9e2ff; filter: drop-shadow(0 0 6px #a9e2ff) }
 .signal text { fill: #fff; font-size: 12px; text-anchor: middle }
 .signal path { fill: none; stroke: #fff; stroke-width: 2.5; stroke-linecap: round; stroke-dasharray: 0 12; opacity: 0.25 }
-.signal.busy path { opacity: 0.9; animation: pulse 0.8s linear infinite }
+.signal.busy path { opacity: 0.9; animation: pulse 0.4s linear 10 }
 
 @keyframes drive-off { to { transform: translateX(850px) } }
 @keyframes lap { from { transform: translateX(-850px) } to { transform: translateX(850px) } }

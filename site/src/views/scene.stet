@@ -15,8 +15,9 @@ pub view Scene(site: Site, mission: Mission, outlook: Outlook) {
   live rover = mission.last_heard()
   live is_out_of_date = mission.in_flight is not none and mission.fate() == :stuck
   live daylight = match mission.fate() {
+    :free => 1.0
     :silent => 0.0
-    else => F64(@rover.capacity) / F64(site.battery)
+    :stuck => F64(@rover.capacity) / F64(site.battery)
   }
 
   <figure class="scene site-{site.name} fate-{mission.fate().name}">
@@ -30,7 +31,7 @@ pub view Scene(site: Site, mission: Mission, outlook: Outlook) {
       <landscape.Sky daylight={@daylight}/>
       <landscape.Ground left={site.left} right={site.right}/>
       <landscape.Bedrock y={surface_y + bedrock * notch}/>
-      <Signal is_busy={@is_out_of_date}/>
+      <Signal is_busy={@is_out_of_date} key={mission.next_sol()}/>
       <StuckRover mission={mission}/>
       <g opacity="0.42"><landscape.Ground left={site.left} right={site.right}/></g>
       <landscape.Dusk daylight={@daylight}/>
