@@ -12,29 +12,7 @@ pub type Card = send(Pick, Target) | stop_if(Condition)
 pub fn Pick.choose(self, roll: Roll, free: [Die], room: Int) -> List<Die> {
   claim every die in result { free.has(die) }
   claim result.size <= 2 and (result.size < 2 or result[0] != result[1])
-  claim match self {
-    :highest => is_best(result, roll, free, _ => true)
-    :highest_odd => is_best(result, roll, free, face => face % 2 == 1)
-    :highest_even => is_best(result, roll, free, face => face % 2 == 0)
-    :highest_safe => is_best(result, roll, free, face => face <= room)
-    :lowest => result.size == min(free.size, 1) and are_lowest(result, roll, free)
-    :two_lowest => if result.is_empty() {
-      every a in free {
-        every b in free { a == b }
-      }
-    } else {
-      result.size == 2 and are_lowest(result, roll, free)
-    }
-    :pair => if result.is_empty() {
-      every a in free {
-        every b in free { a == b or roll[a] != roll[b] }
-      }
-    } else {
-      result.size == 2 and roll[result[0]] == roll[result[1]] and every a in free {
-        every b in free { a == b or roll[a] != roll[b] or roll[a] <= roll[result[0]] }
-      }
-    }
-  }
+  claim @names(result, roll, free, room)
 
   match self {
     :highest => highest(roll, free)
@@ -44,6 +22,33 @@ pub fn Pick.choose(self, roll: Roll, free: [Die], room: Int) -> List<Die> {
     :lowest => lowest(roll, free)
     :two_lowest => two_lowest(roll, free)
     :pair => highest_pair(roll, free)
+  }
+}
+
+// `chosen` is what the card's words name among the free dice, and is empty only if none fit.
+pub spec fn Pick.names(self, chosen: [Die], roll: Roll, free: [Die], room: Int) -> Bool {
+  match self {
+    :highest => is_best(chosen, roll, free, _ => true)
+    :highest_odd => is_best(chosen, roll, free, face => face % 2 == 1)
+    :highest_even => is_best(chosen, roll, free, face => face % 2 == 0)
+    :highest_safe => is_best(chosen, roll, free, face => face <= room)
+    :lowest => chosen.size == min(free.size, 1) and are_lowest(chosen, roll, free)
+    :two_lowest => if chosen.is_empty() {
+      every a in free {
+        every b in free { a == b }
+      }
+    } else {
+      chosen.size == 2 and are_lowest(chosen, roll, free)
+    }
+    :pair => if chosen.is_empty() {
+      every a in free {
+        every b in free { a == b or roll[a] != roll[b] }
+      }
+    } else {
+      chosen.size == 2 and roll[chosen[0]] == roll[chosen[1]] and every a in free {
+        every b in free { a == b or roll[a] != roll[b] or roll[a] <= roll[chosen[0]] }
+      }
+    }
   }
 }
 

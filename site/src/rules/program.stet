@@ -1,7 +1,7 @@
 // Runs a list of instructions on a roll, and records what each of them did.
 import ./cards { Card, Condition, Pick, Target, highest_pair }
 import ./dice { Die, Roll, all_dice, pips }
-import ./wheels { Side, Wheels }
+import ./wheels { Side, Wheel, Wheels }
 
 // Where a die's pips end up, once "the deeper wheel" has been settled.
 pub type Outlet = wheel(Side) | battery
@@ -33,6 +33,11 @@ pub fn run(program: [Card], roll: Roll, wheels: Wheels) -> List<Step> {
     (step == :skipped(:after_stop)) == result[..at].has(:stopped)
   }
 
+  // What each step says happened is true, whether its instruction acted or was skipped.
+  claim every at, card in program {
+    is_true_account(result[at], card, result[..at], roll, wheels)
+  }
+
   var steps = List<Step>()
   for card in program { steps.push(carry_out(card, steps, roll, wheels)) }
   steps
@@ -41,6 +46,67 @@ pub fn run(program: [Card], roll: Roll, wheels: Wheels) -> List<Step> {
 spec fn names_each_die_once(step: Step) -> Bool {
   :claimed(dice, _) = step else return true
   dice.size == 1 or (dice.size == 2 and dice[0] != dice[1])
+}
+
+// When each kind of step may be given for a card. No two of these can hold at once, so this says
+// both that a reason is true, and that a card acts whenever it can.
+pub spec fn is_true_account(
+  step: Step,
+  card: Card,
+  earlier: [Step],
+  roll: Roll,
+  wheels: Wheels,
+) -> Bool {
+  if earlier.has(:stopped) { return step == :skipped(:after_stop) }
+  free = unclaimed(earlier)
+  match card {
+    :stop_if(condition) => match step {
+      :stopped => holds(condition, earlier, roll, wheels)
+      :skipped(:condition_not_met) => not holds(condition, earlier, roll, wheels)
+      else => false
+    }
+    :send(pick, target) => {
+      room = safe_limit(target, earlier, roll, wheels)
+      match step {
+        :claimed(dice, _) => not dice.is_empty()
+          and (every die in dice { free.has(die) })
+          and pick.names(dice, roll, free, room)
+        :skipped(:no_die_fits) => not free.is_empty() and pick.names([], roll, free, room)
+        :skipped(:no_dice_left) => free.is_empty()
+        else => false
+      }
+    }
+  }
+}
+
+// What a stop card says, in its own words.
+spec fn holds(condition: Condition, earlier: [Step], roll: Roll, wheels: Wheels) -> Bool {
+  free = unclaimed(earlier)
+  match condition {
+    :two_match => any a in free {
+      any b in free { a != b and roll[a] == roll[b] }
+    }
+    :six_remains => any die in free { roll[die] == 6 }
+    :wheel_grips => would_climb(wheels.left, power_to(:wheel(:left), earlier, roll))
+      or would_climb(wheels.right, power_to(:wheel(:right), earlier, roll))
+  }
+}
+
+// A wheel that's already clear has nowhere to climb.
+spec fn would_climb(wheel: Wheel, power: Int) -> Bool {
+  wheel.depth > 0 and wheel.least_power() <= power <= wheel.most_power()
+}
+
+// The highest face that wouldn't take the target over its band, on top of what it already has.
+spec fn safe_limit(target: Target, earlier: [Step], roll: Roll, wheels: Wheels) -> Int {
+  left = wheels.left.most_power() - power_to(:wheel(:left), earlier, roll)
+  right = wheels.right.most_power() - power_to(:wheel(:right), earlier, roll)
+  match target {
+    :left => left
+    :right => right
+    :deeper => if wheels.left.depth >= wheels.right.depth { left } else { right }
+    :battery => 6
+  }
 }
 
 pub fn unclaimed(steps: [Step]) -> List<Die> {
@@ -74,6 +140,8 @@ fn carry_out(card: Card, earlier: [Step], roll: Roll, wheels: Wheels) -> Step {
       any step in earlier { step.has_claimed(die) }
     }
   }
+
+  claim is_true_account(result, card, earlier, roll, wheels)
 
   if earlier.has(:stopped) { return :skipped(:after_stop) }
   match card {

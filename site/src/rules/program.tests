@@ -1,5 +1,3 @@
-import ./wheels { Wheel }
-
 // The left wheel grips from 4 to 6, and the right from 6 to 8.
 const bogged = Wheels {
   left: Wheel { soil: :gravel, depth: 2 },
@@ -36,6 +34,14 @@ test "a stop for grip waits for a wheel to be inside its band" {
   expect run(program, [2, 2, 6, 6], bogged)[1] == :stopped
   expect run(program, [2, 3, 6, 6], bogged)[1] == :stopped
   expect run(program, [3, 4, 6, 6], bogged)[1] == :skipped(:condition_not_met)
+}
+
+test "a wheel that's already clear doesn't set off a stop for grip" {
+  // The clear wheel gets no power, and then a power that's in the middle of its band.
+  half_clear = Wheels { ..bogged, left: Wheel { soil: :gravel, depth: 0 } }
+  program: List<Card> = [:stop_if(:wheel_grips), :send(:lowest, :left), :stop_if(:wheel_grips)]
+  expect run(program, [3, 4, 6, 6], half_clear)
+    == [:skipped(:condition_not_met), :claimed([0], left), :skipped(:condition_not_met)]
 }
 
 test "a safe die allows for the power that its wheel already has" {

@@ -64,6 +64,7 @@ pub fn Wheels.on(self, side: Side) -> Wheel {
 // The left wheel counts as the deeper when they're level.
 pub fn Wheels.deeper_side(self) -> Side {
   claim @on(result).depth == max(@left.depth, @right.depth)
+  claim if @left.depth == @right.depth { result == :left }
 
   if @right.depth > @left.depth { :right } else { :left }
 }
