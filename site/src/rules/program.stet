@@ -119,7 +119,55 @@ pub fn unclaimed(steps: [Step]) -> List<Die> {
 
 // The pips that these steps have sent to an outlet.
 pub fn power_to(outlet: Outlet, steps: [Step], roll: Roll) -> Int {
+  claim result == pips_sent(outlet, steps, roll)
+
   steps.sum(step => if step is :claimed(dice, to) and to == outlet { pips(roll, dice) } else { 0 })
+}
+
+pub spec fn pips_sent(outlet: Outlet, steps: [Step], roll: Roll) -> Int {
+  steps.sum(step => {
+    if step is :claimed(dice, to) and to == outlet { dice.sum(die => Int(roll[die])) } else { 0 }
+  })
+}
+
+// The same, counted die by die.
+pub spec fn faces_sent(outlet: Outlet, steps: [Step], roll: Roll) -> Int {
+  all_dice.sum(die => if was_sent(die, outlet, steps) { Int(roll[die]) } else { 0 })
+}
+
+spec fn was_sent(die: Die, outlet: Outlet, steps: [Step]) -> Bool {
+  steps.any(step => step.has_claimed(die) and step is :claimed(_, to) and to == outlet)
+}
+
+pub proof fn power_counts_each_die_once(outlet: Outlet, steps: [Step], roll: Roll) {
+  require every step in steps { names_each_die_once(step) }
+  require every later, step in steps {
+    every earlier in 0..later {
+      every die: Die {
+        not (step.has_claimed(die) and steps[earlier].has_claimed(die))
+      }
+    }
+  }
+
+  claim pips_sent(outlet, steps, roll) == faces_sent(outlet, steps, roll)
+
+  last = steps.last() else return
+  earlier = steps[..steps.size - 1]
+  power_counts_each_die_once(outlet, earlier, roll)
+  prove every die: Die {
+    was_sent(die, outlet, steps)
+      == (was_sent(die, outlet, earlier) or was_sent(die, outlet, [last]))
+  }
+
+  prove every die: Die {
+    not (was_sent(die, outlet, earlier) and was_sent(die, outlet, [last]))
+  }
+
+  prove pips_sent(outlet, [last], roll) == faces_sent(outlet, [last], roll)
+  prove pips_sent(outlet, steps, roll)
+    == pips_sent(outlet, earlier, roll) + pips_sent(outlet, [last], roll)
+  prove faces_sent(outlet, steps, roll)
+    == faces_sent(outlet, earlier, roll) + faces_sent(outlet, [last], roll)
 }
 
 fn carry_out(card: Card, earlier: [Step], roll: Roll, wheels: Wheels) -> Step {

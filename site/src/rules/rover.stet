@@ -38,6 +38,19 @@ pub type Report {
   }
   // No run of luck keeps a battery going for ever.
   claim @after.capacity == max(@before.capacity - fade_per_sol, 0)
+  // The battery is settled once, at the end of the sol.
+  claim @after.charge == max(min(@before.charge + balance(@steps, @roll), @after.capacity), 0)
+
+// A sol costs 2, and 1 for each die on a wheel. The battery's dice add their pips, and a stop
+// adds 3.
+spec fn balance(steps: [Step], roll: Roll) -> Int {
+  rest = if steps.has(:stopped) { 3 } else { 0 }
+  power_to(:battery, steps, roll) + rest - 2 - steps.sum(dice_on_wheels)
+}
+
+spec fn dice_on_wheels(step: Step) -> Int {
+  if step is :claimed(dice, outlet) and outlet != :battery { dice.size } else { 0 }
+}
 
 pub fn work_sol(before: Rover, cards: [Card], roll: Roll) -> Report {
   claim result.before == before and result.cards == cards and result.roll == roll
@@ -54,16 +67,31 @@ pub fn work_sol(before: Rover, cards: [Card], roll: Roll) -> Report {
 }
 
 pub fn charge_gained(steps: [Step], roll: Roll) -> Int {
+  claim result == power_to(:battery, steps, roll) + (if steps.has(:stopped) { 3 } else { 0 })
+
   power_to(:battery, steps, roll) + (if steps.has(:stopped) { rest_bonus } else { 0 })
 }
 
 pub fn charge_spent(steps: [Step]) -> Int {
+  claim result == 2 + steps.sum(dice_on_wheels)
+
   dice_driven = steps.sum(step => if step is :claimed(dice, :wheel(_)) { dice.size } else { 0 })
   heater_cost + dice_driven * cost_per_die
 }
 
-pub fn Report.power(self, side: Side) -> Int { power_to(:wheel(side), @steps, @roll) }
+pub fn Report.power(self, side: Side) -> Int {
+  // A wheel's power is the sum of its dice, each counted once.
+  claim result == program.faces_sent(:wheel(side), @steps, @roll)
+
+  proof program.power_counts_each_die_once(:wheel(side), @steps, @roll)
+  power_to(:wheel(side), @steps, @roll)
+}
 
 pub fn Report.traction(self, side: Side) -> Traction {
+  // A report says that a wheel climbed only if it did, and no wheel sinks unless it's said to spin.
+  spec rise = @before.wheels.on(side).depth - @after.wheels.on(side).depth
+  claim (result is :grips | :surges) == (rise > 0)
+  claim if rise < 0 { result == :spins }
+
   @before.wheels.on(side).traction(@power(side))
 }

@@ -23,6 +23,16 @@ test "a stop earns a rest only if it's triggered" {
   expect work_sol(tired, [:stop_if(:two_match)], [1, 4, 2, 3]).after.charge == 8
 }
 
+test "a rest adds to what the battery's dice gave" {
+  cards: List<Card> = [low_battery, high_left, :stop_if(:two_match)]
+  expect work_sol(in_gravel(2, 2, charge: 10), cards, [2, 4, 4, 6]).after.charge == 10 + 2 + 3 - 3
+}
+
+test "a battery that would run out partway is saved by what it gains that sol" {
+  cards: List<Card> = [high_left, low_battery]
+  expect work_sol(in_gravel(2, 2, charge: 1), cards, [4, 4, 4, 6]).after.charge == 2
+}
+
 test "the last unit of charge is enough to escape on" {
   dying = in_gravel(1, 0, charge: 1)
   expect work_sol(dying, [high_left], [4, 1, 1, 1]).after.fate() == :free

@@ -24,7 +24,29 @@ pub fn Wheel.ideal_power(self) -> Int { @depth + Int(@soil.drag) }
 pub fn Wheel.least_power(self) -> Int { @ideal_power() - Int(@soil.slack) }
 pub fn Wheel.most_power(self) -> Int { @ideal_power() + Int(@soil.slack) }
 
+// Each band lies a fixed way above its wheel's depth, with the ideal power in its exact middle.
+pub proof fn bands_rise_with_depth(wheel: Wheel) {
+  claim (wheel.least_power() - wheel.depth, wheel.most_power() - wheel.depth) == match wheel.soil {
+    :sand => (1, 5)
+    :gravel => (2, 4)
+    :dust => (1, 3)
+    :clay => (3, 5)
+  }
+
+  claim 2 * wheel.ideal_power() == wheel.least_power() + wheel.most_power()
+}
+
 pub fn Wheel.traction(self, power: Int) -> Traction {
+  // Reports and charts go by this word, so it has to be true of the power.
+  claim match result {
+    :spins => power > @most_power()
+    :coasts => @depth == 0 and power <= @most_power()
+    :idle => @depth > 0 and power <= 0
+    :too_weak => @depth > 0 and 0 < power < @least_power()
+    :grips => @depth > 0 and @least_power() <= power <= @most_power() and power != @ideal_power()
+    :surges => @depth > 0 and power == @ideal_power()
+  }
+
   if power > @most_power() { return :spins }
   if @depth == 0 { return :coasts }
   if power <= 0 { return :idle }
