@@ -109,3 +109,84 @@ test "the forecast agrees with playing out every roll" {
     == Chance { ways: right_spins, out_of: runs }
   expect forecast.chance_to_act(2) == Chance { ways: third_acts, out_of: runs }
 }
+
+// Expects every figure that the page can ask for to be what playing out every roll gives.
+fn check_every_figure(mission: Mission, draft: Orders) {
+  var fates = [0, 0, 0], acts = [0, 0, 0], runs = 0, charges = Set<Int>()
+  var powers = Map<(Side, Int, Traction), Int>(), depths = Map<(Side, Int), Int>()
+  play_every_roll(mission, draft, (heard, ways) => {
+    fates[Int(heard.fate())] += ways
+    report = heard.reports.get(mission.next_sol() - 1) else return
+    runs += ways
+    charges.add(report.after.charge)
+    for at in 0..3 {
+      if report.steps[at] is :claimed(_, _) | :stopped { acts[at] += ways }
+    }
+
+    for side in Side.all {
+      powers.get_or_insert((side, report.power(side), report.traction(side)), 0) += ways
+      depths.get_or_insert((side, report.before.wheels.on(side).depth), 0) += ways
+    }
+  })
+
+  forecast = outlook(mission).forecast(draft)
+  for fate in Fate.all {
+    expect forecast.chance_of(fate) == Chance { ways: fates[Int(fate)], out_of: 1296 * 1296 }
+  }
+
+  for at in 0..3 {
+    expect forecast.chance_to_act(at) == Chance { ways: acts[at], out_of: runs }
+  }
+
+  for (side, power, traction), ways in powers {
+    expect forecast.wheel_chance(side, (p, t) => (p, t) == (power, traction))
+      == Chance { ways, out_of: runs }
+  }
+
+  sorted = charges.keys().sorted()
+  expect forecast.charge_range() == sorted.first().map(least => (least, sorted[sorted.size - 1]))
+  for side in Side.all {
+    expect forecast.wheel_chance(side, (_, _) => true).ways == runs
+    var expected = List<(Depth, Chance)>()
+    for depth in 0..=8 {
+      ways = depths.get((side, depth)) else continue
+      expected.push((Depth(depth), Chance { ways: ways / 1296, out_of: runs / 1296 }))
+    }
+
+    expect outlook(mission).if_stuck().depths(side) == expected
+  }
+}
+
+// These keep a rover near enough to both endings to reach either.
+type Shallow = Int where 0 <= it <= 3
+type Low = Int where 1 <= it <= 12
+
+test "every figure agrees with playing out every roll, for any rover and any cards" (
+  start: Rover,
+  sent: Orders?,
+  draft: Orders,
+) {
+  set_time_limit(120s)
+  check_every_figure(
+    if sent is some(orders) { sent_once(start, orders) } else { Mission(start) },
+    draft,
+  )
+}
+
+test "every figure agrees with playing out every roll, when the end may be near" (
+  left: Shallow,
+  right: Shallow,
+  charge: Low,
+  sent: Orders,
+  draft: Orders,
+) {
+  set_time_limit(120s)
+  check_every_figure(sent_once(in_gravel(left, right, charge: charge), sent), draft)
+}
+
+test "the forecast starts from the last report, and not from the first sol" {
+  var mission = sent_once(in_gravel(3, 3, charge: 9), left_first)
+  mission.send([high_right, :stop_if(:six_remains), high_left], [6, 5, 2, 1])
+  expect mission.last_heard() == in_gravel(1, 2, charge: 6, capacity: 18)
+  check_every_figure(mission, [:send(:pair, :deeper), :stop_if(:wheel_grips), high_left])
+}
