@@ -7,7 +7,10 @@ import ./wheels { Side, Wheel, Wheels }
 pub type Outlet = wheel(Side) | battery
 
 pub type Skip = after_stop | no_dice_left | no_die_fits | condition_not_met
-pub type Step = claimed(dice: List<Die>, outlet: Outlet) | stopped | skipped(Skip)
+
+// No card takes more than two dice.
+pub type Taken = List<Die> where it.size <= 2
+pub type Step = claimed(dice: Taken, outlet: Outlet) | stopped | skipped(Skip)
 
 pub fn Step.has_claimed(self, die: Die) -> Bool { self is :claimed(dice, _) and dice.has(die) }
 
@@ -68,7 +71,8 @@ pub spec fn is_true_account(
     :send(pick, target) => {
       room = safe_limit(target, earlier, roll, wheels)
       match step {
-        :claimed(dice, _) => not dice.is_empty()
+        :claimed(dice, outlet) => names_each_die_once(step)
+          and outlet == outlet_for(target, wheels)
           and (every die in dice { free.has(die) })
           and pick.names(dice, roll, free, room)
         :skipped(:no_die_fits) => not free.is_empty() and pick.names([], roll, free, room)
@@ -87,8 +91,8 @@ spec fn holds(condition: Condition, earlier: [Step], roll: Roll, wheels: Wheels)
       any b in free { a != b and roll[a] == roll[b] }
     }
     :six_remains => any die in free { roll[die] == 6 }
-    :wheel_grips => would_climb(wheels.left, power_to(:wheel(:left), earlier, roll))
-      or would_climb(wheels.right, power_to(:wheel(:right), earlier, roll))
+    :wheel_grips => would_climb(wheels.left, pips_sent(:wheel(:left), earlier, roll))
+      or would_climb(wheels.right, pips_sent(:wheel(:right), earlier, roll))
   }
 }
 
@@ -98,9 +102,9 @@ spec fn would_climb(wheel: Wheel, power: Int) -> Bool {
 }
 
 // The highest face that wouldn't take the target over its band, on top of what it already has.
-spec fn safe_limit(target: Target, earlier: [Step], roll: Roll, wheels: Wheels) -> Int {
-  left = wheels.left.most_power() - power_to(:wheel(:left), earlier, roll)
-  right = wheels.right.most_power() - power_to(:wheel(:right), earlier, roll)
+pub spec fn safe_limit(target: Target, earlier: [Step], roll: Roll, wheels: Wheels) -> Int {
+  left = wheels.left.most_power() - pips_sent(:wheel(:left), earlier, roll)
+  right = wheels.right.most_power() - pips_sent(:wheel(:right), earlier, roll)
   match target {
     :left => left
     :right => right
@@ -120,6 +124,7 @@ pub fn unclaimed(steps: [Step]) -> List<Die> {
 // The pips that these steps have sent to an outlet.
 pub fn power_to(outlet: Outlet, steps: [Step], roll: Roll) -> Int {
   claim result == pips_sent(outlet, steps, roll)
+  claim never panics
 
   steps.sum(step => if step is :claimed(dice, to) and to == outlet { pips(roll, dice) } else { 0 })
 }

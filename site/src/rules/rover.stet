@@ -1,7 +1,7 @@
 // One sol on the planet: the rover runs its instructions, its wheels move, and its battery fades.
 import ./cards { Card }
 import ./dice { Roll }
-import ./program { Step, power_to }
+import ./program { Step, pips_sent, power_to }
 import ./wheels { Side, Traction, Wheels }
 
 pub const heater_cost = 2
@@ -45,15 +45,17 @@ pub type Report {
 // adds 3.
 spec fn balance(steps: [Step], roll: Roll) -> Int {
   rest = if steps.has(:stopped) { 3 } else { 0 }
-  power_to(:battery, steps, roll) + rest - 2 - steps.sum(dice_on_wheels)
+  pips_sent(:battery, steps, roll) + rest - 2 - steps.sum(dice_on_wheels)
 }
 
-spec fn dice_on_wheels(step: Step) -> Int {
+pub spec fn dice_on_wheels(step: Step) -> Int {
   if step is :claimed(dice, outlet) and outlet != :battery { dice.size } else { 0 }
 }
 
 pub fn work_sol(before: Rover, cards: [Card], roll: Roll) -> Report {
   claim result.before == before and result.cards == cards and result.roll == roll
+  claim never panics
+  claim terminates
 
   steps = program.run(cards, roll, before.wheels)
   wheels = Wheels {
@@ -67,16 +69,22 @@ pub fn work_sol(before: Rover, cards: [Card], roll: Roll) -> Report {
 }
 
 pub fn charge_gained(steps: [Step], roll: Roll) -> Int {
-  claim result == power_to(:battery, steps, roll) + (if steps.has(:stopped) { 3 } else { 0 })
+  claim result == pips_sent(:battery, steps, roll) + (if steps.has(:stopped) { 3 } else { 0 })
 
   power_to(:battery, steps, roll) + (if steps.has(:stopped) { rest_bonus } else { 0 })
 }
 
 pub fn charge_spent(steps: [Step]) -> Int {
   claim result == 2 + steps.sum(dice_on_wheels)
+  claim never panics
 
-  dice_driven = steps.sum(step => if step is :claimed(dice, :wheel(_)) { dice.size } else { 0 })
-  heater_cost + dice_driven * cost_per_die
+  heater_cost + steps.sum(dice_driven) * cost_per_die
+}
+
+fn dice_driven(step: Step) -> Int {
+  claim 0 <= result <= 2
+
+  if step is :claimed(dice, :wheel(_)) { dice.size } else { 0 }
 }
 
 pub fn Report.power(self, side: Side) -> Int {
