@@ -1,10 +1,12 @@
 // Exact odds for the orders being drafted. They're counted over every way that the dice could have
 // fallen for the orders in flight, and then every way that they could fall for the new ones.
 import ./cards { Card }
-import ./dice { roll_count, throws }
+import ./dice { Roll, Throws, all_rolls, in_order, roll_count, throws }
 import ./mission { Mission }
 import ./rover { Fate, Report, Rover, work_sol }
 import ./wheels { Depth, Side, Traction }
+
+part proofs/forecast
 
 // Something happens in `ways` of the `out_of` cases, which are all equally likely.
 pub data Chance { ways: Int, out_of: Int }
@@ -13,18 +15,34 @@ pub data Chance { ways: Int, out_of: Int }
 pub type Outlook { ways: Map<Rover, Int> }
 
 pub fn outlook(mission: Mission) -> Outlook {
+  claim result.is_for(mission)
+
   last_heard = mission.last_heard()
   var ways = Map<Rover, Int>()
-  for throw in throws {
+  spec var done = 0
+  for throw, rolls in throws.ways {
+    invariant every rover: Rover {
+      (ways.get(rover) else 0) == ways_to(rover, mission, throws.ways.entry_list()[..done])
+    }
+
+    spec done += 1
     now = match mission.in_flight {
-      some(orders) if last_heard.fate() == :stuck => work_sol(last_heard, orders, throw.roll).after
+      some(orders) if last_heard.fate() == :stuck => work_sol(last_heard, orders, throw).after
       else => last_heard
     }
 
-    ways.get_or_insert(now, 0) += throw.ways
+    ways.get_or_insert(now, 0) += rolls
   }
 
+  proof throws_lead_where_rolls_do(mission, throws)
   Outlook { ways }
+}
+
+// The outlook has just what trying all 1,296 rolls on the orders in flight would give.
+pub spec fn Outlook.is_for(self, mission: Mission) -> Bool {
+  every rover: Rover {
+    (@ways.get(rover) else 0) == all_rolls().count(roll => mission.rover_after(roll) == rover)
+  }
 }
 
 fn Outlook.chance_that(self, holds: fn(Rover) -> Bool) -> Chance {
@@ -74,9 +92,7 @@ pub fn Outlook.forecast(self, draft: [Card]) -> Forecast {
       continue
     }
 
-    for throw in throws {
-      forecast.count(work_sol(rover, draft, throw.roll), ways * throw.ways)
-    }
+    for throw, rolls in throws.ways { forecast.count(work_sol(rover, draft, throw), ways * rolls) }
   }
 
   forecast

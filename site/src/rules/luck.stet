@@ -10,7 +10,7 @@ pub fn climb(report: Report) -> Int {
 // What the same orders, from the same mornings, would have climbed on average dice.
 pub fn expected_climb(reports: [Report]) -> F64 {
   total = reports.sum(report => {
-    throws.sum(throw => throw.ways * climb(work_sol(report.before, report.cards, throw.roll)))
+    throws.ways.map((roll, ways) => ways * climb(work_sol(report.before, report.cards, roll))).sum()
   })
 
   F64(total) / F64(roll_count)

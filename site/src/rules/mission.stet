@@ -30,6 +30,12 @@ pub fn Mission.last_heard(self) -> Rover {
 
 pub fn Mission.fate(self) -> Fate { @last_heard().fate() }
 
+// How the rover would stand now, if this was the roll for the orders in flight.
+pub spec fn Mission.rover_after(self, roll: Roll) -> Rover {
+  orders = @in_flight else return @last_heard()
+  if @fate() == :stuck { work_sol(@last_heard(), orders, roll).after } else { @last_heard() }
+}
+
 // The sol that the next orders are for, counting from 1.
 pub fn Mission.next_sol(self) -> Int {
   @reports.size + (if @in_flight is none { 1 } else { 2 })

@@ -3,11 +3,11 @@
 //
 // Two rolls with the same faces may give a card different dice, since a tie goes to the earlier
 // die. So the proof follows how many unclaimed dice show each face, which stays the same in both.
-import ./cards { Card, Pick }
-import ./dice { Die, Face, Roll, all_dice }
-import ./program { Outlet, Step, is_true_account, pips_sent, unclaimed }
-import ./rover { Report, Rover, dice_on_wheels, work_sol }
-import ./wheels { Side, Wheels }
+import ../cards { Card, Pick }
+import ../dice { Die, Face, Roll, all_dice }
+import ../program { Outlet, Step, is_true_account, pips_sent, unclaimed }
+import ../rover { Report, Rover, dice_on_wheels, work_sol }
+import ../wheels { Side, Wheels }
 
 // How many of these dice show a face.
 spec fn showing(face: Int, dice: [Die], roll: Roll) -> Int {
@@ -24,7 +24,7 @@ proof fn showing_means(face: Int, dice: [Die], roll: Roll) {
   }
 }
 
-pub spec fn have_same_faces(a: [Die], roll_a: Roll, b: [Die], roll_b: Roll) -> Bool {
+spec fn have_same_faces(a: [Die], roll_a: Roll, b: [Die], roll_b: Roll) -> Bool {
   every face: Face { showing(face, a, roll_a) == showing(face, b, roll_b) }
 }
 
@@ -221,14 +221,26 @@ proof fn runs_alike(
   }
 }
 
+proof fn showing_all(face: Face, roll: Roll) {
+  claim showing(face, all_dice, roll) == roll.count_of(face)
+}
+
 // The same cards and the same faces make the same sol.
 pub proof fn order_of_dice_is_ignored(a: Report, b: Report) {
   require a.before == b.before and a.cards == b.cards
-  require have_same_faces(all_dice, a.roll, all_dice, b.roll)
+  require is_permutation(a.roll, b.roll)
 
   claim a.after == b.after
   claim every side: Side { a.power(side) == b.power(side) }
   claim every at in 0..a.cards.size { (a.steps[at] is :skipped(_)) == (b.steps[at] is :skipped(_)) }
+
+  prove every face: Face {
+    showing(face, all_dice, a.roll) == a.roll.count_of(face)
+      and showing(face, all_dice, b.roll) == b.roll.count_of(face)
+  } by {
+    showing_all(face, a.roll)
+    showing_all(face, b.roll)
+  }
 
   runs_alike(a.cards, a.before.wheels, a.steps, a.roll, b.steps, b.roll, a.cards.size)
 }
