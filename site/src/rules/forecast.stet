@@ -2,7 +2,7 @@
 // fallen for the orders in flight, and then every way that they could fall for the new ones.
 import ./cards { Card }
 import ./dice { Roll, Throws, all_rolls, in_order, roll_count, throws }
-import ./mission { Mission }
+import ./mission { Mission, orders_size }
 import ./rover { Fate, Report, Rover, work_sol }
 import ./wheels { Depth, Side, Traction }
 
@@ -46,6 +46,10 @@ pub spec fn Outlook.is_for(self, mission: Mission) -> Bool {
 }
 
 fn Outlook.chance_that(self, holds: fn(Rover) -> Bool) -> Chance {
+  claim result.ways
+    == @ways.entry_list().sum(entry => if holds(entry.key) { entry.value } else { 0 })
+  claim result.out_of == @ways.values().sum()
+
   var total = 0
   for rover, ways in @ways {
     if holds(rover) { total += ways }
@@ -54,7 +58,18 @@ fn Outlook.chance_that(self, holds: fn(Rover) -> Bool) -> Chance {
   Chance { ways: total, out_of: @ways.values().sum() }
 }
 
-pub fn Outlook.chance_of(self, fate: Fate) -> Chance { @chance_that(rover => rover.fate() == fate) }
+pub fn Outlook.chance_of(self, fate: Fate) -> Chance {
+  claim every mission: Mission {
+    if @is_for(mission) {
+      result.ways == all_rolls().count(roll => mission.rover_after(roll).fate() == fate)
+        and result.out_of == roll_count
+    }
+  } by {
+    if @is_for(mission) { chance_by_outlook(self, mission, fate) }
+  }
+
+  @chance_that(rover => rover.fate() == fate)
+}
 
 // The depths that a wheel may be at, from the shallowest.
 pub fn Outlook.depths(self, side: Side) -> List<(Depth, Chance)> {
@@ -84,21 +99,103 @@ pub type Forecast {
   fates: Map<Fate, Int> = Map(),
 }
 
+// What a forecast counts: that the draft is run, how it leaves the mission, that one of its
+// instructions acts, and the power that a wheel gets.
+pub type Figure = runs | leaves(Fate) | acts(Size) | powers(Side, Int, Traction)
+
+pub spec fn Forecast.ways(self, figure: Figure) -> Int {
+  match figure {
+    :runs => @runs
+    :leaves(fate) => @fates.get(fate) else 0
+    :acts(at) => @acts.get(at) else 0
+    :powers(side, power, traction) => @powers.get((side, power, traction)) else 0
+  }
+}
+
+spec fn shows(report: Report, figure: Figure) -> Bool {
+  match figure {
+    :runs => true
+    :leaves(fate) => report.after.fate() == fate
+    :acts(at) => report.steps.get(at) is some(:claimed(_, _) | :stopped)
+    :powers(side, power, traction) =>
+      report.power(side) == power and report.traction(side) == traction
+  }
+}
+
+// How many of the draft's rolls count toward a figure, if the draft finds the rover like this.
+spec fn ways_from(rover: Rover, draft: [Card], figure: Figure) -> Int {
+  if rover.fate() != :stuck {
+    return if figure == :leaves(rover.fate()) { roll_count } else { 0 }
+  }
+
+  all_rolls().count(roll => shows(work_sol(rover, draft, roll), figure))
+}
+
 pub fn Outlook.forecast(self, draft: [Card]) -> Forecast {
+  require draft.size <= orders_size
+
+  // Each figure is what trying every pair of rolls would give.
+  claim every mission: Mission {
+    every figure: Figure {
+      if @is_for(mission) {
+        result.ways(figure)
+          == all_rolls().sum(roll => ways_from(mission.rover_after(roll), draft, figure))
+      }
+    }
+  } by {
+    if @is_for(mission) { figure_by_outlook(self, mission, draft, figure) }
+  }
+
   var forecast = Forecast { acts: List.filled(draft.size, 0) }
+  spec var done = 0
   for rover, ways in @ways {
-    if rover.fate() != :stuck {
-      forecast.fates.get_or_insert(rover.fate(), 0) += ways * roll_count
-      continue
+    invariant forecast.acts.size == draft.size
+    invariant every figure: Figure {
+      forecast.ways(figure) == ways_over(@ways.entry_list()[..done], draft, figure)
     }
 
-    for throw, rolls in throws.ways { forecast.count(work_sol(rover, draft, throw), ways * rolls) }
+    spec done += 1
+    forecast.count_from(rover, draft, ways)
   }
 
   forecast
 }
 
+fn Forecast.count_from(edit self, rover: Rover, draft: [Card], ways: Int) {
+  proved require draft.size <= orders_size and @acts.size == draft.size
+  claim @acts.size == draft.size
+  claim every figure: Figure {
+    @ways(figure) == old @ways(figure) + ways * ways_from(rover, draft, figure)
+  }
+
+  if rover.fate() != :stuck {
+    @fates.get_or_insert(rover.fate(), 0) += ways * roll_count
+    return
+  }
+
+  spec var done = 0
+  for throw, rolls in throws.ways {
+    invariant @acts.size == draft.size
+    invariant every figure: Figure {
+      @ways(figure)
+        == old @ways(figure)
+          + ways * ways_shown(rover, draft, figure, throws.ways.entry_list()[..done])
+    }
+
+    spec done += 1
+    @count(work_sol(rover, draft, throw), ways * rolls)
+  }
+
+  proof throws_show_what_rolls_do(rover, draft, throws)
+}
+
 fn Forecast.count(edit self, report: Report, ways: Int) {
+  proved require @acts.size == report.steps.size
+  claim @acts.size == report.steps.size
+  claim every figure: Figure {
+    @ways(figure) == old @ways(figure) + if shows(report, figure) { ways } else { 0 }
+  }
+
   @runs += ways
   @fates.get_or_insert(report.after.fate(), 0) += ways
   @charges.get_or_insert(report.after.charge, 0) += ways
@@ -113,6 +210,8 @@ fn Forecast.count(edit self, report: Report, ways: Int) {
 
 // How the mission will stand after the draft's sol. This counts an end that has already come.
 pub fn Forecast.chance_of(self, fate: Fate) -> Chance {
+  claim result.ways == @ways(:leaves(fate)) and result.out_of == 1296 * 1296
+
   Chance { ways: @fates.get(fate) else 0, out_of: roll_count * roll_count }
 }
 
@@ -120,6 +219,8 @@ pub fn Forecast.chance_of(self, fate: Fate) -> Chance {
 
 // The chance that an instruction claims a die or stops the rover.
 pub fn Forecast.chance_to_act(self, position: Size) -> Chance {
+  claim result.ways == @ways(:acts(position)) and result.out_of == @ways(:runs)
+
   Chance { ways: @acts[position], out_of: @runs }
 }
 
