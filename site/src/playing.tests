@@ -3,10 +3,9 @@ import json
 import test_tabs { BrowserTab, css, open_tab }
 
 // Opens the page on a saved game, in which `sent` has already gone.
-pub fn open_game(site: Str, seed: Int, sent: Str = "[]") -> BrowserTab {
+pub fn open_game(site: Str, seed: Int, sent: Str = "[]", has_listened: Bool = false) -> BrowserTab {
   tab = open_tab("/")
-  game =
-    "\{\"site\":\"{site}\",\"seed\":{seed},\"sent\":{sent},\"draft\":[],\"has_listened\":false}"
+  game = "\{\"site\":\"{site}\",\"seed\":{seed},\"sent\":{sent},\"draft\":[],\"has_listened\":{has_listened}}"
   tab.store(:local, "orders-before-the-roll", "\{\"game\":{game}}")
   tab.reload()
   tab

@@ -1,7 +1,7 @@
 // Exact odds for the orders being drafted. They're counted over every way that the dice could have
 // fallen for the orders in flight, and then every way that they could fall for the new ones.
 import ./cards { Card }
-import ./dice { Roll, Throws, all_rolls, in_order, roll_count, throws }
+import ./dice { Roll, Throws, all_rolls, in_order, no_roll_is_missing, roll_count, throws }
 import ./mission { Mission, orders_size }
 import ./rover { Fate, Report, Rover, work_sol }
 import ./wheels { Depth, Side, Traction }
@@ -69,6 +69,13 @@ pub fn Outlook.chance_of(self, fate: Fate) -> Chance {
   }
 
   @chance_that(rover => rover.fate() == fate)
+}
+
+pub fn is_sure_to_end(mission: Mission) -> Bool {
+  claim result == mission.is_settled()
+
+  prove every roll: Roll { all_rolls().has(roll) } by { no_roll_is_missing(roll) }
+  outlook(mission).chance_of(:stuck).ways == 0
 }
 
 // The depths that a wheel may be at, from the shallowest.

@@ -5,7 +5,7 @@ import random
 import ./cards { Card }
 import ./deck { Hand, hand_size }
 import ./dice { Roll, numbered_roll, roll_count }
-import ./forecast { outlook }
+import ./forecast { is_sure_to_end }
 import ./mission { Mission, orders_size }
 import ./sites { Site }
 
@@ -58,7 +58,8 @@ pub fn Game.mission(self) -> Mission {
     mission.send(cards_at(slots, hand_on(@seed, sol)), roll_on(@seed, sol - 1))
   }
 
-  if @has_listened { mission.listen(roll_on(@seed, @sent.size)) }
+  // A save can say anything, so this is believed only where listening is allowed.
+  if @has_listened and is_sure_to_end(mission) { mission.listen(roll_on(@seed, @sent.size)) }
   mission
 }
 
@@ -66,9 +67,15 @@ pub fn Game.mission(self) -> Mission {
 pub type Phase = drafting | waiting | over
 
 pub fn Game.phase(self) -> Phase {
+  // A game is over just when a report has said that the rover is free or silent.
+  claim (result == :over) == (@mission().fate() != :stuck)
+
+  // The player waits only if no roll at all leaves the rover stuck, and otherwise sends orders.
+  claim (result == :waiting) == (@mission().fate() == :stuck and @mission().is_settled())
+
   mission = @mission()
-  if mission.fate() != :stuck or @has_listened { return :over }
-  if outlook(mission).chance_of(:stuck).ways == 0 { :waiting } else { :drafting }
+  if mission.fate() != :stuck { return :over }
+  if is_sure_to_end(mission) { :waiting } else { :drafting }
 }
 
 pub fn Game.is_under_way(self) -> Bool { not @sent.is_empty() and @phase() != :over }
@@ -100,7 +107,7 @@ pub fn Game.clear_draft(edit self) { @draft = [] }
 pub fn Game.send(edit self) {
   // Orders go as they were drafted, and what has gone before can't be taken back.
   claim if old @draft.size == orders_size and old @phase() == :drafting {
-    @sent == old @sent + [old @draft] and @draft.is_empty()
+    @sent == old @sent + [old @draft] and @draft.is_empty() and not @has_listened
   } else {
     identical(self, old self)
   }
@@ -108,6 +115,7 @@ pub fn Game.send(edit self) {
   if @draft.size < orders_size or @phase() != :drafting { return }
   @sent.push(@draft)
   @draft = []
+  @has_listened = false
 }
 
 pub fn Game.listen(edit self) {

@@ -70,6 +70,30 @@ test "every game ends before its battery has faded away" (site: Site, seed: Seed
   expect json.try_decode<Game>(json.encode(game)) == game
 }
 
+fn played(site: Site, seed: Seed, drafts: [List<Slot>]) -> Game {
+  var game = Game(site, seed)
+  for slots in drafts {
+    for slot in slots { game.toggle(slot) }
+    game.send()
+  }
+
+  game
+}
+
+test "a save that says it listened too soon is played on as if it hadn't" {
+  honest = played(:dunes, 7, List.filled(each(0, 1, 4), [0, 1, 2]))
+  var game = json.decode<Game>(json.encode(honest).replace("false", "true"))
+  expect game.has_listened and game.phase() == :drafting and game.mission() == honest.mission()
+
+  // Sol 5's orders are sure to end this game, and their report still has to be asked for.
+  while game.sent.size < 5 {
+    for slot in [0, 1, 2] { game.toggle(slot) }
+    game.send()
+  }
+
+  expect game.phase() == :waiting and game.mission().reports.size == 4
+}
+
 test "a saved game with a repeated card or short orders isn't read" {
   saved = json.encode(drafted(:dunes, 1, [4, 0, 2]))
   expect json.try_decode<Game>(saved) is not none

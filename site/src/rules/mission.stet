@@ -36,6 +36,11 @@ pub spec fn Mission.rover_after(self, roll: Roll) -> Rover {
   if @fate() == :stuck { work_sol(@last_heard(), orders, roll).after } else { @last_heard() }
 }
 
+// However the dice fell for the orders in flight, the mission has ended.
+pub spec fn Mission.is_settled(self) -> Bool {
+  every roll: Roll { @rover_after(roll).fate() != :stuck }
+}
+
 // The sol that the next orders are for, counting from 1.
 pub fn Mission.next_sol(self) -> Int {
   @reports.size + (if @in_flight is none { 1 } else { 2 })

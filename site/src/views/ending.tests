@@ -61,3 +61,11 @@ test "an escape that's heard by listening counts like any other" {
   tab.click("New mission")
   expect tab.texts(css(".record")) == ["Best: 10 sols"]
 }
+
+test "a save can't end a mission that's still open, or get its report early" {
+  fresh = open_game("dunes", 7, has_listened: true)
+  expect fresh.is_visible("Draft sol 1") and fresh.count(css(".ending")) == 0
+
+  tab = open_game("dunes", 7, sent: "[[4,2,3]]", has_listened: true)
+  expect tab.is_visible("Draft sol 2") and tab.is_visible("Nothing heard yet")
+}
