@@ -7,9 +7,13 @@ import widgets/tooltips
 import ./challenge
 import ./commands { Action }
 import ./play
+import ./rules/game
 import ./views/board { Board }
 import ./views/help { Help }
 import ./views/site_picker { SitePicker }
+
+// Dice are rolled only to work out the mission, which is proved to hide those that are unreported.
+claim never uses game.roll_on except [game.Game.mission]
 
 type Overlay = help | sites
 

@@ -7,6 +7,7 @@ import ./deck { Hand, hand_size }
 import ./dice { Roll, numbered_roll, roll_count }
 import ./forecast { is_sure_to_end }
 import ./mission { Mission, orders_size }
+import ./replay { Sol, is_heard_of, replay }
 import ./sites { Site }
 
 pub type Seed = Int where 0 <= it <= 999_999
@@ -40,6 +41,7 @@ fn hand_on(seed: Seed, sol: Int) -> Hand {
 }
 
 // This is private, so the only way to learn a roll is from its report.
+
 fn roll_on(seed: Seed, sol: Int) -> Roll {
   var rng = random.stream(seed, 2 * sol + 1)
   numbered_roll(rng.below(roll_count))
@@ -49,18 +51,32 @@ pub fn Game.hand(self) -> Hand { hand_on(@seed, @sent.size + 1) }
 
 pub fn Game.drafted_cards(self) -> List<Card> { cards_at(@draft, @hand()) }
 
-fn cards_at(slots: [Slot], hand: Hand) -> List<Card> { slots.map(slot => hand[slot]) }
+fn cards_at(slots: [Slot], hand: Hand) -> List<Card> {
+  claim result.size == slots.size and every at, slot in slots { result[at] == hand[slot] }
 
-pub fn Game.mission(self) -> Mission {
-  var mission = Mission(@site.rover())
-  for index, slots in @sent {
-    sol = index + 1
-    mission.send(cards_at(slots, hand_on(@seed, sol)), roll_on(@seed, sol - 1))
+  slots.map(slot => hand[slot])
+}
+
+// Each sol for which orders have gone.
+fn Game.sols(self) -> List<Sol> {
+  claim result.size == @sent.size
+  claim every at, sol in result {
+    sol.roll == roll_on(@seed, at + 1) and sol.orders == cards_at(@sent[at], hand_on(@seed, at + 1))
   }
 
-  // A save can say anything, so this is believed only where listening is allowed.
-  if @has_listened and is_sure_to_end(mission) { mission.listen(roll_on(@seed, @sent.size)) }
-  mission
+  List.filled_by(@sent.size, at => Sol {
+    orders: cards_at(@sent[at], hand_on(@seed, at + 1)),
+    roll: roll_on(@seed, at + 1),
+  })
+}
+
+pub fn Game.mission(self) -> Mission {
+  claim is_heard_of(result, @site.rover(), @sols(), @has_listened)
+
+  // So the proof that `replay` hides unreported dice covers what the page shows.
+  claim result == replay(@site.rover(), @sols(), @has_listened)
+
+  replay(@site.rover(), @sols(), @has_listened)
 }
 
 // The game is `waiting` when the orders in flight are sure to end it, one way or the other.

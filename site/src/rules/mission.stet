@@ -51,6 +51,8 @@ pub fn Mission.next_sol(self) -> Int {
 pub fn Mission.send(edit self, orders: Orders, earlier_roll: Roll) {
   claim if old @fate() != :stuck { identical(self, old self) } else { @in_flight == orders }
 
+  claim @start == old @start
+
   // The only report that arrives is for the orders that were sent a turn before.
   claim if old @fate() == :stuck {
     match old @in_flight {
@@ -67,6 +69,7 @@ pub fn Mission.send(edit self, orders: Orders, earlier_roll: Roll) {
 
 // Hears how the orders in flight went, without sending any more.
 pub fn Mission.listen(edit self, roll: Roll) {
+  claim @start == old @start
   claim if old @fate() != :stuck or old @in_flight is none { identical(self, old self) }
   claim if old @fate() == :stuck and old @in_flight is some(orders) {
     @in_flight is none and @reports == old @reports + [work_sol(old @last_heard(), orders, roll)]

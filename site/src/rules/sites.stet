@@ -15,6 +15,8 @@ pub table Site | title: Str | left: Soil | left_depth: u8 | right: Soil | right_
 pub Site is Json
 
 pub fn Site.rover(self) -> Rover {
+  claim result.fate() == :stuck
+
   wheels = Wheels {
     left: Wheel { soil: @left, depth: @left_depth },
     right: Wheel { soil: @right, depth: @right_depth },
