@@ -11,6 +11,19 @@ pub fn Career.note_result(edit self) {
   // A record is never lost, and never gets worse.
   claim every site, sols in old @records { @records.has(site) and @records[site] <= sols }
 
+  // Only an escape sets a record, and only at its own site.
+  spec heard = old @game.mission()
+  spec here = old @game.site
+  claim every other: Site {
+    if other != here or heard.fate() != :free { @records.get(other) == old @records.get(other) }
+  }
+
+  claim if heard.fate() == :free {
+    @records.get(here) == min(heard.reports.size, old @records.get(here) else heard.reports.size)
+  }
+
+  claim identical(@game, old @game)
+
   mission = @game.mission()
   if mission.fate() != :free { return }
   sols = mission.reports.size

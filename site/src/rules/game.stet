@@ -7,7 +7,7 @@ import ./deck { Hand, hand_size }
 import ./dice { Roll, numbered_roll, roll_count }
 import ./forecast { is_sure_to_end }
 import ./mission { Mission, orders_size }
-import ./replay { Sol, is_heard_of, replay }
+import ./replay { Sol, is_heard_of, listening_ends_the_wait, replay }
 import ./sites { Site }
 
 pub type Seed = Int where 0 <= it <= 999_999
@@ -41,7 +41,6 @@ fn hand_on(seed: Seed, sol: Int) -> Hand {
 }
 
 // This is private, so the only way to learn a roll is from its report.
-
 fn roll_on(seed: Seed, sol: Int) -> Roll {
   var rng = random.stream(seed, 2 * sol + 1)
   numbered_roll(rng.below(roll_count))
@@ -49,7 +48,12 @@ fn roll_on(seed: Seed, sol: Int) -> Roll {
 
 pub fn Game.hand(self) -> Hand { hand_on(@seed, @sent.size + 1) }
 
-pub fn Game.drafted_cards(self) -> List<Card> { cards_at(@draft, @hand()) }
+pub fn Game.drafted_cards(self) -> List<Card> {
+  // The forecast is given the cards that `sols` will give the rover, once the draft has been sent.
+  claim result == cards_at(@draft, hand_on(@seed, @sent.size + 1))
+
+  cards_at(@draft, @hand())
+}
 
 fn cards_at(slots: [Slot], hand: Hand) -> List<Card> {
   claim result.size == slots.size and every at, slot in slots { result[at] == hand[slot] }
@@ -98,6 +102,13 @@ pub fn Game.is_under_way(self) -> Bool { not @sent.is_empty() and @phase() != :o
 
 // Puts a card at the end of the draft if there's room, or takes it out if it's already there.
 pub fn Game.toggle(edit self, slot: Slot) {
+  claim @is_redraft_of(old self)
+  claim if old @draft.has(slot) {
+    @draft == old @draft.filter(other => other != slot)
+  } else {
+    @draft == if old @draft.size < orders_size { old @draft + [slot] } else { old @draft }
+  }
+
   if @draft.has(slot) {
     @redraft(@draft.filter(other => other != slot))
   } else if @draft.size < orders_size {
@@ -107,6 +118,9 @@ pub fn Game.toggle(edit self, slot: Slot) {
 
 // Moves a drafted card so that `position` others come before it.
 pub fn Game.move(edit self, slot: Slot, position: Size) {
+  claim @is_redraft_of(old self)
+  claim every other: Slot { @draft.has(other) == old @draft.has(other) }
+
   if not @draft.has(slot) { return }
   var slots = @draft.filter(other => other != slot)
   slots.insert(min(position, slots.size), slot)
@@ -118,7 +132,19 @@ fn Game.redraft(edit self, take slots: List<Slot>) {
   @draft = slots
 }
 
-pub fn Game.clear_draft(edit self) { @draft = [] }
+pub fn Game.clear_draft(edit self) {
+  claim @is_redraft_of(old self) and @draft.is_empty()
+
+  @draft = []
+}
+
+// Nothing but the draft differs, so no report has come in.
+spec fn Game.is_redraft_of(self, earlier: Game) -> Bool {
+  @site == earlier.site
+    and @seed == earlier.seed
+    and @sent == earlier.sent
+    and @has_listened == earlier.has_listened
+}
 
 pub fn Game.send(edit self) {
   // Orders go as they were drafted, and what has gone before can't be taken back.
@@ -127,6 +153,8 @@ pub fn Game.send(edit self) {
   } else {
     identical(self, old self)
   }
+
+  claim @site == old @site and @seed == old @seed
 
   if @draft.size < orders_size or @phase() != :drafting { return }
   @sent.push(@draft)
@@ -138,5 +166,21 @@ pub fn Game.listen(edit self) {
   // Nobody can get a report early by waiting for it while there's still a choice to make.
   claim old @phase() == :waiting or identical(self, old self)
 
-  if @phase() == :waiting { @has_listened = true }
+  // Whoever has to wait can always hear the end.
+  claim if old @phase() == :waiting {
+    if @phase() returns next { next == :over }
+  }
+
+  claim @site == old @site and @seed == old @seed and @sent == old @sent
+
+  if @phase() != :waiting { return }
+  @has_listened = true
+  prove @sols() == old @sols()
+  proof listening_ends_the_wait(
+    old @mission(),
+    @mission(),
+    @site.rover(),
+    @sols(),
+    old @has_listened,
+  )
 }

@@ -79,3 +79,12 @@ pub fn Mission.listen(edit self, roll: Roll) {
   orders = @in_flight.take() else return
   @reports.push(work_sol(@last_heard(), orders, roll))
 }
+
+// No mission outlasts its battery, which is what lets the page promise "at most 11 sols".
+pub proof fn battery_limits_the_sols(mission: Mission) {
+  claim 2 * mission.reports.size <= mission.start.capacity + 1
+
+  prove every at, report in mission.reports {
+    report.before.capacity == mission.start.capacity - 2 * at
+  }
+}

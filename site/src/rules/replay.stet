@@ -87,6 +87,22 @@ pub proof fn unreported_dice_are_hidden(
   reports_agree(one, other, min(one.reports.size, other.reports.size))
 }
 
+// Listening brings the end, if the orders in flight were sure to.
+pub proof fn listening_ends_the_wait(
+  before: Mission,
+  after: Mission,
+  start: Rover,
+  sols: [Sol],
+  had_listened: Bool,
+) {
+  require is_heard_of(before, start, sols, had_listened) and is_heard_of(after, start, sols, true)
+  require before.fate() == :stuck and before.is_settled()
+
+  claim after.fate() != :stuck
+
+  reports_agree(before, after, min(before.reports.size, after.reports.size))
+}
+
 proof fn reports_agree(one: Mission, other: Mission, count: Size) {
   require one.start == other.start and count <= one.reports.size and count <= other.reports.size
   require every at in 0..count {
