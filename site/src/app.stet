@@ -15,6 +15,10 @@ import ./views/site_picker { SitePicker }
 // Dice are rolled only to work out the mission, which is proved to hide those that are unreported.
 claim never uses game.roll_on except [game.Game.mission]
 
+// Nor can a view get at them by playing on in a copy of the game.
+claim never uses game.Game.send except [play.send]
+claim never uses game.Game.listen except [play.listen]
+
 type Overlay = help | sites
 
 var overlay: Overlay? = none

@@ -1,0 +1,70 @@
+// The dice in flight mustn't show anywhere on the page, on any sol.
+import json
+import test_tabs { BrowserTab, css }
+import ../playing { open_game, pick }
+
+with test_tabs
+
+// The last of `drafts` hasn't been sent.
+data Playthrough { seed: Int, drafts: List<List<Int>> }
+
+// A search of the seeds found these. Each pair plays the same cards and has had the same reports,
+// but rolled differently for the sol in flight, which is sol 1 for the first and sol 4 for the
+// last.
+const twins: List<(Playthrough, Playthrough)> = [
+  (
+    Playthrough { seed: 3, drafts: [[0, 4, 6], [1, 2, 6]] },
+    Playthrough { seed: 8, drafts: [[0, 4, 6], [1, 3, 6]] },
+  ),
+  (
+    Playthrough { seed: 109, drafts: [[0, 2, 5], [0, 3, 4], [0, 1, 2]] },
+    Playthrough { seed: 157, drafts: [[1, 3, 5], [1, 3, 4], [1, 0, 3]] },
+  ),
+  (
+    Playthrough { seed: 27664, drafts: [[0, 2, 3], [0, 1, 2], [2, 3, 5], [1, 3, 4]] },
+    Playthrough { seed: 32748, drafts: [[0, 3, 2], [1, 0, 3], [2, 3, 5], [0, 3, 4]] },
+  ),
+  (
+    Playthrough { seed: 312915, drafts: [[0, 1, 3], [1, 4, 5], [1, 2, 5], [1, 3, 5], [0, 2, 3]] },
+    Playthrough { seed: 840527, drafts: [[1, 0, 3], [0, 4, 5], [1, 2, 5], [1, 2, 5], [0, 3, 2]] },
+  ),
+]
+
+// All the text but the hand's, whose other cards differ, and the marks that have no text.
+fn shown(tab: BrowserTab) -> List<Text> {
+  var seen =
+    tab.texts(css(".masthead, .scene, .downlink, .desk > section > header, .console, #news"))
+  for mark in [".spray", ".ghost-wheel", ".cell.charged", ".cell.faded", ".asleep", ".impossible"] {
+    seen.push("{tab.count(css(mark))} of {mark}")
+  }
+
+  seen.push(tab.attribute(css(".scene > svg"), "aria-label") else panic("the picture has no label"))
+  for side in ["left", "right"] {
+    for column in 1..=15 {
+      tip = tab.attribute(css("#odds-{side} .column:nth-of-type({column})"), "data-tip")
+      seen.push(tip else panic("the column has no tip"))
+    }
+  }
+
+  seen
+}
+
+// What shows with the last draft picked, and then the results that sending it brings.
+fn before_and_after(site: Str, game: Playthrough) -> (List<Text>, List<Text>) {
+  sols = game.drafts.size - 1
+  tab = open_game(site, game.seed, sent: json.encode(game.drafts[..sols].list()))
+  pick(tab, game.drafts[sols])
+  expect tab.is_visible("Sol {sols}: sent, no report yet")
+  before = shown(tab)
+  tab.click("Send orders")
+  (before, tab.texts(css(".results dd")))
+}
+
+test "two games look the same until the dice in which they differ are reported" {
+  site = each("dunes", "crater")
+  (one, other) = twins[each(0..4)]
+  (one_before, one_after) = before_and_after(site, one)
+  (other_before, other_after) = before_and_after(site, other)
+  expect one_before == other_before
+  expect one_after != other_after
+}
