@@ -1,5 +1,10 @@
-import test_tabs { css, role }
-import ../playing { open_escape, send }
+import random
+import test_tabs { BrowserTab, css, role }
+import ../playing { open_escape, open_game, pick, send }
+import ../rules/game { Game }
+import ../rules/rover { Report }
+import ../rules/sites { Site }
+import ./report_text
 
 with test_tabs
 
@@ -50,4 +55,56 @@ test "an old report can be read again, and a new one comes to the front" {
   send(tab, [0, 1, 2])
   expect tab.texts(css(".owner")) == ["#2 battery", "unused", "#1 right", "unused"]
   expect tab.is_visible("Sol 6: sent, but never run")
+}
+
+// Expects the report on show to give each die to its instruction, and to explain each instruction.
+fn check_report(tab: BrowserTab, report: Report) {
+  var owners: List<Text> = ["unused", "unused", "unused", "unused"]
+  for position, step in report.steps {
+    :claimed(dice, outlet) = step else continue
+    place = if outlet is :wheel(side) { side.name } else { "battery" }
+    for die in dice { owners[die] = "#{position + 1} {place}" }
+  }
+
+  expect tab.texts(css(".owner")) == owners
+  for die, face in report.roll {
+    expect tab.attribute(css(".roll li:nth-child({die + 1}) .die"), "aria-label") == "{face}"
+  }
+
+  expect tab.texts(css(".steps strong")) == report.cards.map(card_text.title)
+  expect tab.texts(css(".steps .why"))
+    == List.filled_by(3, at => report_text.explain_step(report, at))
+  expect tab.count(css(".steps .skipped")) == report.steps.count(step => step is :skipped(_))
+}
+
+test "through a whole game, each report comes a turn late and accounts for every die" {
+  set_time_limit(120s)
+  site = Site.all[each(0..5)]
+  seed = 100 + Int(site)
+  tab = open_game(site.name, seed)
+  var game = Game(site, seed), rng = random.new(seed)
+  while game.phase() == :drafting {
+    expect tab.count(css(".sols [role=tab]")) == max(game.sent.size - 1, 0)
+    slots = rng.sample([0, 1, 2, 3, 4, 5, 6], 3)
+    pick(tab, slots)
+    drafted = tab.texts(css(".instruction .title"))
+    tab.click("Send orders")
+    expect tab.texts(css(".in-flight .title")) == drafted
+
+    for slot in slots { game.toggle(slot) }
+    game.send()
+    if game.mission().reports.last() is some(report) { check_report(tab, report) }
+  }
+
+  if game.phase() == :waiting { tab.click("Listen for the report") }
+  game.listen()
+  for index, report in game.mission().reports {
+    tab.click(role(:tab, "Sol {index + 1}"))
+    check_report(tab, report)
+  }
+
+  expect tab.has_text(
+    css(".ending h2"),
+    if game.mission().fate() == :free { "Free on" } else { "fell silent" },
+  )
 }

@@ -6,6 +6,11 @@ import ../rules/rover { Report, charge_gained, charge_spent, rest_bonus }
 import ../rules/wheels { Side, Wheel }
 
 pub fn explain_step(report: Report, position: Size) -> Text {
+  require position < report.steps.size
+
+  // A panic would blank the report, so every step has to have its words.
+  claim never panics
+
   left_over = unclaimed(report.steps[..position])
   match report.steps[position] {
     :claimed(dice, outlet) => "Claimed {faces(report, dice)} for the {outlet_name(outlet)}."

@@ -1,4 +1,5 @@
 import ../rules/dice { Roll }
+import ../rules/mission { Orders }
 import ../rules/rover { Rover, work_sol }
 import ../rules/samples { high_left, in_gravel, low_battery }
 
@@ -81,5 +82,66 @@ test "every instruction of every report can be explained" (
   report = work_sol(start, cards, roll)
   for position, step in report.steps {
     expect explain_step(report, position).starts_with("Skipped: ") == (step is :skipped(_))
+  }
+}
+
+fn numbers_in(text: Str) -> List<Int> {
+  text.bytes.filter(byte => byte.is_digit()).map(byte => Int(byte) - 48)
+}
+
+// This keeps its own list of the faces that remain, and reads each sentence against that.
+test "each explanation is true of the dice that its instruction saw" (
+  start: Rover,
+  cards: Orders,
+  roll: Roll,
+) {
+  report = work_sol(start, cards, roll)
+  var remaining: List<Int> = [0, 1, 2, 3], stopper: Int? = none
+  for position, card in cards {
+    text = explain_step(report, position)
+    left = remaining.map(die => Int(roll[die]))
+    has_pair = Set.of(left).size < left.size
+    if stopper is some(number) {
+      expect text == "Skipped: instruction {number} had stopped the rover."
+    } else if report.steps[position] is :claimed(dice, outlet) {
+      expect text.starts_with("Claimed ") and numbers_in(text) == dice.map(die => Int(roll[die]))
+      expect text.contains(match outlet {
+        :wheel(:left) => "left"
+        :wheel(:right) => "right"
+        :battery => "battery"
+      })
+
+      remaining.retain(die => not dice.has(die))
+    } else if text.starts_with("Stopped: ") {
+      stopper = position + 1
+      match card {
+        :stop_if(:two_match) => {
+          face = numbers_in(text)[0]
+          expect text.contains("{face} and {face} matched") and left.count(it => it == face) >= 2
+        }
+        :stop_if(:six_remains) => expect text.contains("a 6 remained") and left.has(6)
+        else => expect text.contains("a wheel had grip") and card == :stop_if(:wheel_grips)
+      }
+    } else if card == :stop_if(:wheel_grips) {
+      expect text == "Skipped: neither wheel had grip."
+    } else if left.is_empty() {
+      expect text
+        == if card is :send(_, _) {
+          "Skipped: every die had been claimed."
+        } else {
+          "Skipped: no dice remained to check."
+        }
+    } else {
+      expect numbers_in(text.replace("no 6", "")) == left
+      expect match card {
+        :stop_if(:six_remains) => text.contains("no 6") and not left.has(6)
+        :stop_if(:two_match) | :send(:pair, _) => text.contains("no pair") and not has_pair
+        :send(:highest_odd, _) => text.contains("no odd") and left.all(face => face % 2 == 0)
+        :send(:highest_even, _) => text.contains("no even") and left.all(face => face % 2 == 1)
+        :send(:two_lowest, _) => text.contains("needs two") and left.size == 1
+        :send(:highest_safe, :left | :right | :deeper) => text.contains("would have spun")
+        else => false
+      }
+    }
   }
 }
