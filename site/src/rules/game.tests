@@ -101,6 +101,17 @@ fn played(site: Site, seed: Seed, drafts: [List<Slot>]) -> Game {
   game
 }
 
+test "one roll in 1,296 that leaves the rover stuck is enough to need more orders" {
+  game =
+    played(:pass, 61, [[6, 4, 5], [1, 4, 5], [6, 1, 0], [2, 6, 5], [6, 2, 5], [0, 3, 5], [0, 4, 6]])
+  expect forecast.outlook(game.mission()).chance_of(:stuck).ways == 1
+  expect game.phase() == :drafting
+
+  var impatient = copy game
+  impatient.listen()
+  expect impatient == game
+}
+
 test "a save that says it listened too soon is played on as if it hadn't" {
   honest = played(:dunes, 7, List.filled(each(0, 1, 4), [0, 1, 2]))
   var game = json.decode<Game>(json.encode(honest).replace("false", "true"))

@@ -4,6 +4,7 @@ import ../playing { open_escape, open_game, pick, send }
 import ../rules/game { Game }
 import ../rules/rover { Report }
 import ../rules/sites { Site }
+import ../rules/wheels { Side }
 import ./report_text
 
 with test_tabs
@@ -93,7 +94,14 @@ test "through a whole game, each report comes a turn late and accounts for every
 
     for slot in slots { game.toggle(slot) }
     game.send()
-    if game.mission().reports.last() is some(report) { check_report(tab, report) }
+    report = game.mission().reports.last() else continue
+    check_report(tab, report)
+
+    // The picture is of the last report, and of nothing later.
+    depths = Side.all.map(side => report.after.wheels.on(side).depth)
+    expect tab.texts(css(".marker .depth"))
+      == depths.map(depth => if depth == 0 { "Clear" } else { "Depth {depth}" })
+    expect tab.texts(css(".battery strong")) == ["{report.after.charge} of {report.after.capacity}"]
   }
 
   if game.phase() == :waiting { tab.click("Listen for the report") }
