@@ -66,6 +66,5 @@ pub proof fn no_roll_is_missing(roll: Roll) {
   claim all_rolls().has(roll)
 
   number = (roll[0] - 1) + 6 * (roll[1] - 1) + 36 * (roll[2] - 1) + 216 * (roll[3] - 1)
-  prove numbered_roll(number) == roll
   prove all_rolls()[number] == roll
 }

@@ -156,7 +156,6 @@ pub fn Outlook.forecast(self, draft: [Card]) -> Forecast {
   var forecast = Forecast { acts: List.filled(draft.size, 0) }
   spec var done = 0
   for rover, ways in @ways {
-    invariant forecast.acts.size == draft.size
     invariant every figure: Figure {
       forecast.ways(figure) == ways_over(@ways.entry_list()[..done], draft, figure)
     }
@@ -182,7 +181,6 @@ fn Forecast.count_from(edit self, rover: Rover, draft: [Card], ways: Int) {
 
   spec var done = 0
   for throw, rolls in throws.ways {
-    invariant @acts.size == draft.size
     invariant every figure: Figure {
       @ways(figure)
         == old @ways(figure)

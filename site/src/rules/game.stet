@@ -175,7 +175,6 @@ pub fn Game.listen(edit self) {
 
   if @phase() != :waiting { return }
   @has_listened = true
-  prove @sols() == old @sols()
   proof listening_ends_the_wait(
     old @mission(),
     @mission(),

@@ -51,8 +51,8 @@ spec fn names_each_die_once(step: Step) -> Bool {
   dice.size == 1 or (dice.size == 2 and dice[0] != dice[1])
 }
 
-// When each kind of step may be given for a card. No two of these can hold at once, so this says
-// both that a reason is true, and that a card acts whenever it can.
+// When each kind of step may be given for a card. Only one kind fits any case, so this says both
+// that a reason is true, and that a card acts whenever it can.
 pub spec fn is_true_account(
   step: Step,
   card: Card,

@@ -23,6 +23,7 @@ pub fn replay(start: Rover, sols: [Sol], has_listened: Bool) -> Mission {
     mission.send(sol.orders, sols[max(at - 1, 0)].roll)
   }
 
+  // With nothing sent, any roll shows that the end isn't settled.
   prove if sols.is_empty() { mission.rover_after([1, 1, 1, 1]).fate() == :stuck }
 
   // A save can say anything, so this is believed only where listening is allowed.

@@ -42,7 +42,7 @@ pub type Report {
   claim @after.charge == max(min(@before.charge + balance(@steps, @roll), @after.capacity), 0)
 
 // A sol costs 2, and 1 for each die on a wheel. The battery's dice add their pips, and a stop
-// adds 3.
+// adds 3. The numbers are written out, so that a slip in a constant breaks the claim.
 spec fn balance(steps: [Step], roll: Roll) -> Int {
   rest = if steps.has(:stopped) { 3 } else { 0 }
   pips_sent(:battery, steps, roll) + rest - 2 - steps.sum(dice_on_wheels)

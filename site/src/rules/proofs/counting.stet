@@ -87,7 +87,7 @@ proof fn sum_by_groups_with_keys<G: Exact, X: Exact, K: Exact>(
   )
 }
 
-pub proof fn sum_of_equals<T: Exact>(xs: [T], counts: fn(T) -> Bool, worth: Int, f: fn(T) -> Int) {
+proof fn sum_of_equals<T: Exact>(xs: [T], counts: fn(T) -> Bool, worth: Int, f: fn(T) -> Int) {
   require every x in xs {
     f(x) == if counts(x) { worth } else { 0 }
   }

@@ -1,7 +1,7 @@
 // The lemmas that take the forecast's sums over sorted throws to sums over every roll.
 part of forecast
 
-import ./counting { sum_by_tally, sum_of_equals }
+import ./counting { sum_by_tally }
 import ./shuffling { order_of_dice_is_ignored }
 
 // How many of the rolls that these throws stand for would leave the rover in this state.
@@ -30,7 +30,6 @@ proof fn count_by_throws(
     roll => if passes(roll) { 1 } else { 0 },
     roll => if passes(roll) { 1 } else { 0 },
   )
-  sum_of_equals(all_rolls(), passes, 1, roll => if passes(roll) { 1 } else { 0 })
 }
 
 proof fn throws_lead_where_rolls_do(mission: Mission, tally: Throws) {
@@ -90,12 +89,6 @@ proof fn chance_by_outlook(known: Outlook, mission: Mission, fate: Fate) {
     mission,
     rover => if rover.fate() == fate { 1 } else { 0 },
     entry => if entry.key.fate() == fate { entry.value } else { 0 },
-    roll => if mission.rover_after(roll).fate() == fate { 1 } else { 0 },
-  )
-  sum_of_equals(
-    all_rolls(),
-    roll => mission.rover_after(roll).fate() == fate,
-    1,
     roll => if mission.rover_after(roll).fate() == fate { 1 } else { 0 },
   )
   sum_by_outlook(known, mission, _ => 1, entry => entry.value, _ => 1)

@@ -88,6 +88,7 @@ proof fn picks_no_worse(
   find_like(a[0], a[a.size - 1], free_a, roll_a, free_b, roll_b)
 }
 
+// What a card takes is settled by those two faces.
 proof fn showing_few(dice: [Die], roll: Roll) {
   require dice.size <= 2 and (dice.size < 2 or dice[0] != dice[1])
 
@@ -98,6 +99,7 @@ proof fn showing_few(dice: [Die], roll: Roll) {
   }
 }
 
+// Two steps do the same thing, with the same faces.
 spec fn are_alike(a: Step, roll_a: Roll, b: Step, roll_b: Roll) -> Bool {
   :claimed(dice_a, outlet_a) = a else return a == b
   :claimed(dice_b, outlet_b) = b else return false
@@ -115,6 +117,7 @@ spec fn are_level(a: [Step], roll_a: Roll, b: [Step], roll_b: Roll) -> Bool {
     and every outlet: Outlet { pips_sent(outlet, a, roll_a) == pips_sent(outlet, b, roll_b) }
 }
 
+// From level runs, a card does the same in both.
 proof fn steps_alike(
   card: Card,
   wheels: Wheels,
@@ -146,7 +149,6 @@ proof fn steps_alike(
 
   if not before_a.has(:stopped) and card is :send(pick, target) {
     room = program.safe_limit(target, before_a, roll_a, wheels)
-    prove room == program.safe_limit(target, before_b, roll_b, wheels)
     prove free_a.is_empty() == free_b.is_empty()
     if not free_a.is_empty() {
       (dice_a, dice_b) = (taken(a), taken(b))
@@ -192,6 +194,7 @@ proof fn one_more_step(card: Card, wheels: Wheels, steps: [Step], at: Size, roll
   prove every die in taken(step) { unclaimed(before).has(die) }
 }
 
+// So by induction, the runs are level after any number of cards.
 proof fn runs_alike(
   cards: [Card],
   wheels: Wheels,
@@ -238,6 +241,7 @@ pub proof fn order_of_dice_is_ignored(a: Report, b: Report) {
     showing(face, all_dice, a.roll) == a.roll.count_of(face)
       and showing(face, all_dice, b.roll) == b.roll.count_of(face)
   } by {
+    // The same holds of both rolls.
     showing_all(face, a.roll)
     showing_all(face, b.roll)
   }
