@@ -33,49 +33,85 @@ Decided here, where the brief is silent:
   in the band, or 2 in the exact middle. Above the band it sinks 1, even if it was clear, down to
   bedrock at 8.
 - Each card, including a stop, looks only at the dice that earlier cards left. When the wheels are
-  level, the left counts as the deeper.
+  level, the left counts as the deeper. A wheel that's already clear doesn't count as gripping.
 - A sol costs 2 charge, and 1 more for each die sent to a wheel. A die sent to the battery adds its
   pips, and a stop that's set off adds 3. The battery's capacity fades by 2 every sol.
 - The battery is settled at the end of the sol, so a rover that gets clear as it runs out has
   escaped. Orders that reach a free or silent rover are never run.
 - When the orders in flight are sure to end the mission, you listen for their report and send no
-  more. That's the only time that you can get a report without sending orders.
+  more. That's the only time that you can get a report without sending orders. A save that says
+  you listened at any other time is played on as if you hadn't, and keeps its records.
 - Cards and dice come from a seed, which is in the save and in a challenge link. Someone who replays
   a link knows its dice, and their result still counts as a record.
 
 ## What's proved
 
-For every roll, every list of cards and every state of the rover:
+The proofs are about the values in site/src/rules. None says what the page draws from them.
+
+**A sol,** for every roll, every list of cards and every state of the rover:
 
 - There's one step in a report for each instruction, in the order sent, and it depends only on the
   roll, the wheels and the steps before it.
 - No die is claimed twice. A card's dice go where the card says, and a stop card takes none.
-- An instruction is skipped for a stop exactly when an earlier one stopped, and for lack of dice
-  only when all four are claimed.
-- From the dice that it's offered, each kind of card picks the ones that it names, and picks nothing
-  only if none fit. That it's offered all that remain, and the limit for a "safe" die, are only
-  tested.
-- A wheel climbs, stays or sinks as above, by the power that its report gives it. Adding up that
-  power from the dice, and the bands' own numbers, are only tested.
-- Sending orders brings in just one report, for the orders before them, and the first orders bring
-  none. Each sol begins where the last one ended, and none is run after the mission's end.
-- The battery's capacity falls by 2 every sol until it's gone.
-- Only a full draft is sent, as it was drafted, and sending leaves earlier orders alone.
-- A chance is rounded to within one point, and is 0% or 100% only if it's exactly that.
-- Noting a result never loses a record or makes one worse.
+- A card is offered all the dice that remain, and picks the ones that it names. A "safe" die allows
+  for the power that its wheel already has. Which of two equal dice it takes is only tested.
+- Each of the four reasons for a skip is given just when it's true: an earlier card stopped, every
+  die is claimed, no die fits, or a stop's condition isn't met. In any other case the card acts.
+- A wheel's power is the sum of its dice, and it climbs, stays or sinks as above, in its soil's
+  band. A report says that it gripped just when it climbed, and it never sinks unless it spun.
+- The battery's charge follows the costs and gains above, and its capacity falls by 2 until it's gone.
+- Working a sol never panics, and nor does putting one of its steps into words.
 
-The forecast can't peek because of what it's given, and not by a claim. It's worked out from a
-`Mission`, which holds neither the seed nor any roll that hasn't been reported.
+**The delay,** for every game, including any save that can be read:
+
+- Each report has the cards that were sent for its sol, and that sol's dice. Each sol begins where
+  the last one ended, and none is run after the mission's end.
+- While the rover is stuck, the reports are exactly one sol behind the orders. The latest orders are
+  reported only if you listened, and every roll would have ended the mission.
+- Changing any dice that haven't been reported changes nothing in the mission that the page is
+  given. The compiler also checks that the game's dice are rolled only to work out that mission, and
+  that only the player's own moves send or listen. The seed itself is no secret, so this doesn't
+  stop new code from using it to roll the same dice again.
+- A game is over just when a report has said that the rover is free or silent. You wait just when no
+  roll leaves it stuck, and listening then ends the game.
+- Only a full draft is sent, as it was drafted, and sending leaves earlier orders alone. Picking,
+  moving and clearing cards change nothing but the draft.
+- No mission lasts more sols than half its battery, rounded up.
+
+**The forecast,** for every mission and every draft:
+
+- It's worked out from the mission and the draft alone. Its counts are exactly what trying all 1,296
+  rolls for the orders in flight, and all 1,296 for the draft, would give. That covers where the
+  rover may be now, the chance of each ending, the chance that each instruction acts, and how often
+  each wheel gets each power. Adding those up for the charts and the dashed wheels is only tested,
+  as is the range of charge left.
+- A chance is rounded to within one point, and is 0% or 100% only if it's exactly that.
+
+**Records.** Noting a result sets a record just for an escape, at its own site, and keeps the fewer
+sols. It never loses one. That the page notes each result is only tested.
+
+The claims about a game are for calls that return, and suppose that dealing and rolling from a seed
+do.
+
+## What's checked as it runs
+
+- A save is read only if its seed is in range, its cards are in the hand and aren't repeated, and
+  each set of orders has three. Otherwise the page starts a new game, without the old records.
+- A hand has seven cards, and a draft has at most three, with none twice.
 
 ## What's only tested
 
-- The forecast's odds, against sums done by hand and against playing out all 1,296 rolls for each of
-  two sols.
-- When a stop is set off, and the battery's charge.
-- Dealing, and rebuilding a mission from its seed and its saved orders.
-- When the game lets you listen without sending.
-- The wording of each report, and all that the page draws and does: drafting, dragging, the keys,
-  charts, links, saving, two tabs at once and a phone's width.
+- The forecast's charts and its range of charge, against sums done by hand, and against playing out
+  every roll for generated rovers, orders and drafts.
+- Dealing, and that the dice from a seed are fair, which the forecast takes for granted.
+- The words on each card, and the wording of each report. Generated reports are read against the
+  dice that each instruction saw.
+- That the dice in flight don't show on the page. Four pairs of games that differ in those dice, on
+  sols 1 to 4, show the same text and marks, apart from the cards left in the hand.
+- That the page shows each report, a turn late and with every die accounted for, through a whole
+  game at each site.
+- All else that the page draws and does: drafting, dragging, the keys, charts, links, saving, two
+  tabs at once and a phone's width.
 - The sites' difficulty. A simple player that weighs 30 drafts wins at least half of its games at
   each site, and one that guesses wins fewer than half.
 
@@ -83,7 +119,8 @@ The forecast can't peek because of what it's given, and not by a claim. It's wor
 
 | In site/src | What's there |
 |-|-|
-| rules/ | The game, with no page in it. Read wheels, cards, program, rover, mission, forecast and game, in that order |
+| rules/ | The game, with no page in it. Read wheels, cards, program, rover, mission, forecast, replay and game, in that order |
+| rules/proofs/ | The lemmas which show that the forecast's shortcuts lose nothing |
 | play.stet | The saved game, and the values that are worked out from it |
 | app.stet, commands.stet, challenge.stet | The frame, the keys and the links |
 | views/ | The picture, the hand, the charts and the reports, each with its own style sheet |
