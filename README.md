@@ -107,7 +107,7 @@ do.
 - The words on each card, and the wording of each report. Generated reports are read against the
   dice that each instruction saw.
 - That the dice in flight don't show on the page. Four pairs of games that differ in those dice, on
-  sols 1 to 4, show the same text and marks, apart from the cards left in the hand.
+  sols 1 to 4, show the same text, odds and numbers of marks, apart from the cards left in the hand.
 - That the page shows each report, a turn late and with every die accounted for, through a whole
   game at each site.
 - All else that the page draws and does: drafting, dragging, the keys, charts, links, saving, two

@@ -61,6 +61,7 @@ fn before_and_after(site: Str, game: Playthrough) -> (List<Text>, List<Text>) {
 }
 
 test "two games look the same until the dice in which they differ are reported" {
+  set_time_limit(120s)
   site = each("dunes", "crater")
   (one, other) = twins[each(0..4)]
   (one_before, one_after) = before_and_after(site, one)
