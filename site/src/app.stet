@@ -9,6 +9,7 @@ import ./commands { Action }
 import ./play
 import ./rules/game
 import ./views/board { Board }
+import ./views/draft
 import ./views/help { Help }
 import ./views/site_picker { SitePicker }
 
@@ -18,6 +19,9 @@ claim never uses game.roll_on except [game.Game.mission]
 // Nor can a view get at them by playing on in a copy of the game.
 claim never uses game.Game.send except [play.send]
 claim never uses game.Game.listen except [play.listen]
+
+// Every way to send allows for a card that's being held.
+claim never uses play.send except [draft.send_as_shown]
 
 type Overlay = help | sites
 
@@ -30,7 +34,7 @@ fn run(chosen: Action) {
   match chosen {
     :toggle(slot) => play.toggle(slot)
     :undo => if play.game.draft.last() is some(slot) { play.toggle(slot) }
-    :send => play.send()
+    :send => draft.send_as_shown()
     :choose_site => @overlay = :sites
     :show_help => @overlay = :help
   }

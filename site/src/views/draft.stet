@@ -1,10 +1,27 @@
 // The orders that are being drafted, which can be put in another order before they're sent.
 import icons { Icon }
-import extra/sortable { Sortable }
+import extra/sortable
 import ../play
 import ../rules/game { Slot }
 import ../rules/mission { orders_size }
 import ./card_text
+
+live rows = sortable.board(
+  [play.game.draft],
+  slot => slot,
+  slot => card_text.title(play.hand[slot]),
+  on.move: play.move(value.id, value.to.index),
+)
+
+// A card that's being held shows in its new place, so that's where it's sent.
+pub fn send_as_shown() {
+  keep_held_move()
+  play.send()
+}
+
+fn keep_held_move() {
+  if @rows.planned is some(move) { play.move(move.id, move.to.index) }
+}
 
 pub view Draft() {
   live missing = orders_size - play.game.draft.size
@@ -22,7 +39,13 @@ pub view Draft() {
         <p class="vacant"><span class="ordinal">"{position + 1}"</span> "Pick a card"</p>
       }
     </div>
-    <button class="primary send" disabled={@missing > 0} on.click={play.send()}>
+    // A press takes the focus from a held card, which would go back before the click came.
+    <button
+      class="primary send"
+      disabled={@missing > 0}
+      on.pointerdown={keep_held_move()}
+      on.click={send_as_shown()}
+    >
       <Icon name={icons.radio_tower}/>
       if @missing > 0 { "Pick {@missing} more" } else { "Send orders" }
     </button>
@@ -30,16 +53,9 @@ pub view Draft() {
 }
 
 view Picked() {
-  <Sortable
-    items={play.game.draft}
-    id={slot => slot}
-    name={slot => card_text.title(play.hand[slot])}
-    label="Drafted orders"
-    class="drafted"
-    on.move={play.move(value.id, value.to.index)}
-  >
+  <sortable.Column board={@rows} index={0} label="Drafted orders" class="drafted">
     view row(slot) { <Instruction slot={slot}/> }
-  </Sortable>
+  </sortable.Column>
 }
 
 view Instruction(slot: Slot) {
