@@ -1,4 +1,4 @@
-import test_tabs { css }
+import test_tabs { css, open_tab }
 import ../playing { open_escape, send }
 
 with test_tabs
@@ -33,4 +33,16 @@ test "an escape sets a record for its site, and leads on to the next" {
   tab.click("New mission")
   expect tab.texts(css(".record")) == ["Best: 5 sols"]
   expect tab.count(css("li:first-child .record")) == 1
+}
+
+test "a saved game that can't be read doesn't take the records with it" {
+  tab = open_tab("/")
+  game = `{"site":"dunes","seed":7,"sent":[[1,1,9]],"draft":[],"has_listened":false}`
+  save = "\{\"game\":{game},\"records\":[[\"dunes\",5],[\"pass\",8]]}"
+  tab.store(:local, "orders-before-the-roll", save)
+  tab.reload()
+  send(tab, [0, 1, 2])
+  tab.reload()
+  tab.click("New mission")
+  expect tab.texts(css(".record")) == ["Best: 5 sols", "Best: 8 sols"]
 }
