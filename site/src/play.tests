@@ -1,0 +1,68 @@
+import json
+import test_tabs { css, open_blank_tab }
+import ./playing { pick }
+import ./rules/sites { Site }
+
+with test_tabs
+
+const save_key = "orders-before-the-roll"
+const sound_game = `{"site":"shoal","seed":7,"sent":[[4,2,3]],"draft":[],"has_listened":false}`
+
+// Ways in which a hand or another version of the page might leave one part of a save.
+table GameFault | sound: Str    | faulty: Str {
+  unknown_site  | `"shoal"`     | `"moon"`
+  huge_seed     | `:7,`         | `:1000000,`
+  repeated_card | `[4,2,3]`     | `[4,2,4]`
+  short_orders  | `[4,2,3]`     | `[4,2]`
+  eighth_card   | `"draft":[]`  | `"draft":[7]`
+  missing_field | `"draft":[],` | ""
+  wrong_type    | `false`       | `"no"`
+}
+
+table RecordFault | entry: Str {
+  unknown_site    | `["moon",4]`
+  no_number       | `["pass"]`
+  wrong_type      | `["pass","four"]`
+  not_a_pair      | `null`
+}
+
+type Sols = Int where 3 <= it <= 12
+
+test "a fault in one part of a save loses no other part" (
+  bests: Map<Site, Sols>,
+  game_fault: GameFault?,
+  record_fault: (RecordFault, u8)?,
+  is_already_open: Bool,
+) {
+  set_time_limit(120s)
+  game_text: Text = if game_fault is some(it) {
+    sound_game.replace(it.sound, it.faulty)
+  } else {
+    sound_game
+  }
+
+  var entries = bests.map((site, sols) => json.encode((site, sols)))
+  if record_fault is some((fault, at)) { entries.insert(Int(at) % (entries.size + 1), fault.entry) }
+  save = "\{\"game\":{game_text},\"records\":[{entries.join(",")}]}"
+
+  tab = open_blank_tab()
+  if is_already_open { tab.visit("/") }
+  tab.store(:local, save_key, save)
+  if not is_already_open { tab.visit("/") }
+
+  // A pick writes the save again, so this sees what lasts.
+  pick(tab, [0])
+  tab.reload()
+  expect tab.texts(css("#hand-title"))
+    == [if game_fault is none { "Draft sol 2" } else { "Draft sol 1" }]
+  tab.click("New mission")
+  for site in Site.all {
+    shown = tab.texts(css(".site:has(#about-{site.name}) .record"))
+    expect shown.first() == bests.get(site).map(sols => "Best: {sols} sols")
+  }
+
+  // What couldn't be read is still there for a later version of the page.
+  if game_fault is not none or record_fault is not none {
+    expect tab.stored_keys(:local).any(key => tab.stored(:local, key) == save)
+  }
+}
