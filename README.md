@@ -41,6 +41,8 @@ Decided here, where the brief is silent:
 - When the orders in flight are sure to end the mission, you listen for their report and send no
   more. That's the only time that you can get a report without sending orders. A save that says
   you listened at any other time is played on as if you hadn't, and keeps its records.
+- If part of a save can't be read, the rest is kept: a bad game leaves the records, and a bad record
+  leaves the game and the other records. A save that isn't JSON at all gives a fresh start.
 - Cards and dice come from a seed, which is in the save and in a challenge link. Someone who replays
   a link knows its dice, and their result still counts as a record.
 
@@ -95,8 +97,8 @@ do.
 
 ## What's checked as it runs
 
-- A save is read only if its seed is in range, its cards are in the hand and aren't repeated, and
-  each set of orders has three. Otherwise the page starts a new game, without the old records.
+- A saved game is read only if its seed is in range, its cards are in the hand and aren't repeated,
+  and each set of orders has three. Otherwise the page starts a new game.
 - A hand has seven cards, and a draft has at most three, with none twice.
 
 ## What's only tested
@@ -110,6 +112,7 @@ do.
   sols 1 to 4, show the same text, odds and numbers of marks, apart from the cards left in the hand.
 - That the page shows each report, a turn late and with every die accounted for, through a whole
   game at each site.
+- That a fault in one part of a save loses no other part, for generated records and faults.
 - All else that the page draws and does: drafting, dragging, the keys, charts, links, saving, two
   tabs at once and a phone's width.
 - The sites' difficulty. A simple player that weighs 30 drafts wins at least half of its games at

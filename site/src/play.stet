@@ -5,8 +5,13 @@ import ./rules/forecast
 import ./rules/game { Game, Seed, Slot }
 import ./rules/sites { Site }
 
-var first_seed = new_seed()
-live career = storage.slot("orders-before-the-roll", Career { game: Game(:dunes, @first_seed) })
+var first_game = Game(:dunes, new_seed())
+
+live career = storage.slot(
+  "orders-before-the-roll",
+  Career { game: @first_game },
+  from_text: Career.read(_, @first_game),
+)
 
 pub live game = @career.value.game
 pub live records = @career.value.records
