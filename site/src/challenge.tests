@@ -1,5 +1,5 @@
 import test_tabs { css, open_tab }
-import ./playing { open_escape, send }
+import ./playing { open_escape, pick, send }
 
 with test_tabs
 
@@ -34,6 +34,23 @@ test "opening the link of the game in hand carries on with it" {
   tab = open_escape(2)
   tab.visit("/?site=dunes&seed=7")
   expect tab.count(css("dialog")) == 0 and tab.is_visible("Draft sol 3")
+}
+
+test "opening a link again keeps the cards picked for sol 1" {
+  tab = open_tab("/?site=dunes&seed=7")
+  pick(tab, [6, 0])
+  tab.visit("/?site=dunes&seed=7")
+  expect tab.texts(css(".instruction .title"))
+    == ["Stop if a wheel grips", "Two lowest dice to the left wheel"]
+}
+
+test "another link asks before it replaces the cards picked for sol 1" {
+  tab = open_escape(0)
+  pick(tab, [6])
+  tab.visit("/?site=pass&seed=1")
+  expect tab.count(css("dialog")) == 1
+  tab.click("Keep my mission")
+  expect tab.texts(css(".instruction .title")) == ["Stop if a wheel grips"]
 }
 
 test "a damaged link says so, and leaves the game alone" {
