@@ -98,7 +98,13 @@ pub fn Game.phase(self) -> Phase {
   if is_sure_to_end(mission) { :waiting } else { :drafting }
 }
 
-pub fn Game.is_under_way(self) -> Bool { not @sent.is_empty() and @phase() != :over }
+// A game that's under way isn't replaced without a warning.
+pub fn Game.is_under_way(self) -> Bool {
+  // That's any unfinished game that has something to lose by being dealt again.
+  claim result == (@phase() != :over and Game { ..self, has_listened: false } != Game(@site, @seed))
+
+  not @sent.is_empty() and @phase() != :over
+}
 
 // Puts a card at the end of the draft if there's room, or takes it out if it's already there.
 pub fn Game.toggle(edit self, slot: Slot) {
