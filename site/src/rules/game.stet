@@ -103,7 +103,7 @@ pub fn Game.is_under_way(self) -> Bool {
   // That's any unfinished game that has something to lose by being dealt again.
   claim result == (@phase() != :over and Game { ..self, has_listened: false } != Game(@site, @seed))
 
-  not @sent.is_empty() and @phase() != :over
+  not (@sent.is_empty() and @draft.is_empty()) and @phase() != :over
 }
 
 // Puts a card at the end of the draft if there's room, or takes it out if it's already there.
