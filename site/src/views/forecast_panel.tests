@@ -91,3 +91,14 @@ test "each wheel's band is for its own soil" {
   expect tab.attribute(css("#odds-left svg"), "aria-label") == "At depth 4 (100%) it needs 7–9."
   expect tab.attribute(css("#odds-right svg"), "aria-label") == "At depth 5 (100%) it needs 6–8."
 }
+
+test "charge left and the chances to act are said to suppose that the rover is still stuck" {
+  sent = "[[6,4,5],[5,2,1],[0,6,4],[6,1,2],[3,0,1],[0,6,5],[3,2,6],[1,0,6]]"
+  tab = open_game("lakebed", 48, sent: sent)
+  pick(tab, [6, 4, 5])
+  expect tab.texts(css(".totals dd")) == ["0%", "97%", "2–4"]
+  expect tab.texts(css(".acts b"))[0] == "72%"
+  expect tab.texts(css(".footnote")) == [
+    "Sol 8 may already have drained the battery (97%). Only “Free” and “Dead by then” count that. Every other figure supposes that it hasn't.",
+  ]
+}
