@@ -1,5 +1,8 @@
 import test_tabs { BrowserTab, css }
 import ../playing { open_escape, open_game, pick, send }
+import ../rules/forecast
+import ../rules/mission { Orders }
+import ../rules/samples { in_gravel }
 
 with test_tabs
 
@@ -101,4 +104,27 @@ test "charge left and the chances to act are said to suppose that the rover is s
   expect tab.texts(css(".footnote")) == [
     "Sol 8 may already have drained the battery (97%). Only “Free” and “Dead by then” count that. Every other figure supposes that it hasn't.",
   ]
+}
+
+// These keep a rover near enough to both endings to reach either.
+type Shallow = Int where 0 <= it <= 2
+type Low = Int where 1 <= it <= 8
+
+test "the footnote owns up to every figure that leaves out some of the rolls" (
+  left: Shallow,
+  right: Shallow,
+  charge: Low,
+  sent: Orders,
+  draft: Orders,
+) {
+  var mission = Mission(in_gravel(left, right, charge: charge))
+  mission.send(sent, [1, 1, 1, 1])
+  outlook = forecast.outlook(mission)
+  odds = outlook.forecast(draft)
+  is_whole = [odds.chance_to_act(0), odds.wheel_chance(:left, (_, _) => true)].all(
+    chance => chance.out_of == 1296 * 1296
+  )
+
+  expect odds.chance_of(:free).out_of == 1296 * 1296
+  expect footnote(mission, outlook).contains("Every other figure supposes") == not is_whole
 }
