@@ -41,6 +41,8 @@ Decided here, where the brief is silent:
 - When the orders in flight are sure to end the mission, you listen for their report and send no
   more. That's the only time that you can get a report without sending orders. A save that says
   you listened at any other time is played on as if you hadn't, and keeps its records.
+- The forecast's chances of each ending count the sol in flight too. Its other figures suppose that
+  the rover is still stuck when the draft arrives, and a footnote says so whenever it may not be.
 - If part of a save can't be read, the rest is kept: a bad game leaves the records, and a bad record
   leaves the game and the other records. A save that isn't JSON at all gives a fresh start.
 - Cards and dice come from a seed, which is in the save and in a challenge link. Someone who replays

@@ -50,5 +50,6 @@ fn footnote(mission: Mission, outlook: Outlook) -> Text {
   var endings = List<Text>()
   if free > 0 { endings.push("freed the rover ({free}%)") }
   if silent > 0 { endings.push("drained the battery ({silent}%)") }
-  "Sol {mission.next_sol() - 1} may already have {endings.join(" or ")}. The charts suppose that it hasn't."
+  "Sol {mission.next_sol() - 1} may already have {endings.join(" or ")}. "
+    + "Only “Free” and “Dead by then” count that. Every other figure supposes that it hasn't."
 }

@@ -59,8 +59,9 @@ test "the chances of each ending count both the sol in flight and the draft" {
 test "the forecast says when the rover may be free already" {
   // The left wheel is clear, and the right needs a 3 or a 5, which 1,040 of the rolls have.
   tab = open_escape(5)
-  expect tab.texts(css(".footnote"))
-    == ["Sol 5 may already have freed the rover (80%). The charts suppose that it hasn't."]
+  expect tab.texts(css(".footnote")) == [
+    "Sol 5 may already have freed the rover (80%). Only “Free” and “Dead by then” count that. Every other figure supposes that it hasn't.",
+  ]
   expect tab.texts(css("#odds-right .band text")) == ["Depth 1"]
   expect tab.texts(css(".totals dd"))[..2] == ["80%", "0%"]
 }
