@@ -1,4 +1,4 @@
-import test_tabs { BrowserTab, css }
+import test_tabs { BrowserTab, css, role, wait }
 import ../playing { open_escape, open_game, pick, send }
 import ../rules/forecast
 import ../rules/mission { Orders }
@@ -128,4 +128,13 @@ test "the footnote owns up to every figure that leaves out some of the rolls" (
 
   expect odds.chance_of(:free).out_of == 1296 * 1296
   expect footnote(mission, outlook).contains("Every other figure supposes") == not is_whole
+}
+
+test "the chance of each power can be read with the keyboard" {
+  tab = open_escape(0)
+  pick(tab, [2])
+  tab.focus(css("#odds-right .column:nth-of-type(1)"))
+  tab.press("right")
+  wait(1s)
+  expect tab.texts(role(:tooltip)) == ["Power 1: 14%"]
 }
