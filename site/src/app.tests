@@ -1,4 +1,4 @@
-import test_tabs { BrowserTab, css, open_tab, wait }
+import test_tabs { BrowserTab, css, open_tab, role, wait }
 import ./playing { open_escape, open_game, pick, send }
 
 with test_tabs
@@ -123,6 +123,33 @@ test "a turn can be played from the keyboard" {
     == ["Highest safe die to the deeper wheel", "Highest odd die to the right wheel"]
   for key in ["4", "s", "s"] { tab.press(key) }
   expect tab.is_visible("Draft sol 2") and tab.is_focused(css("#board"))
+}
+
+test "every tip that a mouse can open can be opened with Tab and the arrows" {
+  set_time_limit(120s)
+  tab = open_escape(4)
+  tab.set_reduced_motion(true)
+  tab.set_frame_rate(10)
+  pick(tab, [3, 4, 6])
+  tab.reload()
+
+  // Tips can have the same words, so each is known by its place.
+  focused = css("[data-tip]:focus")
+  var reached = Set<Text>()
+  for _ in 0..30 {
+    tab.press("tab")
+    while tab.count(focused) == 1 {
+      box = tab.bounding_box(focused)
+      place = "{box.x.to_fixed(0)}, {box.y.to_fixed(0)}"
+      if reached.has(place) { break }
+      reached.add(place)
+      wait(400ms)
+      expect tab.texts(role(:tooltip)).first() == tab.attribute(focused, "data-tip")
+      tab.press("right")
+    }
+  }
+
+  expect reached.size == tab.count(css("[data-tip]"))
 }
 
 test "the help gives the rules' own numbers, and keeps the keys from the game" {
