@@ -43,7 +43,7 @@ pub view Help(on.close) {
         <shortcuts.KeyCaps keys="1"/>
         " to "
         <shortcuts.KeyCaps keys="7"/>
-        " pick a card, or put it back."
+        " pick a card, or put it back. In a forecast's chart, the arrows give the chance of each power."
       </p>
       <shortcuts.Sheet commands={commands.listed}/>
     </section>

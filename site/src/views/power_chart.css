@@ -17,6 +17,8 @@ svg { width: 100%; max-width: 380px; overflow: visible }
 text { fill: var(--dim); font-size: 10.5px }
 .power { font-size: 9.5px; text-anchor: middle }
 .column:has(+ .band) .power { translate: 3px }
+.column:focus { outline: none }
+.column:focus-visible { outline: 1.5px solid var(--amber); outline-offset: -1px }
 .track { fill: var(--well) }
 .bar { fill: var(--effect); transition: y 0.25s, height 0.25s }
 

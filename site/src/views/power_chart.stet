@@ -1,4 +1,5 @@
 // The power that a wheel is likely to get, drawn above the power that it needs.
+import widgets/list_keys
 import ../rules/forecast { Chance, Forecast }
 import ../rules/wheels { Depth, Side, Soil, Traction, Wheel }
 import ./report_text
@@ -39,6 +40,16 @@ pub view PowerChart(side: Side, soil: Soil, depths: List<(Depth, Chance)>, odds:
 
   live tallest = List.filled_by(last_column + 1, column => column_chance(column).ways).max() else 0
 
+  // Tab stops at this column, and the arrows go on to the others.
+  var tab_stop = 0
+
+  fn step_from(column: Size, key: KeyEvent) {
+    move = list_keys.move_for(key.key, :row) else return
+    next = list_keys.item_after(move, column, last_column + 1, :stop, _ => true) else return
+    key.prevent_default()
+    Window.focus("power-{side.name}-{next}")
+  }
+
   <div class="wheel tone-{side.name}" id="odds-{side.name}">
     <h3>"{side.name} wheel"</h3>
     <ul class="effects">
@@ -51,14 +62,21 @@ pub view PowerChart(side: Side, soil: Soil, depths: List<(Depth, Chance)>, odds:
     </ul>
     <svg
       viewBox="0 0 310 {first_row_y + depths.size * row_height}"
-      role="img"
+      role="group"
       aria-label={describe(soil, depths)}
     >
       <text class="label" y="30">"Power it gets"</text>
       for column in 0..=last_column {
+        tip = "Power {column_name(column)}: {column_chance(column).percent()}%"
         <g
+          id="power-{side.name}-{column}"
           class="column"
-          data-tip="Power {column_name(column)}: {column_chance(column).percent()}%"
+          role="img"
+          aria-label={tip}
+          data-tip={tip}
+          tabindex={if column == @tab_stop { 0 } else { -1 }}
+          on.focus={@tab_stop = column}
+          on.keydown={step_from(column, event)}
         >
           <Bar side={side} column={column} odds={odds} tallest={@tallest}/>
           <text class="power" x={column_x(column) + 7} y="65">{column_name(column)}</text>
