@@ -69,3 +69,13 @@ test "a save can't end a mission that's still open, or get its report early" {
   tab = open_game("dunes", 7, sent: "[[4,2,3]]", has_listened: true)
   expect tab.is_visible("Draft sol 2") and tab.is_visible("Nothing heard yet")
 }
+
+test "orders that would average just under nothing aren't said to average -0.0" {
+  tab = open_game(
+    "lakebed",
+    298,
+    sent: "[[1,0,4],[4,2,3],[6,2,1],[6,1,4],[1,0,2],[2,4,6],[2,5,4]]",
+    has_listened: true,
+  )
+  expect tab.texts(css(".ending header p"))[1].ends_with("and would average 0.0.")
+}
