@@ -68,5 +68,5 @@ fn verdict_on_luck(mission: Mission) -> Text {
   (actual, expected) = (mission.reports.sum(luck.climb), luck.expected_climb(mission.reports))
   margin = F64(actual) - expected
   dice = if margin >= 1.0 { "kind" } else if margin <= -1.0 { "cruel" } else { "fair" }
-  "The dice were {dice}: your orders climbed {actual}, and would average {expected.to_fixed(1)}."
+  "The dice were {dice}: your orders climbed {actual}, and would average {expected.round_to(1).to_fixed(1)}."
 }
