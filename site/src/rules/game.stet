@@ -127,6 +127,10 @@ pub fn Game.move(edit self, slot: Slot, position: Size) {
   claim @is_redraft_of(old self)
   claim every other: Slot { @draft.has(other) == old @draft.has(other) }
 
+  // The card lands where it was put, and the others keep their order.
+  claim if old @draft.has(slot) { @draft[min(position, @draft.size - 1)] == slot }
+  claim @draft.filter(other => other != slot) == old @draft.filter(other => other != slot)
+
   if not @draft.has(slot) { return }
   var slots = @draft.filter(other => other != slot)
   slots.insert(min(position, slots.size), slot)
