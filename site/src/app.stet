@@ -1,5 +1,6 @@
 // The frame of the page, with its keys and its dialogs.
 import icons { Icon }
+import random
 import widgets/dialog
 import widgets/shortcuts
 import widgets/toasts
@@ -15,6 +16,9 @@ import ./views/site_picker { SitePicker }
 
 // Dice are rolled only to work out the mission, which is proved to hide those that are unreported.
 claim never uses game.roll_on except [game.Game.mission]
+
+// Nor does other code draw the same numbers from the seed.
+claim never uses random.stream except [game.roll_on, game.hand_on]
 
 // Nor can a view get at them by playing on in a copy of the game.
 claim never uses game.Game.send except [play.send]

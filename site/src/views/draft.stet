@@ -66,7 +66,11 @@ view Instruction(slot: Slot) {
   <div class="instruction tone-{card_text.tone(card)}">
     <span class="ordinal">"{position + 1}"</span>
     <span class="title"><strong>{first}</strong> " " <span>{second}</span></span>
-    <span class="acts" tabindex="0" data-tip="The chance that this instruction acts, and isn't skipped">
+    <span
+      class="acts"
+      tabindex="0"
+      data-tip="The chance that this instruction acts, and isn't skipped"
+    >
       <b>"{play.odds.chance_to_act(position).percent()}%"</b> " acts"
     </span>
     <button
