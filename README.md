@@ -18,6 +18,15 @@ friend the same cards and dice. The game is kept in your browser. Press `?` for 
 
 It's written in Stet, whose pages are experimental, and it has been tried only in Chromium.
 
+## Open questions for the owner
+
+- **Should a replayed link set a record?** Today it does. Someone can lose a challenge, open its
+  link again knowing the dice, and set the site's best. The alternatives are to count no linked game,
+  or to save the seeds that have been played and count only a first try.
+- **Should a link ask before it replaces a finished game?** Today it doesn't, so that game's reports
+  and its own challenge link are gone, though its record stays. Asking would add a step for anyone
+  who has finished a game and then takes a challenge.
+
 ## The rules that it keeps
 
 From [the brief](SPEC.md):
@@ -45,8 +54,10 @@ Decided here, where the brief is silent:
   the rover is still stuck when the draft arrives, and a footnote says so whenever it may not be.
 - If part of a save can't be read, the rest is kept: a bad game leaves the records, and a bad record
   leaves the game and the other records. A save that isn't JSON at all gives a fresh start.
-- Cards and dice come from a seed, which is in the save and in a challenge link. Someone who replays
-  a link knows its dice, and their result still counts as a record.
+- Orders go in the order on the screen, even if a card is still being held in its new place.
+- Cards and dice come from a seed, which is in the save and in a challenge link.
+- A mission is under way from its first pick until its end. Its own link carries on with it, and any
+  other link asks first.
 
 ## What's proved
 
@@ -73,22 +84,25 @@ The proofs are about the values in site/src/rules. None says what the page draws
 - While the rover is stuck, the reports are exactly one sol behind the orders. The latest orders are
   reported only if you listened, and every roll would have ended the mission.
 - Changing any dice that haven't been reported changes nothing in the mission that the page is
-  given. The compiler also checks that the game's dice are rolled only to work out that mission, and
-  that only the player's own moves send or listen. The seed itself is no secret, so this doesn't
-  stop new code from using it to roll the same dice again.
+  given. The compiler also checks that the game's dice are rolled only to work out that mission, that
+  no other code calls `random.stream`, and that only the player's own moves send or listen. The seed
+  itself is no secret, so this doesn't stop a player who reads the save, or new code that forges one.
 - A game is over just when a report has said that the rover is free or silent. You wait just when no
   roll leaves it stuck, and listening then ends the game.
 - Only a full draft is sent, as it was drafted, and sending leaves earlier orders alone. Picking,
-  moving and clearing cards change nothing but the draft.
+  moving and clearing cards change nothing but the draft. A moved card lands where it was put, and
+  the others keep their order.
+- A game counts as under way just when it's unfinished, and has a pick or an order to lose. That the
+  page then warns before replacing it is only tested.
 - No mission lasts more sols than half its battery, rounded up.
 
 **The forecast,** for every mission and every draft:
 
 - It's worked out from the mission and the draft alone. Its counts are exactly what trying all 1,296
   rolls for the orders in flight, and all 1,296 for the draft, would give. That covers where the
-  rover may be now, the chance of each ending, the chance that each instruction acts, and how often
-  each wheel gets each power. Adding those up for the charts and the dashed wheels is only tested,
-  as is the range of charge left.
+  rover may be now and the chance of each ending. For the rolls on which the draft is run, it covers
+  the chance that each instruction acts, and how often each wheel gets each power. Adding those up
+  for the charts and the dashed wheels is only tested, as is the range of charge left.
 - A chance is rounded to within one point, and is 0% or 100% only if it's exactly that.
 
 **Records.** Noting a result sets a record just for an escape, at its own site, and keeps the fewer
@@ -114,6 +128,8 @@ do.
   sols 1 to 4, show the same text, odds and numbers of marks, apart from the cards left in the hand.
 - That the page shows each report, a turn late and with every die accounted for, through a whole
   game at each site.
+- That orders go as they show, for a card that's held, put down or canceled.
+- That every tip on the drafting screen can be opened from the keyboard.
 - That a fault in one part of a save loses no other part, for generated records and faults.
 - All else that the page draws and does: drafting, dragging, the keys, charts, links, saving, two
   tabs at once and a phone's width.
@@ -130,5 +146,6 @@ do.
 | app.stet, commands.stet, challenge.stet | The frame, the keys and the links |
 | views/ | The picture, the hand, the charts and the reports, each with its own style sheet |
 
-The page uses Stet's look, icons, dialog, tabs, toasts, tooltips, shortcuts and extra/sortable. It
-leaves extra/data_table, since reports are read one at a time, and have nothing to sort or filter.
+The page uses Stet's look, icons, dialog, tabs, toasts, tooltips, shortcuts, list_keys and
+extra/sortable. It leaves extra/data_table, since reports are read one at a time, and have nothing
+to sort or filter.
