@@ -1,11 +1,10 @@
 import json
 import test_tabs { css, open_blank_tab }
-import ./playing { pick }
+import ./playing { pick, save_key }
 import ./rules/sites { Site }
 
 with test_tabs
 
-const save_key = "orders-before-the-roll"
 const sound_game = `{"site":"shoal","seed":7,"sent":[[4,2,3]],"draft":[],"has_listened":false}`
 
 // Ways in which a hand or another version of the page might leave one part of a save.

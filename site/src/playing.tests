@@ -1,12 +1,22 @@
 // Steps that the page's tests share.
 import json
-import test_tabs { BrowserTab, css, open_tab }
+import test_tabs { BrowserTab, css, open_blank_tab, open_tab }
+
+pub const save_key = "orders-before-the-roll"
+
+// Opens the page in a browser that has this text as its save.
+pub fn open_save(save: Str, address: Str = "/") -> BrowserTab {
+  tab = open_blank_tab()
+  tab.store(:local, save_key, save)
+  tab.visit(address)
+  tab
+}
 
 // Opens the page on a saved game, in which `sent` has already gone.
 pub fn open_game(site: Str, seed: Int, sent: Str = "[]", has_listened: Bool = false) -> BrowserTab {
   tab = open_tab("/")
   game = "\{\"site\":\"{site}\",\"seed\":{seed},\"sent\":{sent},\"draft\":[],\"has_listened\":{has_listened}}"
-  tab.store(:local, "orders-before-the-roll", "\{\"game\":{game}}")
+  tab.store(:local, save_key, "\{\"game\":{game}}")
   tab.reload()
   tab
 }
@@ -19,6 +29,22 @@ pub fn pick(tab: BrowserTab, slots: [Int]) {
 pub fn send(tab: BrowserTab, slots: [Int]) {
   pick(tab, slots)
   tab.click("Send orders")
+}
+
+// Plays a sol for each group of keys. "534" presses 5, 3, 4 and then S.
+pub fn send_keys(tab: BrowserTab, groups: Str) {
+  for group in groups.split(' ') {
+    for key in group.chars { tab.press("{key}") }
+    tab.press("s")
+  }
+}
+
+// Each record in the list of sites, as in "Amber Dunes, Best: 5 sols".
+pub fn records(tab: BrowserTab) -> List<Text> {
+  tab.click("New mission")
+  (sites, bests) = (tab.texts(css(".site:has(.record) strong")), tab.texts(css(".record")))
+  tab.click("Cancel")
+  List.filled_by(bests.size, at => "{sites[at]}, {bests[at]}")
 }
 
 // With seed 7 at Amber Dunes, the first five rolls are 1 3 2 6, 5 1 3 4, 3 6 3 4, 2 6 6 4 and
