@@ -1,6 +1,6 @@
 // Only a first try at a seed's dice sets a record.
-import test_tabs { BrowserTab, css, open_tab }
-import ./playing { open_save, records, send_keys }
+import test_tabs { BrowserTab, css, open_blank_tab, open_tab }
+import ./playing { open_save, records, save_key, send_keys }
 
 with test_tabs
 
@@ -66,4 +66,62 @@ test "the dice that were reported in an earlier save can't improve its record" {
   send_keys(tab, winning_keys)
   expect records(tab) == ["Amber Dunes, Best: 8 sols"]
   expect tab.is_visible("Free on sol 5!") and has_notice(tab)
+}
+
+// How far an earlier mission got. `shows_dice` says whether it had a report from the link's seed.
+table Earlier | address: Str          | keys: Str    | shows_dice: Bool | freed_on: Int? {
+  picked      | link                  | "12"         | false            | none
+  sent_once   | link                  | "123"        | false            | none
+  reported    | link                  | "123 123"    | true             | none
+  lost        | link                  | losing_keys  | true             | none
+  won         | link                  | winning_keys | true             | 5
+  other_site  | "/?site=pass&seed=7"  | "123 123"    | true             | none
+  other_seed  | "/?site=dunes&seed=8" | "123 123"    | false            | none
+}
+
+type Departure = new_mission | other_link | faulty_game | faulty_record
+
+fn leave(tab: BrowserTab, departure: Departure) {
+  match departure {
+    :new_mission => {
+      tab.click("New mission")
+      tab.click("Pebble Shoal")
+    }
+    :other_link => {
+      tab.visit("/?site=pass&seed=1")
+      if tab.is_visible("Take it") { tab.click("Take it") }
+    }
+    :faulty_game => damage(tab, `"sent":`, `"lost":`)
+    :faulty_record => {
+      damage(tab, `"records":[`, `"records":[null,`)
+      leave(tab, :new_mission)
+    }
+  }
+}
+
+fn damage(tab: BrowserTab, sound: Str, faulty: Str) {
+  save = tab.stored(:local, save_key) else panic("nothing was saved")
+  expect save.contains(sound)
+  tab.store(:local, save_key, save.replace(sound, faulty).replace(",]", "]"))
+  tab.reload()
+}
+
+test "whatever came before, an escape counts just when none of its dice had been reported" {
+  set_time_limit(120s)
+  earlier = Earlier.all[each(0..Earlier.all.size)]
+  departure = Departure.all[each(0..Departure.all.size)]
+  tab = open_tab(earlier.address)
+  send_keys(tab, earlier.keys)
+  if earlier == :lost { tab.click("Listen for the report") }
+  leave(tab, departure)
+
+  tab.visit(link)
+  for group in winning_keys.split(' ') {
+    expect has_notice(tab) == earlier.shows_dice
+    send_keys(tab, group)
+  }
+
+  expect tab.is_visible("Free on sol 5!") and has_notice(tab) == earlier.shows_dice
+  best = if earlier.shows_dice { earlier.freed_on } else { 5 }
+  expect records(tab).first() == best.map(sols => "Amber Dunes, Best: {sols} sols")
 }
