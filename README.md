@@ -18,15 +18,6 @@ friend the same cards and dice. The game is kept in your browser. Press `?` for 
 
 It's written in Stet, whose pages are experimental, and it has been tried only in Chromium.
 
-## Open questions for the owner
-
-- **Should a replayed link set a record?** Today it does. Someone can lose a challenge, open its
-  link again knowing the dice, and set the site's best. The alternatives are to count no linked game,
-  or to save the seeds that have been played and count only a first try.
-- **Should a link ask before it replaces a finished game?** Today it doesn't, so that game's reports
-  and its own challenge link are gone, though its record stays. Asking would add a step for anyone
-  who has finished a game and then takes a challenge.
-
 ## The rules that it keeps
 
 From [the brief](SPEC.md):
@@ -52,12 +43,26 @@ Decided here, where the brief is silent:
   you listened at any other time is played on as if you hadn't, and keeps its records.
 - The forecast's chances of each ending count the sol in flight too. Its other figures suppose that
   the rover is still stuck when the draft arrives, and a footnote says so whenever it may not be.
-- If part of a save can't be read, the rest is kept: a bad game leaves the records, and a bad record
-  leaves the game and the other records. A save that isn't JSON at all gives a fresh start.
+- If part of a save can't be read, the rest is kept: the game, each record and each seen seed stand or
+  fall alone. A save that isn't JSON at all gives a fresh start, with no records and nothing seen.
 - Orders go in the order on the screen, even if a card is still being held in its new place.
 - Cards and dice come from a seed, which is in the save and in a challenge link.
 - A mission is under way from its first pick until its end. Its own link carries on with it, and any
   other link asks first.
+
+Decided by the owner:
+
+- Only a first try sets a record. A seed is *seen* once any report from it has arrived in this
+  browser, at any site, whether or not that mission was finished. Picking cards, or sending sol 1
+  alone, doesn't make it seen.
+- A mission that starts on a seen seed is *practice*, even if it drew that seed by chance. That's
+  settled at its start. It plays as usual, but sets and improves no record, and says so from its
+  first screen through its debrief. The challenge for a practice escape begins "In practice".
+- Another browser, cleared storage or reading the seed gets round practice. The owner accepts that.
+- A save from before there was practice keeps its records. Its mission isn't practice, and its seed
+  is seen if it has a report.
+- Starting a mission, in any way, loses no record.
+- A link replaces a finished game without asking.
 
 ## What's proved
 
@@ -105,8 +110,17 @@ The proofs are about the values in site/src/rules. None says what the page draws
   for the charts and the dashed wheels is only tested, as is the range of charge left.
 - A chance is rounded to within one point, and is 0% or 100% only if it's exactly that.
 
-**Records.** Noting a result sets a record just for an escape, at its own site, and keeps the fewer
-sols. It never loses one. That the page notes each result is only tested.
+**Records and practice:**
+
+- Starting a mission gives the site and seed that were passed in, as practice just when that seed is
+  among those seen. No move changes whether a mission is practice. The compiler also checks that the
+  page has no other call that deals a game, apart from the one for a fresh start.
+- Noting a result sets a record just for an escape that isn't practice, at its own site, and keeps
+  the fewer sols. It marks a first try's seed as seen just when there's a report, and marks no other
+  seed. That the page notes each result is only tested.
+- When a save is read, its mission's seed is seen if it has a report.
+- Neither starting a mission nor noting a result loses a record, worsens one, or forgets a seed. That
+  they outlast saving and reading, and all else that the page does, is only tested.
 
 The claims about a game are for calls that return, and suppose that dealing and rolling from a seed
 do.
@@ -130,7 +144,10 @@ do.
   game at each site.
 - That orders go as they show, for a card that's held, put down or canceled.
 - That every tip on the drafting screen can be opened from the keyboard.
-- That a fault in one part of a save loses no other part, for generated records and faults.
+- That a fault in one part of a save loses no other part, for generated records and faults, and for
+  a list of faults in the seen seeds.
+- That the page shows practice, and withholds the record, just when it should, after seven kinds of
+  earlier mission that are each left in four ways.
 - All else that the page draws and does: drafting, dragging, the keys, charts, links, saving, two
   tabs at once and a phone's width.
 - The sites' difficulty. A simple player that weighs 30 drafts wins at least half of its games at

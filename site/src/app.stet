@@ -8,6 +8,7 @@ import widgets/tooltips
 import ./challenge
 import ./commands { Action }
 import ./play
+import ./rules/career
 import ./rules/game
 import ./views/board { Board }
 import ./views/draft
@@ -26,6 +27,9 @@ claim never uses game.Game.listen except [play.listen]
 
 // Every way to send allows for a card that's being held.
 claim never uses play.send except [draft.send_as_shown]
+
+// Every way to start a mission asks whether its dice have been seen.
+claim never uses game.Game.new except [career.Career.new, career.Career.start]
 
 type Overlay = help | sites
 

@@ -2,15 +2,15 @@
 import storage
 import ./rules/career { Career }
 import ./rules/forecast
-import ./rules/game { Game, Seed, Slot }
+import ./rules/game { Seed, Slot }
 import ./rules/sites { Site }
 
-var first_game = Game(:dunes, new_seed())
+var first_seed = new_seed()
 
 live career = storage.slot(
   "orders-before-the-roll",
-  Career { game: @first_game },
-  from_text: Career.read(_, @first_game),
+  Career(@first_seed),
+  from_text: Career.read(_, @first_seed),
 )
 
 pub live game = @career.value.game
@@ -53,7 +53,7 @@ pub fn start(site: Site) {
   show_board()
 }
 
-pub fn start_with_seed(site: Site, seed: Seed) { @career.change(it => it.game = Game(site, seed)) }
+pub fn start_with_seed(site: Site, seed: Seed) { @career.change(it => it.start(site, seed)) }
 
 // The button that was pressed has gone or been disabled, so the focus needs a new home. When the
 // page is one column, the news is also out of sight above it.

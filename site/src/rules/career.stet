@@ -1,29 +1,78 @@
-// All that's kept between visits: the game in hand, and the quickest escape from each site.
+// All that's kept between visits: the game in hand, the quickest escape from each site, and the
+// seeds from which a report has arrived.
 import json { Json }
-import ./game { Game }
+import ./game { Game, Seed }
 import ./sites { Site }
 
-pub data Career { game: Game, records: Map<Site, Int> = Map() }
+pub type Career {
+  pub game: Game,
+  pub readonly records: Map<Site, Int> = Map(),
+  seen: Set<Seed> = Set(),
+}
+  // A record is never lost, and never gets worse.
+  claim every method {
+    every site, sols in old @records { @records.has(site) and @records[site] <= sols }
+  }
+  // Dice that have been seen are never forgotten.
+  claim every method {
+    every known in old @seen { @seen.has(known) }
+  }
+
 pub Career is Json
 
-// Reads a save, or else each part of it that's sound. `new_game` stands in for a game that isn't.
-pub fn Career.read(text: Str, new_game: Game) -> Career? {
-  if json.try_decode<Career>(text) is some(whole) { return whole }
+pub fn Career.new(seed: Seed) -> Career { Career { game: Game(:dunes, seed) } }
 
-  save = json.parse(text) catch _ { return none }
-  var career = Career { game: json.try_decode<Game>(save.at("game").json()) else new_game }
+// Reads a save, or else each part of it that's sound. If its game isn't, one starts on `new_seed`.
+pub fn Career.read(text: Str, new_seed: Seed) -> Career? {
+  claim if result is some(kept) and not kept.game.mission().reports.is_empty() {
+    kept.seen.has(kept.game.seed)
+  }
+
+  var career = json.try_decode<Career>(text) else try salvage(text, new_seed)
+
+  // An older save has no list of seeds, and a faulty one may have lost its own.
+  career.note_dice()
+  career
+}
+
+fn salvage(text: Str, new_seed: Seed) -> Career? {
+  lenient = json.Options { allow_duplicates: true, keep_deeper_raw: true }
+  save = json.parse_with(text, lenient) catch _ { return none }
+  var career = Career(new_seed)
   for entry in save.at("records").as_list() else json.no_items {
     (site, sols) = json.try_decode<(Site, Int)>(entry.json()) else continue
     career.records[site] = sols
   }
 
+  for entry in save.at("seen").as_list() else json.no_items {
+    career.seen.add(json.try_decode<Seed>(entry.json()) else continue)
+  }
+
+  match json.try_decode<Game>(save.at("game").json()) {
+    some(game) => career.game = game
+    none => career.start(career.game.site, new_seed)
+  }
+
   career
 }
 
-// Keeps the game's result if it's the quickest escape from its site so far.
+pub fn Career.start(edit self, site: Site, seed: Seed) {
+  // It's the mission that was asked for, and is practice just when its dice have been seen.
+  claim @game.site == site
+    and @game.seed == seed
+    and @game.sent.is_empty()
+    and @game.draft.is_empty()
+  claim @game.is_practice == old @seen.has(seed)
+  claim identical(@records, old @records) and identical(@seen, old @seen)
+
+  @game = Game(site, seed, is_practice: @seen.has(seed))
+}
+
+// Notes that the game's dice have been seen, and keeps its result if it's a first try and the
+// quickest escape from its site so far.
 pub fn Career.note_result(edit self) {
-  // A record is never lost, and never gets worse.
-  claim every site, sols in old @records { @records.has(site) and @records[site] <= sols }
+  // Practice sets and improves no record.
+  claim if old @game.is_practice { identical(@records, old @records) }
 
   // Only an escape sets a record, and only at its own site.
   spec heard = old @game.mission()
@@ -32,14 +81,24 @@ pub fn Career.note_result(edit self) {
     if other != here or heard.fate() != :free { @records.get(other) == old @records.get(other) }
   }
 
-  claim if heard.fate() == :free {
+  claim if heard.fate() == :free and not old @game.is_practice {
     @records.get(here) == min(heard.reports.size, old @records.get(here) else heard.reports.size)
   }
 
+  // A first try's seed is seen from its first report and no sooner, and no other seed is added.
+  claim if not heard.reports.is_empty() { @seen.has(@game.seed) }
+  claim if heard.reports.is_empty() and not old @game.is_practice { identical(@seen, old @seen) }
+  claim every seed in @seen { seed == @game.seed or (old @seen).has(seed) }
+
   claim identical(@game, old @game)
 
+  @note_dice()
   mission = @game.mission()
-  if mission.fate() != :free { return }
+  if @game.is_practice or mission.fate() != :free { return }
   sols = mission.reports.size
   @records[@game.site] = min(sols, @records.get(@game.site) else sols)
+}
+
+fn Career.note_dice(edit self) {
+  if @game.is_practice or not @game.mission().reports.is_empty() { @seen.add(@game.seed) }
 }

@@ -21,18 +21,23 @@ pub type Draft = List<Slot> where it.size <= orders_size and has_no_repeats(it)
 fn has_no_repeats(slots: [Slot]) -> Bool { slots.all(slot => slots.count(it => it == slot) == 1) }
 
 // `has_listened` means that the last report was waited for, because no more orders could matter.
+// `is_practice` means that its dice had been seen before it started.
 pub type Game {
   pub readonly site: Site,
   pub readonly seed: Seed,
   pub readonly sent: List<Draft>,
   pub readonly draft: Draft,
   has_listened: Bool,
+  pub readonly is_practice: Bool = false,
 } where sent.all(orders => orders.size == orders_size)
+  // No move makes a game practice, or makes practice count.
+  claim every method { @is_practice == old @is_practice }
 
-pub Game is Json
+// A null in a save is a fault, and isn't taken for "not practice".
+pub Game is Json { null_is_none = false }
 
-pub fn Game.new(site: Site, seed: Seed) -> Game {
-  Game { site, seed, sent: [], draft: [], has_listened: false }
+pub fn Game.new(site: Site, seed: Seed, is_practice: Bool = false) -> Game {
+  Game { site, seed, sent: [], draft: [], has_listened: false, is_practice }
 }
 
 fn hand_on(seed: Seed, sol: Int) -> Hand {
@@ -101,7 +106,8 @@ pub fn Game.phase(self) -> Phase {
 // A game that's under way isn't replaced without a warning.
 pub fn Game.is_under_way(self) -> Bool {
   // That's any unfinished game that has something to lose by being dealt again.
-  claim result == (@phase() != :over and Game { ..self, has_listened: false } != Game(@site, @seed))
+  spec dealt_again = Game(@site, @seed, is_practice: @is_practice)
+  claim result == (@phase() != :over and Game { ..self, has_listened: false } != dealt_again)
 
   not (@sent.is_empty() and @draft.is_empty()) and @phase() != :over
 }

@@ -12,12 +12,19 @@ import ./scene { Scene }
 
 pub view Board() {
   <main id="board" class="board" tabindex="-1">
-    <Scene
-      site={play.game.site}
-      mission={play.mission}
-      outlook={play.outlook}
-      key={(play.game.site, play.game.seed)}
-    />
+    <div>
+      if play.game.is_practice {
+        <p class="panel practice">
+          "Practice: you've seen these dice, so this mission sets no record."
+        </p>
+      }
+      <Scene
+        site={play.game.site}
+        mission={play.mission}
+        outlook={play.outlook}
+        key={(play.game.site, play.game.seed)}
+      />
+    </div>
     <Downlink mission={play.mission}/>
     <div class="desk">
       match play.phase {

@@ -2,9 +2,9 @@
 import icons { Icon }
 import ../challenge
 import ../play
+import ../rules/game { Game }
 import ../rules/luck
 import ../rules/mission { Mission }
-import ../rules/sites { Site }
 import ./history_chart { HistoryCharts }
 
 pub view LastWait() {
@@ -36,7 +36,7 @@ pub view Debrief() {
         <button class.primary={next is none} on.click={play.start(play.game.site)}>
           "Play again"
         </button>
-        <button on.click={challenge.copy_link(boast(play.mission, play.game.site))}>
+        <button on.click={challenge.copy_link(boast(play.mission, play.game))}>
           <Icon name={icons.link}/> "Challenge a friend"
         </button>
       </div>
@@ -50,9 +50,13 @@ pub fn headline(mission: Mission) -> Text {
   if mission.fate() == :free { "Free on sol {sol}!" } else { "The rover fell silent on sol {sol}" }
 }
 
-fn boast(mission: Mission, site: Site) -> Text {
-  if mission.fate() != :free { return "I lost a rover at {site.title}. Can you save it?" }
-  "I freed the rover at {site.title} in {mission.reports.size} sols. Can you beat that?"
+fn boast(mission: Mission, game: Game) -> Text {
+  if mission.fate() != :free {
+    return "I lost a rover at {game.site.title}. Can you save it?"
+  }
+
+  opening = if game.is_practice { "In practice, " } else { "" }
+  "{opening}I freed the rover at {game.site.title} in {mission.reports.size} sols. Can you beat that?"
 }
 
 fn summary(mission: Mission) -> Text {
