@@ -125,3 +125,28 @@ test "whatever came before, an escape counts just when none of its dice had been
   best = if earlier.shows_dice { earlier.freed_on } else { 5 }
   expect records(tab).first() == best.map(sols => "Amber Dunes, Best: {sols} sols")
 }
+
+test "practice stays practice through its own link, and an escape that's listened for" {
+  tab = open_tab("/?site=pass&seed=13")
+  send_keys(tab, "123 123")
+  tab.visit("/?site=dunes&seed=13")
+  tab.click("Take it")
+  send_keys(tab, "347 576 154 674 416")
+  tab.visit("/?site=dunes&seed=13")
+  send_keys(tab, "154 645 436 341 431")
+  expect has_notice(tab)
+  tab.click("Listen for the report")
+  expect tab.is_visible("Free on sol 10!") and has_notice(tab) and records(tab).is_empty()
+  tab.click("Play again")
+  expect not has_notice(tab)
+}
+
+test "dice that one tab sees while another is asking about their link make it practice" {
+  one = open_tab("/?site=pass&seed=7")
+  send_keys(one, "123")
+  other = open_tab(link)
+  send_keys(one, "123")
+  expect not has_notice(one)
+  other.click("Take it")
+  expect has_notice(one) and has_notice(other)
+}

@@ -1,7 +1,16 @@
 // With seed 7 at Amber Dunes, these orders free the rover on sol 5.
+const escape_orders: List<List<Int>> = [
+  [4, 2, 3],
+  [4, 3, 5],
+  [1, 2, 5],
+  [2, 0, 5],
+  [3, 5, 6],
+  [0, 1, 2],
+]
+
 fn escaped(is_practice: Bool = false) -> Game {
   var game = Game(:dunes, 7, is_practice: is_practice)
-  for slots in [[4, 2, 3], [4, 3, 5], [1, 2, 5], [2, 0, 5], [3, 5, 6], [0, 1, 2]] {
+  for slots in escape_orders {
     for slot in slots { game.toggle(slot) }
     game.send()
   }
@@ -56,4 +65,56 @@ test "the mission that replaces a faulty one is practice if it falls on a seen s
 test "a fault in a mission's mark of practice doesn't make it count" {
   saved = json.encode(Game(:dunes, 7, is_practice: true))
   expect read_parts(saved.replace("true", each("null", "0", `"no"`)), "[7]").game == Game(:dunes, 0)
+}
+
+// With so few seeds, missions often share one.
+type CommonSeed = Int where 7 <= it <= 9
+type SolCount = Int where 0 <= it <= 6
+
+type Step = wander(Site, CommonSeed, SolCount) | escape | reload | damage_game | damage_records
+
+fn play_mission(edit career: Career, site: Site, seed: Seed, sols: SolCount) {
+  career.start(site, seed)
+  for slots in escape_orders[..sols] {
+    for slot in slots { career.game.toggle(slot) }
+    career.game.send()
+    career.note_result()
+  }
+}
+
+fn reread(save: Str) -> Career { Career.read(save, 0) else panic("the save wasn't read") }
+
+test "practice and records agree with a plain list of the seeds that were reported" (
+  steps: List<Step>,
+) {
+  var career = Career(0), reported = List<Int>(), escapes = List<(Site, Int)>()
+  for step in steps + [:escape] {
+    save = json.encode(career)
+    (site, seed, sols) = match step {
+      :wander(place, number, count) => (place, Int(number), Int(count))
+      :escape => (Site.dunes, 7, 6)
+      :reload => {
+        career = reread(save)
+        continue
+      }
+      :damage_game => {
+        career = reread(save.replace(`"sent"`, `"lost"`))
+        continue
+      }
+      :damage_records => {
+        career = reread(save.replace(`"records":`, `"records":0,"lost":`))
+        escapes.clear()
+        continue
+      }
+    }
+
+    play_mission(edit career, site, seed, sols)
+    expect career.game.is_practice == reported.has(seed)
+    heard = career.game.mission()
+    if heard.fate() == :free and not reported.has(seed) { escapes.push((site, heard.reports.size)) }
+    if sols >= 2 { reported.push(seed) }
+    for place in Site.all {
+      expect career.records.get(place) == escapes.filter(it => it.0 == place).map(it => it.1).min()
+    }
+  }
 }
