@@ -63,6 +63,7 @@ Decided by the owner:
   is seen if it has a report.
 - Starting a mission, in any way, loses no record.
 - A link replaces a finished game without asking.
+- One press of a number key picks or puts back its card once, however long it's held.
 
 ## What's proved
 

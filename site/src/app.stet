@@ -53,6 +53,8 @@ view Page() {
     class="app dark"
     on.keydown={
       if @keys.press(event, commands.available(play.phase == :drafting)) is some(chosen) {
+        // Each repeat of a held number key would undo the one before it.
+        if event.repeat and chosen is :toggle(_) { return }
         run(chosen)
       }
     }
