@@ -1,6 +1,6 @@
 import json
-import test_tabs { css, open_blank_tab }
-import ./playing { pick, save_key }
+import test_tabs { BrowserTab, css, open_blank_tab }
+import ./playing { open_save, pick, save_key }
 import ./rules/sites { Site }
 
 with test_tabs
@@ -64,4 +64,21 @@ test "a fault in one part of a save loses no other part" (
   if game_fault is not none or record_fault is not none {
     expect tab.stored_keys(:local).any(key => tab.stored(:local, key) == save)
   }
+}
+
+const lost_warning = "Your saved mission couldn't be read, so here's a new one."
+
+fn warnings(tab: BrowserTab) -> List<Text> {
+  tab.texts(css(".toast[data-kind=warning]")).map(toast => toast.replace(" ×", ""))
+}
+
+test "a saved mission that can't be read is warned of until it's been replaced" {
+  tab = open_save(
+    `{"game":{"site":"shoal","seed":7,"sent":[[1,1,9]],"draft":[],"has_listened":false},"records":[["dunes",5]]}`
+  )
+  expect warnings(tab) == [lost_warning] and tab.is_visible("Draft sol 1")
+  expect playing.records(tab) == ["Amber Dunes, Best: 5 sols"]
+  pick(tab, [0])
+  tab.reload()
+  expect warnings(tab).is_empty()
 }
