@@ -82,3 +82,38 @@ test "a saved mission that can't be read is warned of until it's been replaced" 
   tab.reload()
   expect warnings(tab).is_empty()
 }
+
+// Each save, and whether its mission can be read.
+fn sample_saves() -> List<(Text, Bool)> {
+  var samples = List<(Text, Bool)>()
+  for rest in ["", `,"records":[null]`, `,"seen":"lost"`] {
+    samples.push(("\{\"game\":{sound_game}{rest}}", true))
+  }
+
+  for fault in GameFault.all {
+    samples.push(("\{\"game\":{sound_game.replace(fault.sound, fault.faulty)}}", false))
+  }
+
+  for text in ["", "rover", `{"game":{"site":`, "null", "[]", `{}`, `{"game":null}`] {
+    samples.push((text, false))
+  }
+
+  samples
+}
+
+const saves = sample_saves()
+
+test "the page warns just when it opens on a save whose mission is lost, even by a link" {
+  (save, is_sound) = saves[each(0..saves.size)]
+  tab = open_save(save, address: each("/", "/?site=shoal&seed=7"))
+  expect tab.is_visible(if is_sound { "Draft sol 2" } else { "Draft sol 1" })
+  expect warnings(tab) == if is_sound { [] } else { [lost_warning] }
+}
+
+test "a first visit gets no warning, and nor does a reload of it" {
+  tab = open_blank_tab()
+  tab.visit(each("/", "/?site=shoal&seed=7"))
+  expect warnings(tab).is_empty()
+  tab.reload()
+  expect warnings(tab).is_empty()
+}
