@@ -64,6 +64,7 @@ Decided by the owner:
 - Starting a mission, in any way, loses no record.
 - A link replaces a finished game without asking.
 - One press of a number key picks or puts back its card once, however long it's held.
+- The page warns when it opens on a saved mission that can't be read, or on a save that isn't JSON.
 
 ## What's proved
 

@@ -36,7 +36,11 @@ type Overlay = help | sites
 var overlay: Overlay? = none
 var keys = shortcuts.Listener()
 
-task open_link { await challenge.accept_link() }
+task open_page {
+  // This comes first, since taking a link writes over the save.
+  play.warn_if_mission_lost()
+  await challenge.accept_link()
+}
 
 fn run(chosen: Action) {
   match chosen {

@@ -1,17 +1,16 @@
 // The game that's being played, and all that the views work out from it.
 import storage
-import ./rules/career { Career }
+import widgets/toasts
+import ./rules/career { Career, read_game }
 import ./rules/forecast
 import ./rules/game { Seed, Slot }
 import ./rules/sites { Site }
 
+const save_key = "orders-before-the-roll"
+
 var first_seed = new_seed()
 
-live career = storage.slot(
-  "orders-before-the-roll",
-  Career(@first_seed),
-  from_text: Career.read(_, @first_seed),
-)
+live career = storage.slot(save_key, Career(@first_seed), from_text: Career.read(_, @first_seed))
 
 pub live game = @career.value.game
 pub live records = @career.value.records
@@ -22,6 +21,12 @@ pub live outlook = forecast.outlook(@mission)
 pub live odds = @outlook.forecast(@game.drafted_cards())
 
 fn new_seed() -> Seed { Random.below(1_000_000) }
+
+pub fn warn_if_mission_lost() {
+  if Storage.get(:local, save_key) is some(save) and read_game(save) is none {
+    toasts.show("Your saved mission couldn't be read, so here's a new one.", kind: :warning)
+  }
+}
 
 pub fn toggle(slot: Slot) { @career.change(it => it.game.toggle(slot)) }
 

@@ -1,6 +1,6 @@
 import json
 import test_tabs { BrowserTab, css, open_blank_tab }
-import ./playing { open_save, pick, save_key }
+import ./playing { open_save, pick }
 import ./rules/sites { Site }
 
 with test_tabs

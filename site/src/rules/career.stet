@@ -35,8 +35,16 @@ pub fn Career.read(text: Str, new_seed: Seed) -> Career? {
   career
 }
 
+// A repeated name or deep nesting spoils only the part of a save that it's in.
+const lenient = json.Options { allow_duplicates: true, keep_deeper_raw: true }
+
+// A save's game, if that can be read.
+pub fn read_game(text: Str) -> Game? {
+  save = json.parse_with(text, lenient) catch _ { return none }
+  json.try_decode<Game>(save.at("game").json())
+}
+
 fn salvage(text: Str, new_seed: Seed) -> Career? {
-  lenient = json.Options { allow_duplicates: true, keep_deeper_raw: true }
   save = json.parse_with(text, lenient) catch _ { return none }
   var career = Career(new_seed)
   for entry in save.at("records").as_list() else json.no_items {
@@ -48,7 +56,7 @@ fn salvage(text: Str, new_seed: Seed) -> Career? {
     career.seen.add(json.try_decode<Seed>(entry.json()) else continue)
   }
 
-  match json.try_decode<Game>(save.at("game").json()) {
+  match read_game(text) {
     some(game) => career.game = game
     none => career.start(career.game.site, new_seed)
   }
