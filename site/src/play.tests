@@ -117,3 +117,31 @@ test "a first visit gets no warning, and nor does a reload of it" {
   tab.reload()
   expect warnings(tab).is_empty()
 }
+
+type Start = again | onward | chosen(Site) | linked(Site)
+
+test "no way of starting a mission loses a record" {
+  won = `{"site":"dunes","seed":7,"sent":[[4,2,3],[4,3,5],[1,2,5],[2,0,5],[3,5,6],[0,1,2]],"draft":[],"has_listened":false}`
+  tab = open_save("\{\"game\":{won},\"records\":[[\"dunes\",5],[\"pass\",8]]}")
+  way = each(
+    Start.again,
+    Start.onward,
+    Start.chosen(:dunes),
+    Start.chosen(:pass),
+    Start.linked(:dunes),
+    Start.linked(:pass),
+  )
+  match way {
+    :again => tab.click("Play again")
+    :onward => tab.click("On to Pebble Shoal")
+    :chosen(site) => {
+      tab.click("New mission")
+      tab.click(site.title)
+    }
+    :linked(site) => tab.visit("/?site={site.name}&seed=7")
+  }
+
+  tab.reload()
+  expect tab.is_visible("Draft sol 1")
+  expect playing.records(tab) == ["Amber Dunes, Best: 5 sols", "Winter Pass, Best: 8 sols"]
+}

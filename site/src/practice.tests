@@ -1,5 +1,5 @@
 // Only a first try at a seed's dice sets a record.
-import test_tabs { BrowserTab, css, open_blank_tab, open_tab }
+import test_tabs { BrowserTab, css, open_tab }
 import ./playing { open_save, records, save_key, send_keys }
 
 with test_tabs
@@ -149,4 +149,26 @@ test "dice that one tab sees while another is asking about their link make it pr
   expect not has_notice(one)
   other.click("Take it")
   expect has_notice(one) and has_notice(other)
+}
+
+test "a first try outlasts a false start and its own link, and its record outlasts Play again" {
+  tab = open_tab(link)
+  always(
+    () => not has_notice(tab),
+    () => {
+      send_keys(tab, "534")
+      tab.visit("/?site=pass&seed=1")
+      tab.click("Take it")
+      tab.visit(link)
+      send_keys(tab, "534 546")
+      tab.visit(link)
+      tab.reload()
+      send_keys(tab, "236 316 467 123")
+    },
+  )
+
+  expect records(tab) == ["Amber Dunes, Best: 5 sols"]
+  tab.click("Play again")
+  tab.reload()
+  expect records(tab) == ["Amber Dunes, Best: 5 sols"] and not has_notice(tab)
 }
