@@ -151,6 +151,8 @@ do.
 - That the page shows practice, and withholds the record, just when it should, after seven kinds of
   earlier mission that are each left in four ways.
 - That each way of starting a mission on the page keeps the records.
+- That a new mission is at the site asked for, on a newly drawn seed, and that a challenge link from
+  each site gives a friend the same site, cards and dice.
 - All else that the page draws and does: drafting, dragging, the keys, charts, links, saving, two
   tabs at once and a phone's width.
 - The sites' difficulty. A simple player that weighs 30 drafts wins at least half of its games at

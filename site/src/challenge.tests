@@ -1,5 +1,5 @@
-import test_tabs { css, open_tab }
-import ./playing { open_escape, pick, send }
+import test_tabs { BrowserTab, css, open_tab }
+import ./playing { has_notice, open_escape, pick, send, send_keys }
 
 with test_tabs
 
@@ -57,4 +57,55 @@ test "a damaged link says so, and leaves the game alone" {
   tab = open_escape(2)
   tab.visit(each("/?site=moon&seed=7", "/?site=pass&seed=-1", "/?site=pass", "/?seed=1e99"))
   expect tab.has_text(css(".toast"), "link is damaged") and tab.is_visible("Draft sol 3")
+}
+
+fn copied_address(tab: BrowserTab) -> Text {
+  tab.click("Challenge a friend")
+  message = tab.copied() else panic("nothing was copied")
+  query = message.cut_text("/?").1 else panic("the message has no link")
+  "/?{query}"
+}
+
+fn site_shown(tab: BrowserTab) -> Text { tab.texts(css("figcaption .eyebrow"))[0] }
+
+// Sends the first three cards until the mission ends, and returns every hand and report.
+fn play_out(tab: BrowserTab) -> List<Text> {
+  var shown = List<Text>()
+  while tab.count(css(".playing-card")) > 0 {
+    shown.append(tab.texts(css(".playing-card, .reports")))
+    send_keys(tab, "123")
+  }
+
+  if tab.is_visible("Listen for the report") { tab.click("Listen for the report") }
+  shown + tab.texts(css(".reports"))
+}
+
+test "a loss at Old Lakebed has its own link, and is played again there on other dice" {
+  link = "/?site=lakebed&seed=298"
+  tab = open_tab(link)
+  send_keys(tab, "215 534 732 725 213 357 365")
+  expect tab.is_visible("The rover fell silent on sol 6") and copied_address(tab) == link
+
+  tab.click("Play again")
+  expect site_shown(tab) == "Old Lakebed" and not has_notice(tab)
+  _ = play_out(tab)
+  next_link = copied_address(tab)
+  expect next_link.starts_with("/?site=lakebed&seed=") and next_link != link
+}
+
+test "at every site a new mission has fresh dice, and its link gives a friend the same game" {
+  set_time_limit(120s)
+  site = Site.all[each(0..Site.all.size)]
+  tab = open_tab("/?site=dunes&seed=7")
+  tab.click("New mission")
+  tab.click(site.title)
+  shown = play_out(tab)
+  link = copied_address(tab)
+  expect site_shown(tab) == site.title and not link.ends_with("&seed=7")
+
+  friend = open_tab(link, browser: "phone")
+  expect site_shown(friend) == site.title and play_out(friend) == shown
+
+  tab.click("Play again")
+  expect site_shown(tab) == site.title and play_out(tab) != shown
 }

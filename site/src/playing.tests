@@ -47,6 +47,10 @@ pub fn records(tab: BrowserTab) -> List<Text> {
   List.filled_by(bests.size, at => "{sites[at]}, {bests[at]}")
 }
 
+pub fn has_notice(tab: BrowserTab) -> Bool {
+  tab.is_visible("Practice: you've seen these dice, so this mission sets no record.")
+}
+
 // With seed 7 at Amber Dunes, the first five rolls are 1 3 2 6, 5 1 3 4, 3 6 3 4, 2 6 6 4 and
 // 4 3 5 4. These orders were worked through by hand, and free the rover on sol 5.
 const escape: List<List<Int>> = [[4, 2, 3], [4, 3, 5], [1, 2, 5], [2, 0, 5], [3, 5, 6], [0, 1, 2]]

@@ -1,6 +1,6 @@
 // Only a first try at a seed's dice sets a record.
 import test_tabs { BrowserTab, css, open_tab }
-import ./playing { open_save, records, save_key, send_keys }
+import ./playing { has_notice, open_save, records, save_key, send_keys }
 
 with test_tabs
 
@@ -10,10 +10,6 @@ const losing_keys = "123 123 123 123 123"
 
 // A save from before there was practice, with sol 1 reported.
 const earlier_save = `{"game":{"site":"dunes","seed":7,"sent":[[4,2,3],[4,3,5]],"draft":[],"has_listened":false},"records":[["dunes",8]]}`
-
-fn has_notice(tab: BrowserTab) -> Bool {
-  tab.is_visible("Practice: you've seen these dice, so this mission sets no record.")
-}
 
 test "a link that was lost is practice when it's opened again" {
   tab = open_tab(link)
