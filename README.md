@@ -43,8 +43,8 @@ Decided here, where the brief is silent:
   you listened at any other time is played on as if you hadn't, and keeps its records.
 - The forecast's chances of each ending count the sol in flight too. Its other figures suppose that
   the rover is still stuck when the draft arrives, and a footnote says so whenever it may not be.
-- If part of a save can't be read, the rest is kept: the game, each record and each seen seed stand or
-  fall alone. A save that isn't JSON at all gives a fresh start, with no records and nothing seen.
+- If part of a save can't be read, the rest is kept: the game, each record and each seen seed stand
+  or fall alone. A save that isn't JSON at all gives a fresh start, with no records or seen seeds.
 - Orders go in the order on the screen, even if a card is still being held in its new place.
 - Cards and dice come from a seed, which is in the save and in a challenge link.
 - A mission is under way from its first pick until its end. Its own link carries on with it, and any
@@ -121,8 +121,8 @@ The proofs are about the values in site/src/rules. None says what the page draws
   the fewer sols. It marks a first try's seed as seen just when there's a report, and marks no other
   seed. That the page notes each result is only tested.
 - When a save is read, its mission's seed is seen if it has a report.
-- Neither starting a mission nor noting a result loses a record, worsens one, or forgets a seed. That
-  they outlast saving and reading, and all else that the page does, is only tested.
+- Neither starting a mission nor noting a result loses a record, worsens one, or forgets a seed.
+  That they outlast saving and reading, and all else that the page does, is only tested.
 
 The claims about a game are for calls that return, and suppose that dealing and rolling from a seed
 do.
@@ -150,6 +150,7 @@ do.
   a list of faults in the seen seeds.
 - That the page shows practice, and withholds the record, just when it should, after seven kinds of
   earlier mission that are each left in four ways.
+- That a held number key acts once, and that the warning of a lost mission comes just when it's due.
 - That each way of starting a mission on the page keeps the records.
 - That a new mission is at the site asked for, on a newly drawn seed, and that a challenge link from
   each site gives a friend the same site, cards and dice.
