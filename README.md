@@ -9,7 +9,8 @@ then rolls four dice, and you hear how it went only after you've sent the next s
 both wheels clear before the battery runs out.
 
 There are five sites, each with a record to beat, and a finished game gives you a link that deals a
-friend the same cards and dice. The game is kept in your browser. Press `?` for the rules and keys.
+friend the same cards and dice. An expedition plays all five in turn, with tools to spend or save.
+The game is kept in your browser. Press `?` for the rules and keys.
 
     stet run --watch    # serves it at http://127.0.0.1:8080
     stet test           # some of the tests need Chromium
@@ -43,8 +44,9 @@ Decided here, where the brief is silent:
   you listened at any other time is played on as if you hadn't, and keeps its records.
 - The forecast's chances of each ending count the sol in flight too. Its other figures suppose that
   the rover is still stuck when the draft arrives, and a footnote says so whenever it may not be.
-- If part of a save can't be read, the rest is kept: the game, each record and each seen seed stand
-  or fall alone. A save that isn't JSON at all gives a fresh start, with no records or seen seeds.
+- If part of a save can't be read, the rest is kept: the game (a mission or a whole expedition), each
+  record and each seen seed stand or fall alone. A save that isn't JSON at all gives a fresh start,
+  with no records or seen seeds.
 - Orders go in the order on the screen, even if a card is still being held in its new place.
 - Cards and dice come from a seed, which is in the save and in a challenge link.
 - A mission is under way from its first pick until its end. Its own link carries on with it, and any
@@ -65,6 +67,47 @@ Decided by the owner:
 - A link replaces a finished game without asking.
 - One press of a number key picks or puts back its card once, however long it's held.
 - The page warns when it opens on a saved mission that can't be read, or on a save that isn't JSON.
+
+Expeditions, as the owner decided them:
+
+- An expedition is the five sites in order, each with its usual depths and battery. The first plays
+  its seed, and each later one the next seed, with 0 after 999999. A silent rover or the fifth escape
+  ends it. Any other escape offers only the next site.
+- Tools are packed before a site's first hand shows: two at first, and then one for each escape, or
+  two if it had at least 10 charge to spare. The picks can change until "Set out", which needs them
+  all. Unspent tools carry on.
+- For each kind, the tools held are exactly those packed less those sent, and never fewer than none.
+  Sending spends a tool, even if it's skipped or never run. Single missions have no tools.
+- A tool is a card like any other, and orders have at most one of each kind.
+- A *best fit* claims the one or two remaining dice that make its wheel climb furthest, counting the
+  power that's there. The band's middle always beats the rest of it. Ties go to fewer dice, then the
+  lower total, then the pair with the lowest die. It's skipped if the wheel is clear, no choice lands
+  in the band, or none betters the power that's there.
+- A *spare cell* needs no die. It adds 6 charge, and the capacity doesn't fade that sol.
+- The score is the sites escaped and the sols that those took. More sites is better, then fewer sols.
+  The best is updated at each escape, and no single site's record is touched.
+- An expedition is practice throughout if any of its five seeds is seen when it starts. Each seed
+  becomes seen only by its own first report.
+- Its link is `?expedition=SEED`. A bad seed, or a `site` or `seed` beside it, is a damaged link.
+- It's under way from its first packed tool until its end, even between sites.
+- A saved expedition that spends a tool it didn't hold, packs more than it earned or passes an
+  unescaped site can't be read.
+- While drafting at 390 by 800, every card, each wheel's chances and "Send orders" are in view
+  together.
+
+Decided here, where the owner is silent on expeditions:
+
+- "In view together" means on one screen once you've scrolled to the cards. Each turn still brings
+  the picture and its report into view first.
+- If a best fit has several reasons to be skipped, the report gives the first of these: an earlier
+  stop, no dice left, a clear wheel, no choice in the band, and none better.
+- A spare cell that's skipped doesn't hold off the fade.
+- Only the picks for this site can be unpacked, and not tools that were carried here. Unpacking the
+  first site's picks leaves the expedition not under way, as putting back a first card does.
+- Losing the first site scores "0 sites in 0 sols", which is no record.
+- A link to the site and seed that an expedition is on is another mission's link, so it asks first.
+- A saved expedition also can't be read if it set out with picks unmade, drafted before setting out
+  or with a tool it doesn't hold, or has a site or seed out of turn.
 
 ## What's proved
 
