@@ -1,11 +1,12 @@
 // The instruction cards, and which dice each kind of card picks.
 import ./dice { Die, Roll }
+import ./wheels { Side }
 
 // A safe die is one that won't make its wheel spin.
 pub type Pick = highest | lowest | highest_odd | highest_even | highest_safe | two_lowest | pair
 pub type Target = left | right | deeper | battery
 pub type Condition = two_match | six_remains | wheel_grips
-pub type Card = send(Pick, Target) | stop_if(Condition)
+pub type Card = send(Pick, Target) | stop_if(Condition) | best_fit(Side)
 
 // Chooses among the dice that are `free`, or returns an empty list if they don't suit the pick.
 // `room` is how much more power the target can safely take.

@@ -1,12 +1,21 @@
 // Runs a list of instructions on a roll, and records what each of them did.
 import ./cards { Card, Condition, Pick, Target, highest_pair }
 import ./dice { Die, Roll, all_dice, pips }
+import ./fit { best_dice, can_exceed, choice_of, is_unbeaten, lift, merit }
 import ./wheels { Side, Wheel, Wheels }
 
 // Where a die's pips end up, once "the deeper wheel" has been settled.
 pub type Outlet = wheel(Side) | battery
 
-pub type Skip = after_stop | no_dice_left | no_die_fits | condition_not_met
+// The last three are for a best fit.
+pub type Skip =
+  | after_stop
+  | no_dice_left
+  | no_die_fits
+  | condition_not_met
+  | wheel_clear
+  | band_missed
+  | none_better
 
 // No card takes more than two dice.
 pub type Taken = List<Die> where it.size <= 2
@@ -80,7 +89,32 @@ pub spec fn is_true_account(
         else => false
       }
     }
+    :best_fit(side) =>
+      is_true_fit(step, side, wheels.on(side), pips_sent(:wheel(side), earlier, roll), roll, free)
   }
+}
+
+// `power` is what the wheel already has. Where several reasons for a skip hold, the first is given.
+pub spec fn is_true_fit(
+  step: Step,
+  side: Side,
+  wheel: Wheel,
+  power: Int,
+  roll: Roll,
+  free: [Die],
+) -> Bool {
+  if free.is_empty() { return step == :skipped(:no_dice_left) }
+  if wheel.depth == 0 { return step == :skipped(:wheel_clear) }
+  if not can_exceed(0, wheel, power, roll, free) { return step == :skipped(:band_missed) }
+  if not can_exceed(merit(wheel, power), wheel, power, roll, free) {
+    return step == :skipped(:none_better)
+  }
+
+  :claimed(dice, outlet) = step else return false
+  names_each_die_once(step)
+    and outlet == :wheel(side)
+    and (every die in dice { free.has(die) })
+    and is_unbeaten(choice_of(dice), wheel, power, roll, free)
 }
 
 // What a stop card says, in its own words.
@@ -183,6 +217,7 @@ fn carry_out(card: Card, earlier: [Step], roll: Roll, wheels: Wheels) -> Step {
       :send(_, :right) => outlet == :wheel(:right)
       :send(_, :deeper) => outlet == :wheel(wheels.deeper_side())
       :send(_, :battery) => outlet == :battery
+      :best_fit(side) => outlet == :wheel(side)
       :stop_if(_) => false
     }
   }
@@ -201,7 +236,28 @@ fn carry_out(card: Card, earlier: [Step], roll: Roll, wheels: Wheels) -> Step {
     :send(pick, target) => claim_dice(pick, outlet_for(target, wheels), earlier, roll, wheels)
     :stop_if(condition) if is_met(condition, earlier, roll, wheels) => :stopped
     :stop_if(_) => :skipped(:condition_not_met)
+    :best_fit(side) => claim_best_fit(side, earlier, roll, wheels.on(side))
   }
+}
+
+fn claim_best_fit(side: Side, earlier: [Step], roll: Roll, wheel: Wheel) -> Step {
+  spec had = pips_sent(:wheel(side), earlier, roll)
+  claim is_true_fit(result, side, wheel, had, roll, unclaimed(earlier))
+
+  // The dice that it spends always leave the wheel climbing, and never less than it would have.
+  claim if result is :claimed(dice, _) {
+    depth = wheel.driven(power_to(:wheel(side), earlier, roll) + pips(roll, dice)).depth
+    depth < wheel.depth and depth <= wheel.driven(power_to(:wheel(side), earlier, roll)).depth
+  }
+
+  free = unclaimed(earlier)
+  if free.is_empty() { return :skipped(:no_dice_left) }
+  if wheel.depth == 0 { return :skipped(:wheel_clear) }
+  power = power_to(:wheel(side), earlier, roll)
+  dice = best_dice(wheel, power, roll, free)
+  reached = lift(wheel, power + pips(roll, dice))
+  if reached == 0 { return :skipped(:band_missed) }
+  if reached <= lift(wheel, power) { :skipped(:none_better) } else { :claimed(dice, :wheel(side)) }
 }
 
 fn claim_dice(pick: Pick, outlet: Outlet, earlier: [Step], roll: Roll, wheels: Wheels) -> Step {

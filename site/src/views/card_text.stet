@@ -30,6 +30,7 @@ pub fn lines(card: Card) -> (Text, Text) {
   match card {
     :send(pick, target) => (pick_name(pick), "to the {target_name(target)}")
     :stop_if(condition) => ("Stop", "if {condition_name(condition)}")
+    :best_fit(side) => ("Best fit", "to the {side.name} wheel")
   }
 }
 
@@ -40,7 +41,11 @@ pub fn title(card: Card) -> Text {
 
 // The name of a card's color.
 pub fn tone(card: Card) -> Text {
-  if card is :send(_, target) { target.name } else { "stop" }
+  match card {
+    :send(_, target) => target.name
+    :stop_if(_) => "stop"
+    :best_fit(side) => side.name
+  }
 }
 
 pub fn small_print(card: Card) -> Text {
@@ -48,6 +53,7 @@ pub fn small_print(card: Card) -> Text {
     :send(pick, target) => "{pick_rule(pick)}{target_rule(target)}"
     :stop_if(condition) =>
       "{condition_rule(condition)}, skips the rest and gains {rest_bonus} charge."
+    :best_fit(_) => "Claims the one or two dice that make the wheel climb furthest, counting the power that it has."
   }
 }
 

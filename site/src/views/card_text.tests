@@ -11,6 +11,8 @@ test title {
   :stop_if(:two_match)           => "Stop if two match"
   :stop_if(:six_remains)         => "Stop if a 6 remains"
   :stop_if(:wheel_grips)         => "Stop if a wheel grips"
+  :best_fit(:left)               => "Best fit to the left wheel"
+  :best_fit(:right)              => "Best fit to the right wheel"
 }
 
 test "a card's small print gives its own rule" {
@@ -27,6 +29,7 @@ test "a card's small print gives its own rule" {
     (Card.stop_if(:two_match), "two unclaimed dice match, skips the rest and gains 3"),
     (Card.stop_if(:six_remains), "unclaimed die shows a 6"),
     (Card.stop_if(:wheel_grips), "power to climb"),
+    (Card.best_fit(:left), "one or two dice that make the wheel climb furthest"),
   )
 
   expect small_print(card).contains(words)

@@ -72,6 +72,7 @@ table emblem(card: Card) -> icons.Drawing {
   :send(_, :deeper)  => icons.arrow_down_to_line
   :send(_, :battery) => icons.zap
   :stop_if(_)        => icons.octagon_pause
+  :best_fit(_)       => icons.crosshair
 }
 
 // A roll that shows the card at work, with the dice that it goes by in color.
@@ -98,6 +99,7 @@ fn example(card: Card) -> (Roll, List<Int>)? {
     :send(:highest_safe, _) => ([1, 3, 5, 6], [1])
     :send(:two_lowest, _) => ([2, 3, 5, 6], [0, 1])
     :stop_if(:six_remains) => ([1, 3, 4, 6], [3])
+    :best_fit(_) => ([1, 2, 3, 6], [1, 3])
     :stop_if(:wheel_grips) => none
   }
 }

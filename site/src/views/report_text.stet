@@ -1,7 +1,7 @@
 // Puts a report into words: what each instruction did or why it didn't, and what came of it.
 import ../rules/cards { Card, highest_pair }
 import ../rules/dice { Die }
-import ../rules/program { Outlet, unclaimed }
+import ../rules/program { Outlet, Skip, power_to, unclaimed }
 import ../rules/rover { Report, charge_gained, charge_spent, rest_bonus }
 import ../rules/wheels { Side, Wheel }
 
@@ -17,6 +17,8 @@ pub fn explain_step(report: Report, position: Size) -> Text {
     :stopped => "Stopped: {why_it_stopped(report, position)}. Resting gave {rest_bonus} charge."
     :skipped(:after_stop) => "Skipped: instruction {stop_number(report)} had stopped the rover."
     :skipped(:no_dice_left) => "Skipped: every die had been claimed."
+    :skipped(reason) if report.cards[position] is :best_fit(side) =>
+      "Skipped: {why_nothing_fit(report, position, side, reason)}."
     :skipped(_) => "Skipped: {what_was_missing(report.cards[position], faces(report, left_over))}."
   }
 }
@@ -45,7 +47,21 @@ fn what_was_missing(card: Card, left_over: Str) -> Text {
     :send(:highest_safe, _) => "any die that remained ({left_over}) would have spun the wheel"
     :send(:two_lowest, _) => "it needs two dice, and only the {left_over} remained"
     :send(:highest | :lowest, _) => panic("any die suits this card")
+    :best_fit(_) => panic("a tool has reasons of its own")
   }
+}
+
+fn why_nothing_fit(report: Report, position: Size, side: Side, reason: Skip) -> Text {
+  if reason == :wheel_clear { return "the {side.name} wheel was already clear" }
+  earlier = report.steps[..position]
+  power = power_to(:wheel(side), earlier, report.roll)
+  remaining = "with only {faces(report, unclaimed(earlier))} left"
+  if reason == :none_better {
+    return "no choice bettered the {power} that the wheel had, {remaining}"
+  }
+
+  head_start = if power == 0 { "" } else { " on top of the {power} that the wheel had" }
+  "no choice landed in the band ({band(report.before.wheels.on(side))}){head_start}, {remaining}"
 }
 
 // The faces of some dice, as in "1, 5 and 3".

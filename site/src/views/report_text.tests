@@ -42,6 +42,20 @@ test "a stop says what set it off, and what follows it names the stop" {
     == "Skipped: instruction 2 had stopped the rover."
 }
 
+test "a best fit names its dice, or says why it took none" {
+  // The left wheel grips from 3 to 5, and the right from 5 to 7.
+  (left, right) = (Card.best_fit(:left), Card.best_fit(:right))
+  expect last_step([right], [4, 1, 1, 2]) == "Claimed 2 and 4 for the right wheel."
+  expect last_step([left], [6, 1, 6, 6])
+    == "Skipped: no choice landed in the band (3–5), with only 6, 1, 6 and 6 left."
+  expect last_step([high_left, left], [6, 1, 2, 3])
+    == "Skipped: no choice landed in the band (3–5) on top of the 6 that the wheel had, with only 1, 2 and 3 left."
+  expect last_step([high_left, left], [3, 2, 2, 2])
+    == "Skipped: no choice bettered the 3 that the wheel had, with only 2, 2 and 2 left."
+  expect explain_step(work_sol(in_gravel(0, 3), [left], [1, 2, 3, 4]), 0)
+    == "Skipped: the left wheel was already clear."
+}
+
 test "the deeper wheel is named" {
   expect last_step([:send(:two_lowest, :deeper)], [4, 1, 3, 6])
     == "Claimed 1 and 3 for the right wheel."
@@ -126,11 +140,18 @@ test "each explanation is true of the dice that its instruction saw" (
       expect text == "Skipped: neither wheel had grip."
     } else if left.is_empty() {
       expect text
-        == if card is :send(_, _) {
+        == if card is :send(_, _) | :best_fit(_) {
           "Skipped: every die had been claimed."
         } else {
           "Skipped: no dice remained to check."
         }
+    } else if card is :best_fit(side) {
+      if start.wheels.on(side).depth == 0 {
+        expect text == "Skipped: the {side.name} wheel was already clear."
+      } else {
+        expect text.starts_with("Skipped: no choice ")
+        expect numbers_in(text.cut_text("with only").1 else "") == left
+      }
     } else {
       expect numbers_in(text.replace("no 6", "")) == left
       expect match card {
