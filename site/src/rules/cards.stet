@@ -6,7 +6,7 @@ import ./wheels { Side }
 pub type Pick = highest | lowest | highest_odd | highest_even | highest_safe | two_lowest | pair
 pub type Target = left | right | deeper | battery
 pub type Condition = two_match | six_remains | wheel_grips
-pub type Card = send(Pick, Target) | stop_if(Condition) | best_fit(Side)
+pub type Card = send(Pick, Target) | stop_if(Condition) | best_fit(Side) | spare_cell
 
 // Chooses among the dice that are `free`, or returns an empty list if they don't suit the pick.
 // `room` is how much more power the target can safely take.

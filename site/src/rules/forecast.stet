@@ -123,7 +123,7 @@ spec fn shows(report: Report, figure: Figure) -> Bool {
   match figure {
     :runs => true
     :leaves(fate) => report.after.fate() == fate
-    :acts(at) => report.steps.get(at) is some(:claimed(_, _) | :stopped)
+    :acts(at) => report.steps.get(at) is some(:claimed(_, _) | :stopped | :charged)
     :powers(side, power, traction) =>
       report.power(side) == power and report.traction(side) == traction
   }
@@ -222,7 +222,7 @@ pub fn Forecast.chance_of(self, fate: Fate) -> Chance {
 
 // The rest of the figures suppose that the draft is run at all.
 
-// The chance that an instruction claims a die or stops the rover.
+// The chance that an instruction claims a die, stops the rover or is a spare cell that's used.
 pub fn Forecast.chance_to_act(self, position: Size) -> Chance {
   claim result.ways == @ways(:acts(position)) and result.out_of == @ways(:runs)
 

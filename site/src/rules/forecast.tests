@@ -120,7 +120,7 @@ fn check_every_figure(mission: Mission, draft: Orders) {
     runs += ways
     charges.add(report.after.charge)
     for at in 0..3 {
-      if report.steps[at] is :claimed(_, _) | :stopped { acts[at] += ways }
+      if report.steps[at] is :claimed(_, _) | :stopped | :charged { acts[at] += ways }
     }
 
     for side in Side.all {
@@ -189,4 +189,9 @@ test "the forecast starts from the last report, and not from the first sol" {
   mission.send([high_right, :stop_if(:six_remains), high_left], [6, 5, 2, 1])
   expect mission.last_heard() == in_gravel(1, 2, charge: 6, capacity: 18)
   check_every_figure(mission, [:send(:pair, :deeper), :stop_if(:wheel_grips), high_left])
+}
+
+test "every figure agrees with playing out every roll, with tools in flight and in the draft" {
+  mission = sent_once(in_gravel(1, 2, charge: 4), [high_left, :best_fit(:left), :best_fit(:right)])
+  check_every_figure(mission, [:best_fit(:right), :stop_if(:two_match), :spare_cell])
 }

@@ -80,11 +80,14 @@ pub fn Mission.listen(edit self, roll: Roll) {
   @reports.push(work_sol(@last_heard(), orders, roll))
 }
 
-// No mission outlasts its battery, which is what lets the page promise "at most 11 sols".
+// No mission outlasts its battery, which is what lets the page promise "at most 11 sols". Each
+// spare cell that's used makes room for one more.
 pub proof fn battery_limits_the_sols(mission: Mission) {
-  claim 2 * mission.reports.size <= mission.start.capacity + 1
+  claim 2 * (mission.reports.size - sols_on_cells(mission.reports)) <= mission.start.capacity + 1
 
   prove every at, report in mission.reports {
-    report.before.capacity == mission.start.capacity - 2 * at
+    report.before.capacity == mission.start.capacity - 2 * (at - sols_on_cells(mission.reports[..at]))
   }
 }
+
+pub spec fn sols_on_cells(reports: [Report]) -> Int { reports.count(report => report.steps.has(:charged)) }

@@ -19,7 +19,7 @@ pub type Skip =
 
 // No card takes more than two dice.
 pub type Taken = List<Die> where it.size <= 2
-pub type Step = claimed(dice: Taken, outlet: Outlet) | stopped | skipped(Skip)
+pub type Step = claimed(dice: Taken, outlet: Outlet) | stopped | charged | skipped(Skip)
 
 pub fn Step.has_claimed(self, die: Die) -> Bool { self is :claimed(dice, _) and dice.has(die) }
 
@@ -91,6 +91,7 @@ pub spec fn is_true_account(
     }
     :best_fit(side) =>
       is_true_fit(step, side, wheels.on(side), pips_sent(:wheel(side), earlier, roll), roll, free)
+    :spare_cell => step == :charged
   }
 }
 
@@ -210,7 +211,7 @@ pub proof fn power_counts_each_die_once(outlet: Outlet, steps: [Step], roll: Rol
 }
 
 fn carry_out(card: Card, earlier: [Step], roll: Roll, wheels: Wheels) -> Step {
-  // Dice go only where the card says, and a stop card never takes any.
+  // Dice go only where the card says, and a stop card or a spare cell never takes any.
   claim if result is :claimed(_, outlet) {
     match card {
       :send(_, :left) => outlet == :wheel(:left)
@@ -218,7 +219,7 @@ fn carry_out(card: Card, earlier: [Step], roll: Roll, wheels: Wheels) -> Step {
       :send(_, :deeper) => outlet == :wheel(wheels.deeper_side())
       :send(_, :battery) => outlet == :battery
       :best_fit(side) => outlet == :wheel(side)
-      :stop_if(_) => false
+      :stop_if(_) | :spare_cell => false
     }
   }
 
@@ -237,6 +238,7 @@ fn carry_out(card: Card, earlier: [Step], roll: Roll, wheels: Wheels) -> Step {
     :stop_if(condition) if is_met(condition, earlier, roll, wheels) => :stopped
     :stop_if(_) => :skipped(:condition_not_met)
     :best_fit(side) => claim_best_fit(side, earlier, roll, wheels.on(side))
+    :spare_cell => :charged
   }
 }
 

@@ -7,6 +7,7 @@ import ./wheels { Side, Traction, Wheels }
 pub const heater_cost = 2
 pub const cost_per_die = 1
 pub const rest_bonus = 3
+pub const cell_charge = 6
 pub const fade_per_sol = 2
 
 pub type Charge = Int where 0 <= it <= 99
@@ -36,17 +37,20 @@ pub type Report {
   claim every side: Side {
     @after.wheels.on(side) == @before.wheels.on(side).driven(power_to(:wheel(side), @steps, @roll))
   }
-  // No run of luck keeps a battery going for ever.
-  claim @after.capacity == max(@before.capacity - fade_per_sol, 0)
+  // No run of luck keeps a battery going for ever. Only a spare cell holds off the fade.
+  claim @after.capacity
+    == if @steps.has(:charged) { @before.capacity } else { max(@before.capacity - fade_per_sol, 0) }
   // The battery is settled once, at the end of the sol.
   claim @after.charge == max(min(@before.charge + balance(@steps, @roll), @after.capacity), 0)
 
-// A sol costs 2, and 1 for each die on a wheel. The battery's dice add their pips, and a stop
-// adds 3. The numbers are written out, so that a slip in a constant breaks the claim.
+// A sol costs 2, and 1 for each die on a wheel. The battery's dice add their pips, a stop adds 3
+// and a spare cell 6. The numbers are written out, so that a slip in a constant breaks the claim.
 spec fn balance(steps: [Step], roll: Roll) -> Int {
   rest = if steps.has(:stopped) { 3 } else { 0 }
-  pips_sent(:battery, steps, roll) + rest - 2 - steps.sum(dice_on_wheels)
+  pips_sent(:battery, steps, roll) + rest + 6 * cells_used(steps) - 2 - steps.sum(dice_on_wheels)
 }
+
+pub spec fn cells_used(steps: [Step]) -> Int { steps.count(step => step == :charged) }
 
 pub spec fn dice_on_wheels(step: Step) -> Int {
   if step is :claimed(dice, outlet) and outlet != :battery { dice.size } else { 0 }
@@ -63,15 +67,20 @@ pub fn work_sol(before: Rover, cards: [Card], roll: Roll) -> Report {
     right: before.wheels.right.driven(power_to(:wheel(:right), steps, roll)),
   }
 
-  capacity = max(before.capacity - fade_per_sol, 0)
+  fade = if steps.has(:charged) { 0 } else { fade_per_sol }
+  capacity = max(before.capacity - fade, 0)
   charge = (before.charge + charge_gained(steps, roll) - charge_spent(steps)).clamp(0, capacity)
   Report { cards, roll, steps, before, after: Rover { wheels, charge, capacity } }
 }
 
 pub fn charge_gained(steps: [Step], roll: Roll) -> Int {
-  claim result == pips_sent(:battery, steps, roll) + (if steps.has(:stopped) { 3 } else { 0 })
+  claim result
+    == pips_sent(:battery, steps, roll)
+      + (if steps.has(:stopped) { 3 } else { 0 })
+      + 6 * cells_used(steps)
 
-  power_to(:battery, steps, roll) + (if steps.has(:stopped) { rest_bonus } else { 0 })
+  rest = if steps.has(:stopped) { rest_bonus } else { 0 }
+  power_to(:battery, steps, roll) + rest + cell_charge * steps.count(step => step == :charged)
 }
 
 pub fn charge_spent(steps: [Step]) -> Int {

@@ -38,3 +38,19 @@ test "the last unit of charge is enough to escape on" {
   expect work_sol(dying, [high_left], [4, 1, 1, 1]).after.fate() == :free
   expect work_sol(dying, [high_left], [2, 1, 1, 1]).after.fate() == :silent
 }
+
+test "a spare cell adds 6 up to the capacity, which doesn't fade that sol" {
+  expect work_sol(in_gravel(2, 2, charge: 10), [:spare_cell], [1, 2, 3, 4]).after
+    == in_gravel(2, 2, charge: 14, capacity: 20)
+  expect work_sol(in_gravel(2, 2, charge: 19), [:spare_cell], [1, 2, 3, 4]).after
+    == in_gravel(2, 2, charge: 20, capacity: 20)
+}
+
+test "a spare cell needs no die, but a stop skips it" {
+  two = Card.send(:two_lowest, :left)
+  spent = work_sol(in_gravel(2, 2, charge: 10), [two, two, :spare_cell], [1, 2, 3, 4])
+  expect (spent.steps[2], spent.after.charge) == (:charged, 10)
+
+  stopped = work_sol(in_gravel(2, 2, charge: 10), [:stop_if(:two_match), :spare_cell], [1, 1, 3, 4])
+  expect stopped.after == in_gravel(2, 2, charge: 11, capacity: 18)
+}

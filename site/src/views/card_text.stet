@@ -1,6 +1,6 @@
 // What's printed on each card.
 import ../rules/cards { Card, Condition, Pick, Target }
-import ../rules/rover { rest_bonus }
+import ../rules/rover { cell_charge, rest_bonus }
 
 table pick_name(pick: Pick) -> Str {
   :highest      => "Highest die"
@@ -31,12 +31,13 @@ pub fn lines(card: Card) -> (Text, Text) {
     :send(pick, target) => (pick_name(pick), "to the {target_name(target)}")
     :stop_if(condition) => ("Stop", "if {condition_name(condition)}")
     :best_fit(side) => ("Best fit", "to the {side.name} wheel")
+    :spare_cell => ("Spare cell", "")
   }
 }
 
 pub fn title(card: Card) -> Text {
   (first, second) = lines(card)
-  "{first} {second}"
+  if second.is_empty() { first } else { "{first} {second}" }
 }
 
 // The name of a card's color.
@@ -45,6 +46,7 @@ pub fn tone(card: Card) -> Text {
     :send(_, target) => target.name
     :stop_if(_) => "stop"
     :best_fit(side) => side.name
+    :spare_cell => "battery"
   }
 }
 
@@ -54,6 +56,8 @@ pub fn small_print(card: Card) -> Text {
     :stop_if(condition) =>
       "{condition_rule(condition)}, skips the rest and gains {rest_bonus} charge."
     :best_fit(_) => "Claims the one or two dice that make the wheel climb furthest, counting the power that it has."
+    :spare_cell =>
+      "Needs no die. Adds {cell_charge} charge, and the capacity doesn't fade that sol."
   }
 }
 

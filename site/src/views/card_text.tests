@@ -13,6 +13,7 @@ test title {
   :stop_if(:wheel_grips)         => "Stop if a wheel grips"
   :best_fit(:left)               => "Best fit to the left wheel"
   :best_fit(:right)              => "Best fit to the right wheel"
+  :spare_cell                    => "Spare cell"
 }
 
 test "a card's small print gives its own rule" {
@@ -30,6 +31,7 @@ test "a card's small print gives its own rule" {
     (Card.stop_if(:six_remains), "unclaimed die shows a 6"),
     (Card.stop_if(:wheel_grips), "power to climb"),
     (Card.best_fit(:left), "one or two dice that make the wheel climb furthest"),
+    (Card.spare_cell, "Adds 6 charge, and the capacity doesn't fade"),
   )
 
   expect small_print(card).contains(words)

@@ -5,7 +5,7 @@ import ../rules/cards { Card }
 import ../rules/dice { Roll, all_dice }
 import ../rules/game { Slot }
 import ../rules/mission { orders_size }
-import ../rules/rover { rest_bonus }
+import ../rules/rover { cell_charge, rest_bonus }
 import ./card_text
 import ./die { Die }
 
@@ -73,6 +73,7 @@ table emblem(card: Card) -> icons.Drawing {
   :send(_, :battery) => icons.zap
   :stop_if(_)        => icons.octagon_pause
   :best_fit(_)       => icons.crosshair
+  :spare_cell => icons.battery_plus
 }
 
 // A roll that shows the card at work, with the dice that it goes by in color.
@@ -82,6 +83,9 @@ view Example(card: Card) {
       for die in all_dice {
         <Die face={roll[die]} class={if chosen.has(die) { "chosen" } else { "passed" }}/>
       }
+    } else if card == :spare_cell {
+      <b>"+{cell_charge}"</b>
+      <Icon name={icons.zap}/>
     } else {
       <Icon name={icons.loader_pinwheel}/>
       <Icon name={icons.check}/>
@@ -100,6 +104,6 @@ fn example(card: Card) -> (Roll, List<Int>)? {
     :send(:two_lowest, _) => ([2, 3, 5, 6], [0, 1])
     :stop_if(:six_remains) => ([1, 3, 4, 6], [3])
     :best_fit(_) => ([1, 2, 3, 6], [1, 3])
-    :stop_if(:wheel_grips) => none
+    :stop_if(:wheel_grips) | :spare_cell => none
   }
 }

@@ -2,7 +2,7 @@
 import ../rules/cards { Card, highest_pair }
 import ../rules/dice { Die }
 import ../rules/program { Outlet, Skip, power_to, unclaimed }
-import ../rules/rover { Report, charge_gained, charge_spent, rest_bonus }
+import ../rules/rover { Report, cell_charge, charge_gained, charge_spent, rest_bonus }
 import ../rules/wheels { Side, Wheel }
 
 pub fn explain_step(report: Report, position: Size) -> Text {
@@ -15,6 +15,7 @@ pub fn explain_step(report: Report, position: Size) -> Text {
   match report.steps[position] {
     :claimed(dice, outlet) => "Claimed {faces(report, dice)} for the {outlet_name(outlet)}."
     :stopped => "Stopped: {why_it_stopped(report, position)}. Resting gave {rest_bonus} charge."
+    :charged => "Added {cell_charge} charge, and kept the capacity from fading."
     :skipped(:after_stop) => "Skipped: instruction {stop_number(report)} had stopped the rover."
     :skipped(:no_dice_left) => "Skipped: every die had been claimed."
     :skipped(reason) if report.cards[position] is :best_fit(side) =>
@@ -47,7 +48,7 @@ fn what_was_missing(card: Card, left_over: Str) -> Text {
     :send(:highest_safe, _) => "any die that remained ({left_over}) would have spun the wheel"
     :send(:two_lowest, _) => "it needs two dice, and only the {left_over} remained"
     :send(:highest | :lowest, _) => panic("any die suits this card")
-    :best_fit(_) => panic("a tool has reasons of its own")
+    :best_fit(_) | :spare_cell => panic("a tool has reasons of its own")
   }
 }
 

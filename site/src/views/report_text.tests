@@ -86,6 +86,8 @@ test "a wheel's result is set against the band that it had that morning" {
 test "charge that doesn't fit is accounted for" {
   expect battery_detail(work_sol(in_gravel(1, 1), [low_battery], [5, 5, 6, 6]))
     == "Spent 2 and gained 5. It had no room for 5."
+  expect battery_detail(work_sol(in_gravel(1, 1), [:spare_cell], [5, 5, 6, 6]))
+    == "Spent 2 and gained 6. It had no room for 4."
 }
 
 test "every instruction of every report can be explained" (
@@ -117,6 +119,8 @@ test "each explanation is true of the dice that its instruction saw" (
     has_pair = Set.of(left).size < left.size
     if stopper is some(number) {
       expect text == "Skipped: instruction {number} had stopped the rover."
+    } else if card == :spare_cell {
+      expect text == "Added 6 charge, and kept the capacity from fading."
     } else if report.steps[position] is :claimed(dice, outlet) {
       expect text.starts_with("Claimed ") and numbers_in(text) == dice.map(die => Int(roll[die]))
       expect text.contains(match outlet {
