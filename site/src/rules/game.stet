@@ -5,15 +5,17 @@ import random
 import ./cards { Card }
 import ./deck { Hand, hand_size }
 import ./dice { Roll, numbered_roll, roll_count }
+import ./expedition { Expedition }
 import ./forecast { is_sure_to_end }
 import ./mission { Mission, orders_size }
 import ./replay { Sol, is_heard_of, listening_ends_the_wait, replay }
 import ./sites { Site }
+import ./tools { Tool, tool_at, tool_kinds }
 
 pub type Seed = Int where 0 <= it <= 999_999
 
-// A card's place in the hand.
-pub type Slot = Int where 0 <= it < hand_size
+// A card's place in the hand, where the tools come after the cards that were dealt.
+pub type Slot = Int where 0 <= it < hand_size + tool_kinds
 
 // The cards that have been chosen from a hand, in the order that they'll run.
 pub type Draft = List<Slot> where it.size <= orders_size and has_no_repeats(it)
@@ -21,7 +23,8 @@ pub type Draft = List<Slot> where it.size <= orders_size and has_no_repeats(it)
 fn has_no_repeats(slots: [Slot]) -> Bool { slots.all(slot => slots.count(it => it == slot) == 1) }
 
 // `has_listened` means that the last report was waited for, because no more orders could matter.
-// `is_practice` means that its dice had been seen before it started.
+// `is_practice` means that its dice had been seen before it started. On an `expedition`, the other
+// fields are about the site in hand.
 pub type Game {
   pub readonly site: Site,
   pub readonly seed: Seed,
@@ -29,7 +32,14 @@ pub type Game {
   pub readonly draft: Draft,
   has_listened: Bool,
   pub readonly is_practice: Bool = false,
+  pub readonly expedition: Expedition? = none,
 } where sent.all(orders => orders.size == orders_size)
+  // No tool is sent or drafted unless it's held, and a single mission holds none.
+  claim Tool.all.all(
+    tool => unspent(tool, @expedition, @sent) >= (if @draft.has(tool.slot()) { 1 } else { 0 })
+  )
+  // No card is picked while the packing can still change.
+  claim not is_packing(@expedition) or (@sent.is_empty() and @draft.is_empty())
   // No move makes a game practice, or makes practice count.
   claim every method { @is_practice == old @is_practice }
 
@@ -39,6 +49,24 @@ pub Game is Json { null_is_none = false }
 pub fn Game.new(site: Site, seed: Seed, is_practice: Bool = false) -> Game {
   Game { site, seed, sent: [], draft: [], has_listened: false, is_practice }
 }
+
+pub fn Game.new_expedition(seed: Seed, is_practice: Bool = false) -> Game {
+  Game { ..Game(:dunes, seed, is_practice: is_practice), expedition: Expedition(seed) }
+}
+
+pub fn Game.held(self, tool: Tool) -> Int {
+  claim result >= 0
+  claim if @expedition is none { result == 0 }
+
+  unspent(tool, @expedition, @sent)
+}
+
+// These two take fields, since a claim that calls a method on its type isn't tested on a save.
+fn unspent(tool: Tool, journey: Expedition?, sent: [Draft]) -> Int {
+  (journey?.stock(tool) else 0) - tool.times_sent(sent)
+}
+
+fn is_packing(journey: Expedition?) -> Bool { journey is some(trip) and not trip.has_set_out }
 
 fn hand_on(seed: Seed, sol: Int) -> Hand {
   var rng = random.stream(seed, 2 * sol)
@@ -61,9 +89,13 @@ pub fn Game.drafted_cards(self) -> List<Card> {
 }
 
 fn cards_at(slots: [Slot], hand: Hand) -> List<Card> {
-  claim result.size == slots.size and every at, slot in slots { result[at] == hand[slot] }
+  claim result.size == slots.size and every at, slot in slots { result[at] == card_at(slot, hand) }
 
-  slots.map(slot => hand[slot])
+  slots.map(slot => card_at(slot, hand))
+}
+
+pub fn card_at(slot: Slot, hand: Hand) -> Card {
+  if tool_at(slot) is some(tool) { tool.card } else { hand[slot] }
 }
 
 // Each sol for which orders have gone.
@@ -89,7 +121,7 @@ pub fn Game.mission(self) -> Mission {
 }
 
 // The game is `waiting` when the orders in flight are sure to end it, one way or the other.
-pub type Phase = drafting | waiting | over
+pub type Phase = packing | drafting | waiting | over
 
 pub fn Game.phase(self) -> Phase {
   // A game is over just when a report has said that the rover is free or silent.
@@ -98,6 +130,10 @@ pub fn Game.phase(self) -> Phase {
   // The player waits only if no roll at all leaves the rover stuck, and otherwise sends orders.
   claim (result == :waiting) == (@mission().fate() == :stuck and @mission().is_settled())
 
+  // An expedition shows no hand until it has set out.
+  claim (result == :packing) == (@expedition is some(trip) and not trip.has_set_out)
+
+  if is_packing(@expedition) { return :packing }
   mission = @mission()
   if mission.fate() != :stuck { return :over }
   if is_sure_to_end(mission) { :waiting } else { :drafting }
@@ -106,10 +142,43 @@ pub fn Game.phase(self) -> Phase {
 // A game that's under way isn't replaced without a warning.
 pub fn Game.is_under_way(self) -> Bool {
   // That's any unfinished game that has something to lose by being dealt again.
-  spec dealt_again = Game(@site, @seed, is_practice: @is_practice)
+  spec dealt_again = match @expedition {
+    some(trip) => Game.new_expedition(trip.seed, is_practice: @is_practice)
+    none => Game(@site, @seed, is_practice: @is_practice)
+  }
+
   claim result == (@phase() != :over and Game { ..self, has_listened: false } != dealt_again)
 
-  not (@sent.is_empty() and @draft.is_empty()) and @phase() != :over
+  has_begun = match @expedition {
+    some(trip) => not trip.packed.is_empty()
+    none => not (@sent.is_empty() and @draft.is_empty())
+  }
+
+  has_begun and @phase() != :over
+}
+
+pub fn Game.pack(edit self, tool: Tool) {
+  claim self == Game { ..old self, expedition: @expedition }
+
+  if edit @expedition is some(trip) { trip.pack(tool) }
+}
+
+pub fn Game.unpack(edit self, tool: Tool) {
+  claim self == Game { ..old self, expedition: @expedition }
+
+  if edit @expedition is some(trip) { trip.unpack(tool) }
+}
+
+pub fn Game.set_out(edit self) {
+  claim self == Game { ..old self, expedition: @expedition }
+  claim every tool: Tool { @held(tool) == old @held(tool) }
+
+  if edit @expedition is some(trip) { trip.set_out() }
+}
+
+// A dealt card can be picked once the packing is done, and so can a tool that's held.
+fn Game.offers(self, slot: Slot) -> Bool {
+  not is_packing(@expedition) and (if tool_at(slot) is some(tool) { @held(tool) > 0 } else { true })
 }
 
 // Puts a card at the end of the draft if there's room, or takes it out if it's already there.
@@ -118,12 +187,17 @@ pub fn Game.toggle(edit self, slot: Slot) {
   claim if old @draft.has(slot) {
     @draft == old @draft.filter(other => other != slot)
   } else {
-    @draft == if old @draft.size < orders_size { old @draft + [slot] } else { old @draft }
+    @draft
+      == if old @draft.size < orders_size and old @offers(slot) {
+        old @draft + [slot]
+      } else {
+        old @draft
+      }
   }
 
   if @draft.has(slot) {
     @redraft(@draft.filter(other => other != slot))
-  } else if @draft.size < orders_size {
+  } else if @draft.size < orders_size and @offers(slot) {
     @redraft(@draft + [slot])
   }
 }
@@ -144,6 +218,8 @@ pub fn Game.move(edit self, slot: Slot, position: Size) {
 }
 
 fn Game.redraft(edit self, take slots: List<Slot>) {
+  proved require every slot in slots { @offers(slot) }
+
   // allow(slow-guard): A draft has at most three cards to compare.
   @draft = slots
 }
@@ -160,6 +236,7 @@ spec fn Game.is_redraft_of(self, earlier: Game) -> Bool {
     and @seed == earlier.seed
     and @sent == earlier.sent
     and @has_listened == earlier.has_listened
+    and @expedition == earlier.expedition
 }
 
 pub fn Game.send(edit self) {
@@ -170,7 +247,13 @@ pub fn Game.send(edit self) {
     identical(self, old self)
   }
 
-  claim @site == old @site and @seed == old @seed
+  claim @site == old @site and @seed == old @seed and @expedition == old @expedition
+
+  // Sending spends one of each tool in the orders, whatever becomes of them, and nothing else.
+  claim every tool: Tool {
+    @held(tool)
+      == old @held(tool) - if @sent != old @sent and old @draft.has(tool.slot()) { 1 } else { 0 }
+  }
 
   if @draft.size < orders_size or @phase() != :drafting { return }
   @sent.push(@draft)
@@ -188,6 +271,7 @@ pub fn Game.listen(edit self) {
   }
 
   claim @site == old @site and @seed == old @seed and @sent == old @sent
+  claim @expedition == old @expedition
 
   if @phase() != :waiting { return }
   @has_listened = true

@@ -28,6 +28,7 @@ pub view Board() {
     <Downlink mission={play.mission}/>
     <div class="desk">
       match play.phase {
+        :packing => {}
         :drafting => <Drafting/>
         :waiting => <LastWait/>
         :over => <Debrief/>
