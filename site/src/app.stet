@@ -15,8 +15,9 @@ import ./views/draft
 import ./views/help { Help }
 import ./views/site_picker { SitePicker }
 
-// Dice are rolled only to work out the mission, which is proved to hide those that are unreported.
-claim never uses game.roll_on except [game.Game.mission]
+// Dice are rolled only to work out the mission, which is proved to hide those that are unreported,
+// and to check an escape that's been reported.
+claim never uses game.roll_on except [game.Game.mission, game.escape_by]
 
 // Nor does other code draw the same numbers from the seed.
 claim never uses random.stream except [game.roll_on, game.hand_on]

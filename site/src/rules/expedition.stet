@@ -1,30 +1,82 @@
-// What an expedition adds to the game at the site in hand: the tools that were packed for it.
+// What an expedition adds to the game at the site in hand: the escapes behind it, and its packing.
 import json { Json }
-import ./game { Seed }
+import ./game { Escape, Seed }
+import ./rover { Charge }
+import ./sites { Site }
 import ./tools { Tool }
 
+pub const site_count = 5
 pub const first_picks = 2
+
+// An escape with this much charge to spare earns a second pick.
+pub const bonus_charge = 10
 
 // `packed` has the picks for the site in hand, which can change until it `has_set_out`.
 pub type Expedition {
   pub readonly seed: Seed,
+  pub readonly escapes: List<Escape>,
   pub readonly packed: List<Tool>,
   pub readonly has_set_out: Bool,
 }
+  // The sites come in their listed order, each on the seed after the last one's.
+  claim @escapes.size < site_count
+  claim every at, escape in @escapes {
+    Int(escape.site) == at and escape.seed == seed_at(@seed, at)
+  }
   // No more is packed than was earned, and nobody sets out with less.
-  claim @packed.size <= first_picks and (not @has_set_out or @packed.size == first_picks)
+  claim every at, escape in @escapes { escape.packed.size == picks_after(@escapes[..at]) }
+  claim @packed.size <= picks_after(@escapes)
+  claim not @has_set_out or @packed.size == picks_after(@escapes)
+  // No tool was spent before it had been packed.
+  // allow(slow-guard): The first claim leaves at most four escapes to add up.
+  claim every count in 0..=@escapes.size {
+    Tool.all.all(tool => carried(tool, @escapes[..count]) >= 0)
+  }
 
 pub Expedition is Json
 
 pub fn Expedition.new(seed: Seed) -> Expedition {
-  Expedition { seed, packed: [], has_set_out: false }
+  Expedition { seed, escapes: [], packed: [], has_set_out: false }
+}
+
+// The seed that a site plays, counting the sites from 0.
+pub fn seed_at(first: Seed, at: Size) -> Seed {
+  claim if at == 0 { result == first }
+
+  (first + at) % 1_000_000
+}
+
+pub fn Expedition.site(self) -> Site {
+  claim Int(result) == @escapes.size
+
+  Site.all[@escapes.size]
+}
+
+pub fn Expedition.site_seed(self) -> Seed { seed_at(@seed, @escapes.size) }
+
+pub fn picks_earned(charge: Charge) -> Int {
+  claim result == if charge >= 10 { 2 } else { 1 }
+
+  if charge >= bonus_charge { 2 } else { 1 }
+}
+
+fn picks_after(escapes: [Escape]) -> Int {
+  claim if escapes.is_empty() { result == 2 }
+
+  if escapes.last() is some(escape) { picks_earned(escape.charge) } else { first_picks }
 }
 
 // How many tools are to be packed for the site in hand.
-pub fn Expedition.picks(self) -> Int { first_picks }
+pub fn Expedition.picks(self) -> Int { picks_after(@escapes) }
+
+fn carried(tool: Tool, escapes: [Escape]) -> Int {
+  escapes.sum(escape => tool.times_in(escape.packed) - tool.times_sent(escape.sent))
+}
 
 // How many of a tool there are before any orders go at the site in hand.
-pub fn Expedition.stock(self, tool: Tool) -> Int { tool.times_in(@packed) }
+pub fn Expedition.stock(self, tool: Tool) -> Int {
+  carried(tool, @escapes) + tool.times_in(@packed)
+}
 
 pub fn Expedition.pack(edit self, tool: Tool) {
   claim if not old @has_set_out and old @packed.size < old @picks() {
@@ -54,4 +106,25 @@ pub fn Expedition.set_out(edit self) {
   claim self == Expedition { ..old self, has_set_out: old @packed.size == old @picks() }
 
   if @packed.size == @picks() { @has_set_out = true }
+}
+
+pub fn Expedition.go_on(edit self, take escape: Escape) {
+  proved require @has_set_out and @escapes.size + 1 < site_count
+  proved require escape.site == @site() and escape.seed == @site_seed() and escape.packed == @packed
+  proved require every tool: Tool { tool.times_sent(escape.sent) <= @stock(tool) }
+
+  claim self == Expedition {
+    seed: old @seed,
+    escapes: old @escapes + [escape],
+    packed: [],
+    has_set_out: false,
+  }
+
+  claim every tool: Tool {
+    @stock(tool) == old @stock(tool) - tool.times_sent(escape.sent)
+  }
+
+  @escapes.push(escape)
+  @packed = []
+  @has_set_out = false
 }

@@ -9,6 +9,7 @@ import ./expedition { Expedition }
 import ./forecast { is_sure_to_end }
 import ./mission { Mission, orders_size }
 import ./replay { Sol, is_heard_of, listening_ends_the_wait, replay }
+import ./rover { Charge }
 import ./sites { Site }
 import ./tools { Tool, tool_at, tool_kinds }
 
@@ -38,6 +39,8 @@ pub type Game {
   claim Tool.all.all(
     tool => unspent(tool, @expedition, @sent) >= (if @draft.has(tool.slot()) { 1 } else { 0 })
   )
+  // An expedition plays the site and the seed whose turn it is.
+  claim if @expedition is some(trip) { @site == trip.site() and @seed == trip.site_seed() }
   // No card is picked while the packing can still change.
   claim not is_packing(@expedition) or (@sent.is_empty() and @draft.is_empty())
   // No move makes a game practice, or makes practice count.
@@ -45,6 +48,29 @@ pub type Game {
 
 // A null in a save is a fault, and isn't taken for "not practice".
 pub Game is Json { null_is_none = false }
+
+// A site that an expedition has left behind. Its orders are kept, so that a save can be checked.
+pub type Escape {
+  pub readonly site: Site,
+  pub readonly seed: Seed,
+  pub readonly packed: List<Tool>,
+  pub readonly sent: List<Draft>,
+  has_listened: Bool,
+  pub readonly sols: Size,
+  pub readonly charge: Charge,
+}
+  where sent.all(orders => orders.size == orders_size)
+    and escape_by(site, seed, sent, has_listened) == (sols, charge)
+
+pub Escape is Json
+
+// The sols that these orders took to free the rover and the charge to spare, if that was reported.
+fn escape_by(site: Site, seed: Seed, sent: [Draft], has_listened: Bool) -> (Size, Charge)? {
+  require sent.all(orders => orders.size == orders_size)
+
+  heard = replay(site.rover(), sols_of(seed, sent), has_listened)
+  if heard.fate() == :free { (heard.reports.size, heard.last_heard().charge) } else { none }
+}
 
 pub fn Game.new(site: Site, seed: Seed, is_practice: Bool = false) -> Game {
   Game { site, seed, sent: [], draft: [], has_listened: false, is_practice }
@@ -99,25 +125,27 @@ pub fn card_at(slot: Slot, hand: Hand) -> Card {
 }
 
 // Each sol for which orders have gone.
-fn Game.sols(self) -> List<Sol> {
-  claim result.size == @sent.size
+fn sols_of(seed: Seed, sent: [Draft]) -> List<Sol> {
+  require sent.all(orders => orders.size == orders_size)
+
+  claim result.size == sent.size
   claim every at, sol in result {
-    sol.roll == roll_on(@seed, at + 1) and sol.orders == cards_at(@sent[at], hand_on(@seed, at + 1))
+    sol.roll == roll_on(seed, at + 1) and sol.orders == cards_at(sent[at], hand_on(seed, at + 1))
   }
 
-  List.filled_by(@sent.size, at => Sol {
-    orders: cards_at(@sent[at], hand_on(@seed, at + 1)),
-    roll: roll_on(@seed, at + 1),
+  List.filled_by(sent.size, at => Sol {
+    orders: cards_at(sent[at], hand_on(seed, at + 1)),
+    roll: roll_on(seed, at + 1),
   })
 }
 
 pub fn Game.mission(self) -> Mission {
-  claim is_heard_of(result, @site.rover(), @sols(), @has_listened)
+  claim is_heard_of(result, @site.rover(), sols_of(@seed, @sent), @has_listened)
 
   // So the proof that `replay` hides unreported dice covers what the page shows.
-  claim result == replay(@site.rover(), @sols(), @has_listened)
+  claim result == replay(@site.rover(), sols_of(@seed, @sent), @has_listened)
 
-  replay(@site.rover(), @sols(), @has_listened)
+  replay(@site.rover(), sols_of(@seed, @sent), @has_listened)
 }
 
 // The game is `waiting` when the orders in flight are sure to end it, one way or the other.
@@ -139,6 +167,44 @@ pub fn Game.phase(self) -> Phase {
   if is_sure_to_end(mission) { :waiting } else { :drafting }
 }
 
+// The site that an expedition goes on to, once the one in hand has been escaped.
+pub fn Game.next_site(self) -> Site? {
+  if @expedition is not none and @mission().fate() == :free { @site.next() } else { none }
+}
+
+pub fn Game.go_on(edit self) {
+  // Only an escape leads on, to the next site and the next seed, and what's unspent carries on.
+  spec heard = old @mission()
+  claim if old @expedition is some(was) and heard.fate() == :free and old @site != :pass {
+    Int(@site) == Int(old @site) + 1
+      and @seed == (if old @seed == 999_999 { 0 } else { old @seed + 1 })
+      and @expedition is some(now)
+      and now.seed == was.seed
+      and now.packed.is_empty()
+      and not now.has_set_out
+      and now.picks() == (if heard.last_heard().charge >= 10 { 2 } else { 1 })
+  } else {
+    identical(self, old self)
+  }
+
+  claim every tool: Tool { @held(tool) == old @held(tool) }
+
+  if @next_site() is none { return }
+  mission = @mission()
+  var trip = copy @expedition else return
+  trip.go_on(Escape {
+    site: @site,
+    seed: @seed,
+    packed: trip.packed,
+    sent: @sent,
+    has_listened: @has_listened,
+    sols: mission.reports.size,
+    charge: mission.last_heard().charge,
+  })
+
+  self = Game { ..Game(trip.site(), trip.site_seed(), is_practice: @is_practice), expedition: trip }
+}
+
 // A game that's under way isn't replaced without a warning.
 pub fn Game.is_under_way(self) -> Bool {
   // That's any unfinished game that has something to lose by being dealt again.
@@ -147,14 +213,15 @@ pub fn Game.is_under_way(self) -> Bool {
     none => Game(@site, @seed, is_practice: @is_practice)
   }
 
-  claim result == (@phase() != :over and Game { ..self, has_listened: false } != dealt_again)
+  spec is_finished = @phase() == :over and @next_site() is none
+  claim result == (not is_finished and Game { ..self, has_listened: false } != dealt_again)
 
   has_begun = match @expedition {
-    some(trip) => not trip.packed.is_empty()
+    some(trip) => not (trip.escapes.is_empty() and trip.packed.is_empty())
     none => not (@sent.is_empty() and @draft.is_empty())
   }
 
-  has_begun and @phase() != :over
+  has_begun and (@phase() != :over or @next_site() is not none)
 }
 
 pub fn Game.pack(edit self, tool: Tool) {
@@ -279,7 +346,7 @@ pub fn Game.listen(edit self) {
     old @mission(),
     @mission(),
     @site.rover(),
-    @sols(),
+    sols_of(@seed, @sent),
     old @has_listened,
   )
 }

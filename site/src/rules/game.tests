@@ -132,3 +132,27 @@ test "a saved game with a repeated card or short orders isn't read" {
   expect json.try_decode<Game>(saved.replace("[4,0,2]", "[4,0,4]")) is none
   expect json.try_decode<Game>(saved.replace(`"sent":[]`, `"sent":[[1,2]]`)) is none
 }
+
+type DealtSlot = Int where 0 <= it < 7
+type DealtOrders = List<DealtSlot> where it.size == 3 and Set.of(it).size == 3
+
+test "any game that was saved before there were tools is read as it was" (
+  site: Site,
+  seed: Seed,
+  sent: List<DealtOrders>,
+  draft: DealtOrders,
+  has_listened: Bool,
+  is_practice: Bool,
+) {
+  picked = draft[..each(0..=3)].list()
+  saved = json.fill(
+    `{"site":?,"seed":?,"sent":?,"draft":?,"has_listened":?,"is_practice":?}`,
+    site,
+    seed,
+    sent,
+    picked,
+    has_listened,
+    is_practice,
+  )
+  expect json.encode(json.decode<Game>(saved)) == saved
+}

@@ -86,8 +86,11 @@ pub proof fn battery_limits_the_sols(mission: Mission) {
   claim 2 * (mission.reports.size - sols_on_cells(mission.reports)) <= mission.start.capacity + 1
 
   prove every at, report in mission.reports {
-    report.before.capacity == mission.start.capacity - 2 * (at - sols_on_cells(mission.reports[..at]))
+    report.before.capacity
+      == mission.start.capacity - 2 * (at - sols_on_cells(mission.reports[..at]))
   }
 }
 
-pub spec fn sols_on_cells(reports: [Report]) -> Int { reports.count(report => report.steps.has(:charged)) }
+pub spec fn sols_on_cells(reports: [Report]) -> Int {
+  reports.count(report => report.steps.has(:charged))
+}

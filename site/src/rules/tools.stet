@@ -5,9 +5,9 @@ import ./deck { hand_size }
 import ./game { Draft, Slot }
 
 pub table Tool | card: Card {
-  left_fit | :best_fit(:left)
-  right_fit | :best_fit(:right)
-  spare_cell | :spare_cell
+  left_fit     | :best_fit(:left)
+  right_fit    | :best_fit(:right)
+  spare_cell   | :spare_cell
 }
 
 pub Tool is Json

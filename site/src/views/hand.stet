@@ -73,7 +73,7 @@ table emblem(card: Card) -> icons.Drawing {
   :send(_, :battery) => icons.zap
   :stop_if(_)        => icons.octagon_pause
   :best_fit(_)       => icons.crosshair
-  :spare_cell => icons.battery_plus
+  :spare_cell        => icons.battery_plus
 }
 
 // A roll that shows the card at work, with the dice that it goes by in color.
