@@ -31,6 +31,7 @@ claim never uses play.send except [draft.send_as_shown]
 
 // Every way to start a mission asks whether its dice have been seen.
 claim never uses game.Game.new except [career.Career.new, career.Career.start]
+claim never uses game.Game.new_expedition except [career.Career.start_expedition]
 
 type Overlay = help | sites
 

@@ -1,17 +1,23 @@
-// All that's kept between visits: the game in hand, the quickest escape from each site, and the
-// seeds from which a report has arrived.
+// All that's kept between visits: the game in hand, the quickest escape from each site, the best
+// expedition, and the seeds from which a report has arrived.
 import json { Json }
+import ./expedition { seed_at, site_count }
 import ./game { Game, Seed }
+import ./score { Score, score_of }
 import ./sites { Site }
 
 pub type Career {
   pub game: Game,
   pub readonly records: Map<Site, Int> = Map(),
+  pub readonly best_expedition: Score? = none,
   seen: Set<Seed> = Set(),
 }
   // A record is never lost, and never gets worse.
   claim every method {
     every site, sols in old @records { @records.has(site) and @records[site] <= sols }
+  }
+  claim every method {
+    if old @best_expedition is some(was) { @best_expedition is some(now) and not was.beats(now) }
   }
   // Dice that have been seen are never forgotten.
   claim every method {
@@ -28,10 +34,18 @@ pub fn Career.read(text: Str, new_seed: Seed) -> Career? {
     kept.seen.has(kept.game.seed)
   }
 
+  claim if result is some(kept) and kept.game.expedition is some(trip) {
+    every escape in trip.escapes { kept.seen.has(escape.seed) }
+  }
+
   var career = json.try_decode<Career>(text) else try salvage(text, new_seed)
 
   // An older save has no list of seeds, and a faulty one may have lost its own.
   career.note_dice()
+  if career.game.expedition is some(trip) {
+    for escape in trip.escapes { career.seen.add(escape.seed) }
+  }
+
   career
 }
 
@@ -52,6 +66,7 @@ fn salvage(text: Str, new_seed: Seed) -> Career? {
     career.records[site] = sols
   }
 
+  career.best_expedition = json.try_decode<Score>(save.at("best_expedition").json())
   for entry in save.at("seen").as_list() else json.no_items {
     career.seen.add(json.try_decode<Seed>(entry.json()) else continue)
   }
@@ -70,17 +85,44 @@ pub fn Career.start(edit self, site: Site, seed: Seed) {
     and @game.seed == seed
     and @game.sent.is_empty()
     and @game.draft.is_empty()
+    and @game.expedition is none
   claim @game.is_practice == old @seen.has(seed)
   claim identical(@records, old @records) and identical(@seen, old @seen)
+  claim @best_expedition == old @best_expedition
 
   @game = Game(site, seed, is_practice: @seen.has(seed))
 }
 
+pub fn Career.start_expedition(edit self, seed: Seed) {
+  // It's at its first packing, and is practice just when any of its five seeds has been seen.
+  claim @game.site == :dunes
+    and @game.seed == seed
+    and @game.expedition is some(trip)
+    and trip.seed == seed
+    and trip.escapes.is_empty()
+    and trip.packed.is_empty()
+  claim @game.is_practice == any later in 0..5 { (old @seen).has((seed + later) % 1_000_000) }
+  claim identical(self, Career { ..old self, game: @game })
+
+  seeds = List.filled_by(site_count, at => seed_at(seed, at))
+  @game = Game.new_expedition(seed, is_practice: seeds.any(it => @seen.has(it)))
+}
+
 // Notes that the game's dice have been seen, and keeps its result if it's a first try and the
-// quickest escape from its site so far.
+// quickest escape from its site, or the best expedition, so far.
 pub fn Career.note_result(edit self) {
   // Practice sets and improves no record.
-  claim if old @game.is_practice { identical(@records, old @records) }
+  claim if old @game.is_practice {
+    identical(@records, old @records) and @best_expedition == old @best_expedition
+  }
+
+  // An expedition never touches a site's record, nor a single mission the expedition's.
+  spec is_single = old @game.expedition is none
+  claim if is_single {
+    @best_expedition == old @best_expedition
+  } else {
+    identical(@records, old @records)
+  }
 
   // Only an escape sets a record, and only at its own site.
   spec heard = old @game.mission()
@@ -89,13 +131,26 @@ pub fn Career.note_result(edit self) {
     if other != here or heard.fate() != :free { @records.get(other) == old @records.get(other) }
   }
 
-  claim if heard.fate() == :free and not old @game.is_practice {
+  claim if heard.fate() == :free and not old @game.is_practice and is_single {
     @records.get(here) == min(heard.reports.size, old @records.get(here) else heard.reports.size)
   }
 
-  // A first try's seed is seen from its first report and no sooner, and no other seed is added.
+  // Each escape of an expedition leaves the better of its score so far and the best before it.
+  claim if heard.fate() != :free { @best_expedition == old @best_expedition }
+  claim if heard.fate() == :free
+      and not old @game.is_practice
+      and score_of(old @game) is some(score) {
+    @best_expedition
+      == if old @best_expedition is some(was) and not score.beats(was) { was } else { score }
+  }
+
+  // A first try's seed is seen from its first report and no sooner, and so is each seed of an
+  // expedition, even in practice. No other seed is added.
   claim if not heard.reports.is_empty() { @seen.has(@game.seed) }
-  claim if heard.reports.is_empty() and not old @game.is_practice { identical(@seen, old @seen) }
+  claim if heard.reports.is_empty() and not (is_single and old @game.is_practice) {
+    identical(@seen, old @seen)
+  }
+
   claim every seed in @seen { seed == @game.seed or (old @seen).has(seed) }
 
   claim identical(@game, old @game)
@@ -103,10 +158,17 @@ pub fn Career.note_result(edit self) {
   @note_dice()
   mission = @game.mission()
   if @game.is_practice or mission.fate() != :free { return }
+  if score_of(@game) is some(score) {
+    if @best_expedition.map(best => score.beats(best)) else true { @best_expedition = score }
+    return
+  }
+
   sols = mission.reports.size
   @records[@game.site] = min(sols, @records.get(@game.site) else sols)
 }
 
 fn Career.note_dice(edit self) {
-  if @game.is_practice or not @game.mission().reports.is_empty() { @seen.add(@game.seed) }
+  // A practice expedition may be on a site whose own dice haven't been seen.
+  was_seen = @game.is_practice and @game.expedition is none
+  if was_seen or not @game.mission().reports.is_empty() { @seen.add(@game.seed) }
 }

@@ -1,3 +1,5 @@
+import ./journeys { Leg, all_five, lost_at_last, play_leg }
+
 // With seed 7 at Amber Dunes, these orders free the rover on sol 5.
 const escape_orders: List<List<Int>> = [
   [4, 2, 3],
@@ -117,4 +119,60 @@ test "practice and records agree with a plain list of the seeds that were report
       expect career.records.get(place) == escapes.filter(it => it.0 == place).map(it => it.1).min()
     }
   }
+}
+
+fn play_expedition(edit career: Career, seed: Seed, legs: [Leg]) {
+  career.start_expedition(seed)
+  for leg in legs {
+    play_leg(edit career.game, leg)
+    career.note_result()
+  }
+}
+
+test "more sites is the better expedition, and then fewer sols" {
+  (earlier, best) = each(
+    (Score { sites: 1, sols: 3 }, Score { sites: 2, sols: 12 }),
+    (Score { sites: 2, sols: 13 }, Score { sites: 2, sols: 12 }),
+    (Score { sites: 2, sols: 11 }, Score { sites: 2, sols: 11 }),
+    (Score { sites: 3, sols: 30 }, Score { sites: 3, sols: 30 }),
+  )
+
+  var career = Career { ..Career(0), best_expedition: earlier }
+  play_expedition(edit career, 7, all_five[..2])
+  expect career.best_expedition == best and career.records.is_empty()
+}
+
+test "a site that's lost adds nothing to the score" {
+  var career = Career(0)
+  play_expedition(edit career, 7, [Leg { ..all_five[0], keys: "123 123 123 123 123" }])
+  expect career.game.mission().fate() == :silent and career.best_expedition is none
+  play_expedition(edit career, 999_999, lost_at_last)
+  expect score_of(career.game) == Score { sites: 4, sols: 25 }
+  expect career.best_expedition == score_of(career.game)
+}
+
+test "an expedition is practice just when one of its five seeds has been seen" {
+  seen = each(999_997, 999_998, 999_999, 0, 1, 2, 3)
+  var career = Career { ..Career(0), seen: Set.of<Seed>([seen]) }
+  career.start_expedition(999_998)
+  expect career.game.is_practice == (seen != 999_997 and seen != 3)
+}
+
+test "each seed of an expedition is seen from its own first report, even in practice" {
+  var career = Career { ..Career(0), seen: Set.of<Seed>([11]) }
+  play_expedition(edit career, 7, all_five[..1] + [Leg { ..all_five[1], keys: "835" }])
+  career = reread(json.encode(career))
+  expect career.game.is_practice and career.best_expedition is none
+  expect career.seen == Set.of<Seed>([7, 11])
+}
+
+test "an expedition, its record, the sites' records and the seeds each outlast a fault in another" {
+  var career = Career { ..Career(0), records: Map.of([Site.pass], site => (site, 8)) }
+  play_expedition(edit career, 7, all_five[..2])
+  save = json.encode(career)
+  expect reread(save) == career
+  expect reread(save.replace(`"seen":`, `"seen":0,"lost":`)) == career
+  expect reread(save.replace(`"escapes"`, `"lost"`)) == Career { ..career, game: Game(:dunes, 0) }
+  expect reread(save.replace(`"sites":2`, each(`"sites":6`, `"sites":"2"`, `"lost":2`)))
+    == Career { ..career, best_expedition: none }
 }

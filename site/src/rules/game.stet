@@ -77,7 +77,13 @@ pub fn Game.new(site: Site, seed: Seed, is_practice: Bool = false) -> Game {
 }
 
 pub fn Game.new_expedition(seed: Seed, is_practice: Bool = false) -> Game {
-  Game { ..Game(:dunes, seed, is_practice: is_practice), expedition: Expedition(seed) }
+  arrival(Expedition(seed), is_practice)
+}
+
+// The game at the site that an expedition has come to.
+fn arrival(take trip: Expedition, is_practice: Bool) -> Game {
+  (site, seed) = (trip.site(), trip.site_seed())
+  Game { site, seed, sent: [], draft: [], has_listened: false, is_practice, expedition: trip }
 }
 
 pub fn Game.held(self, tool: Tool) -> Int {
@@ -202,7 +208,7 @@ pub fn Game.go_on(edit self) {
     charge: mission.last_heard().charge,
   })
 
-  self = Game { ..Game(trip.site(), trip.site_seed(), is_practice: @is_practice), expedition: trip }
+  self = arrival(trip, @is_practice)
 }
 
 // A game that's under way isn't replaced without a warning.
