@@ -84,6 +84,10 @@ view Page() {
           play.start(value)
           @overlay = none
         }
+        on.expedition={
+          play.start_expedition()
+          @overlay = none
+        }
         on.close={@overlay = none}
       />
     }

@@ -1,4 +1,4 @@
-// Links that give a friend the same site, the same cards and the same dice.
+// Links that give a friend the same site or expedition, the same cards and the same dice.
 import browser
 import router
 import widgets/dialog
@@ -7,11 +7,24 @@ import ./play
 import ./rules/game { Seed }
 import ./rules/sites { Site }
 
+type Link = mission(Site, Seed) | expedition(Seed)
+
+fn own_link() -> Link {
+  match play.game.expedition {
+    some(trip) => :expedition(trip.seed)
+    none => :mission(play.game.site, play.game.seed)
+  }
+}
+
 pub action copy_link(boast: Text) {
   skip if running
 
-  link =
-    "{window.origin}{window.location.pathname}?site={play.game.site.name}&seed={play.game.seed}"
+  query = match own_link() {
+    :mission(site, seed) => "site={site.name}&seed={seed}"
+    :expedition(seed) => "expedition={seed}"
+  }
+
+  link = "{window.origin}{window.location.pathname}?{query}"
   if await Clipboard.write("{boast} Same cards, same dice: {link}") {
     toasts.show("Copied. Whoever opens the link gets the same cards and dice.", kind: :success)
   } else {
@@ -19,35 +32,49 @@ pub action copy_link(boast: Text) {
   }
 }
 
-fn linked_game() -> (Site, Seed)? {
-  site = try Site.from_name(try router.query("site"))
-  seed = try Seed.of(try (try router.query("seed")).to_int())
-  (site, seed)
+fn linked_seed(name: Str) -> Seed? { Seed.of(try (try router.query(name)).to_int()) }
+
+fn names_a_mission() -> Bool {
+  router.query("site") is not none or router.query("seed") is not none
+}
+
+fn linked_game() -> Link? {
+  if router.query("expedition") is none {
+    return :mission(try Site.from_name(try router.query("site")), try linked_seed("seed"))
+  }
+
+  if names_a_mission() { none } else { :expedition(try linked_seed("expedition")) }
 }
 
 // Starts the game that the page's address names, if it names one.
 pub fn accept_link() {
-  if router.query("site") is none and router.query("seed") is none { return }
+  if router.query("expedition") is none and not names_a_mission() { return }
   linked = linked_game()
 
   // The link is used only once, so that a reload doesn't start its game over.
   router.replace("./")
-  (site, seed) = linked else {
+  link = linked else {
     toasts.show("That challenge link is damaged, so here's a game of your own.", kind: :warning)
     return
   }
 
   if play.game.is_under_way() {
-    if (site, seed) == (play.game.site, play.game.seed) { return }
-    if not await agrees_to_abandon(site) { return }
+    if link == own_link() { return }
+    if not await agrees_to_abandon(link) { return }
   }
 
-  play.start_with_seed(site, seed)
+  match link {
+    :mission(site, seed) => play.start_with_seed(site, seed)
+    :expedition(seed) => play.start_expedition_with_seed(seed)
+  }
 }
 
-fn agrees_to_abandon(site: Site) -> Bool {
+fn agrees_to_abandon(link: Link) -> Bool {
   await dialog.confirm(
-    "Take the challenge at {site.title}?",
+    match link {
+      :mission(site, _) => "Take the challenge at {site.title}?"
+      :expedition(_) => "Take the challenge of an expedition?"
+    },
     detail: "That abandons the mission that you're on.",
     accept: "Take it",
     decline: "Keep my mission",

@@ -1,5 +1,5 @@
 import test_tabs { BrowserTab, css, open_tab }
-import ./playing { has_notice, open_escape, pick, send, send_keys }
+import ./playing { has_notice, held, open_escape, pack, pick, send, send_keys }
 
 with test_tabs
 
@@ -108,4 +108,34 @@ test "at every site a new mission has fresh dice, and its link gives a friend th
 
   tab.click("Play again")
   expect site_shown(tab) == site.title and play_out(tab) != shown
+}
+
+test "an expedition's link with a bad seed, or with a site or a seed beside it, is damaged" {
+  tab = open_escape(2)
+  query =
+    each("1000000", "-1", "", "seven", "7&site=dunes&seed=7", "7&site=dunes", "7&seed=7", "7&site=")
+  tab.visit("/?expedition={query}")
+  expect tab.has_text(css(".toast"), "link is damaged") and tab.is_visible("Draft sol 3")
+}
+
+test "an expedition's link asks before it replaces a mission on the same seed" {
+  tab = open_escape(2)
+  tab.visit("/?expedition=7")
+  tab.click("Keep my mission")
+  expect tab.is_visible("Draft sol 3")
+  tab.visit("/?expedition=7")
+  tab.click("Take it")
+  expect tab.is_visible("Pack for Amber Dunes") and tab.address() == "/"
+}
+
+test "from its first packed tool, an expedition's own link carries on and any other asks" {
+  tab = open_tab("/?expedition=3")
+  tab.visit("/?expedition=7")
+  pack(tab, "R")
+  tab.visit("/?expedition=7")
+  expect tab.count(css("dialog")) == 0 and held(tab) == "0 1 0"
+  tab.visit(each("/?expedition=8", "/?site=dunes&seed=7"))
+  tab.click("Keep my mission")
+  tab.click("New mission")
+  expect held(tab) == "0 1 0" and tab.is_visible("A new mission abandons the one that you're on.")
 }

@@ -5,6 +5,7 @@ import ./rules/career { Career, read_game }
 import ./rules/forecast
 import ./rules/game { Seed, Slot }
 import ./rules/sites { Site }
+import ./rules/tools { Tool }
 
 const save_key = "orders-before-the-roll"
 
@@ -26,6 +27,15 @@ pub fn warn_if_mission_lost() {
   if Storage.get(:local, save_key) is some(save) and read_game(save) is none {
     toasts.show("Your saved mission couldn't be read, so here's a new one.", kind: :warning)
   }
+}
+
+pub fn pack(tool: Tool) { @career.change(it => it.game.pack(tool)) }
+
+pub fn unpack(tool: Tool) { @career.change(it => it.game.unpack(tool)) }
+
+pub fn set_out() {
+  @career.change(it => it.game.set_out())
+  show_board()
 }
 
 pub fn toggle(slot: Slot) { @career.change(it => it.game.toggle(slot)) }
@@ -59,6 +69,13 @@ pub fn start(site: Site) {
 }
 
 pub fn start_with_seed(site: Site, seed: Seed) { @career.change(it => it.start(site, seed)) }
+
+pub fn start_expedition() {
+  start_expedition_with_seed(new_seed())
+  show_board()
+}
+
+pub fn start_expedition_with_seed(seed: Seed) { @career.change(it => it.start_expedition(seed)) }
 
 // The button that was pressed has gone or been disabled, so the focus needs a new home. When the
 // page is one column, the news is also out of sight above it.

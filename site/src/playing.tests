@@ -1,6 +1,8 @@
 // Steps that the page's tests share.
 import json
 import test_tabs { BrowserTab, css, open_blank_tab, open_tab }
+import ./rules/journeys { tool_named }
+import ./views/card_text
 
 pub const save_key = "orders-before-the-roll"
 
@@ -38,6 +40,19 @@ pub fn send_keys(tab: BrowserTab, groups: Str) {
     tab.press("s")
   }
 }
+
+// Packs a left fit, a right fit or a spare cell for each L, R or C.
+pub fn pack(tab: BrowserTab, letters: Str) {
+  for letter in letters.chars { tab.click("Pack {card_text.title(tool_named(letter).card)}") }
+}
+
+pub fn set_out(tab: BrowserTab, letters: Str) {
+  pack(tab, letters)
+  tab.click("Set out")
+}
+
+// How many left fits, right fits and spare cells the page says are held.
+pub fn held(tab: BrowserTab) -> Text { tab.texts(css(".held")).join(" ") }
 
 // Each record in the list of sites, as in "Amber Dunes, Best: 5 sols".
 pub fn records(tab: BrowserTab) -> List<Text> {

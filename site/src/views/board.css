@@ -7,6 +7,7 @@
 @media (max-width: 1140px) {
   .board { grid-template: none / minmax(0, 1fr) }
   .board > :global(aside) { grid-area: auto }
+  .board:has(:global(.packing)) > :global(aside) { order: 1 }
 }
 
 /* In one column, the forecast goes next to the hand, so that a pick's effect can be seen. */

@@ -7,6 +7,7 @@ import ./draft { Draft }
 import ./ending { Debrief, LastWait }
 import ./forecast_panel { ForecastPanel }
 import ./hand { Hand }
+import ./packing { Packing }
 import ./report_text
 import ./scene { Scene }
 
@@ -28,7 +29,7 @@ pub view Board() {
     <Downlink mission={play.mission}/>
     <div class="desk">
       match play.phase {
-        :packing => {}
+        :packing => <Packing/>
         :drafting => <Drafting/>
         :waiting => <LastWait/>
         :over => <Debrief/>

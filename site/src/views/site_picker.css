@@ -22,6 +22,9 @@ footer { display: flex; justify-content: end }
     linear-gradient(var(--zenith), var(--haze) 55%, var(--horizon) 85%);
 }
 
+.postcards { display: flex; flex: none; gap: 1px; width: 64px; overflow: hidden; border-radius: 8px }
+.postcards .postcard { flex: 1; border-radius: 0; background-position: right; background-size: 64px }
+
 @media (max-width: 480px) {
   .site { flex-wrap: wrap; row-gap: 4px }
   .about { flex-basis: 60% }

@@ -13,7 +13,7 @@ table blurb(site: Site) -> Str {
   :pass    => "One heavy wheel, one light, and little time."
 }
 
-pub view SitePicker(on.choose: Site, on.close) {
+pub view SitePicker(on.choose: Site, on.expedition, on.close) {
   <dialog.Dialog aria-labelledby="sites-title" class="site-picker" on.close={on.close()}>
     <h2 id="sites-title">"Choose a site"</h2>
     if play.game.is_under_way() {
@@ -23,6 +23,7 @@ pub view SitePicker(on.choose: Site, on.close) {
       for site in Site.all {
         <li><SiteButton site={site} on.click={on.choose(site)}/></li>
       }
+      <li><ExpeditionButton on.click={on.expedition()}/></li>
     </ul>
     <footer><button on.click={on.close()}>"Cancel"</button></footer>
   </dialog.Dialog>
@@ -43,5 +44,18 @@ view SiteButton(site: Site, ...button) {
     if play.records.get(site) is some(sols) {
       <span class="badge success record">"Best: {sols} sols"</span>
     }
+  </button>
+}
+
+view ExpeditionButton(...button) {
+  <button class="plain site" aria-label="Expedition" aria-describedby="about-expedition" ...>
+    <span class="postcards">
+      for site in Site.all { <span class="postcard site-{site.name}"></span> }
+    </span>
+    <span class="about" id="about-expedition">
+      <strong>"Expedition"</strong>
+      <span>"All five sites, with tools to spend or save."</span>
+      <small>"One silent rover ends it"</small>
+    </span>
   </button>
 }
