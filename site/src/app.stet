@@ -58,7 +58,8 @@ view Page() {
   <div
     class="app dark"
     on.keydown={
-      if @keys.press(event, commands.available(play.phase == :drafting)) is some(chosen) {
+      available = commands.available(play.phase == :drafting, play.game.expedition is not none)
+      if @keys.press(event, available) is some(chosen) {
         // Each repeat of a held number key would undo the one before it.
         if event.repeat and chosen is :toggle(_) { return }
         run(chosen)

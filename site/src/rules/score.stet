@@ -21,11 +21,12 @@ pub fn score_of(game: Game) -> Score? {
   // The site in hand counts only once its escape has been reported.
   claim if game.expedition is some(trip) and result is some(score) {
     behind = trip.escapes.sum(escape => Int(escape.sols))
-    (score.sites, score.sols) == if game.mission().fate() == :free {
-      (trip.escapes.size + 1, behind + game.mission().reports.size)
-    } else {
-      (trip.escapes.size, behind)
-    }
+    (score.sites, score.sols)
+      == if game.mission().fate() == :free {
+        (trip.escapes.size + 1, behind + game.mission().reports.size)
+      } else {
+        (trip.escapes.size, behind)
+      }
   }
 
   var sols = (try game.expedition).escapes.map(escape => Int(escape.sols))

@@ -2,14 +2,14 @@
 import icons { Icon }
 import extra/sortable
 import ../play
-import ../rules/game { Slot }
+import ../rules/game { Slot, card_at }
 import ../rules/mission { orders_size }
 import ./card_text
 
 live rows = sortable.board(
   [play.game.draft],
   slot => slot,
-  slot => card_text.title(play.hand[slot]),
+  slot => card_text.title(card_at(slot, play.hand)),
   on.move: play.move(value.id, value.to.index),
 )
 
@@ -60,7 +60,7 @@ view Picked() {
 
 view Instruction(slot: Slot) {
   position = play.game.draft.find(slot) else return
-  card = play.hand[slot]
+  card = card_at(slot, play.hand)
   (first, second) = card_text.lines(card)
 
   <div class="instruction tone-{card_text.tone(card)}">

@@ -40,7 +40,17 @@ header p { margin: 0; color: var(--dim); font-size: 0.88rem }
 strong { padding: 0 3px; font-size: 0.84rem }
 .target { padding: 0 3px; font-size: 0.78rem }
 
+/* Tools are of steel, where the cards that are dealt are of paper. */
+.tool { border-radius: 9px; background: #dbe3ee }
+.tool .bonus { font-size: 0.9rem }
+
+.with-tools { grid-template-columns: repeat(10, minmax(0, 1fr)); column-gap: 6px }
+.with-tools .example { --die-size: 17px; gap: 2px }
+.with-tools .band { padding: 0 6px }
+
 @keyframes deal { from { opacity: 0; transform: translateY(16px) rotate(3deg) } }
+
+@media (max-width: 1300px) { .with-tools { grid-template-columns: repeat(5, minmax(0, 1fr)); row-gap: 10px } }
 
 @media (max-width: 700px) {
   .cards { gap: 10px 6px; grid-template-columns: repeat(4, minmax(0, 1fr)) }

@@ -6,27 +6,25 @@ import ../rules/dice { Roll, all_dice }
 import ../rules/game { Slot }
 import ../rules/mission { orders_size }
 import ../rules/rover { cell_charge, rest_bonus }
+import ../rules/tools { Tool }
 import ./card_text
 import ./die { Die }
 
 pub view Hand() {
   live sol = play.mission.next_sol()
+  live has_tools = play.game.expedition is not none
 
   <section aria-labelledby="hand-title">
     <header>
       <h2 id="hand-title">"Draft sol {@sol}"</h2>
       <p>{advice(@sol)}</p>
     </header>
-    <div class="cards" key={(play.game.seed, @sol)}>
-      for slot, card in play.hand key slot {
-        position = play.game.draft.find(Slot(slot))
-        <HandCard
-          card={card}
-          position={position}
-          is_shut_out={position is none and play.game.draft.size == orders_size}
-          style.animation-delay="{slot * 45}ms"
-          on.click={play.toggle(slot)}
-        />
+    <div class="cards" class.with-tools={@has_tools} key={(play.game.seed, @sol)}>
+      for slot, card in play.hand key slot { <HandCard slot={slot} card={card} held={none}/> }
+      if @has_tools {
+        for tool in Tool.all {
+          <HandCard slot={tool.slot()} card={tool.card} held={play.game.held(tool)}/>
+        }
       }
     </div>
   </section>
@@ -40,23 +38,39 @@ fn advice(sol: Int) -> Text {
   }
 }
 
-// `position` is the card's place in the draft, if it's been picked.
-view HandCard(card: Card, position: Int?, is_shut_out: Bool, ...button) {
+// `held` is how many there are of a tool, and is none for a card that was dealt.
+view HandCard(slot: Slot, card: Card, held: Int?) {
+  position = play.game.draft.find(slot)
+  is_shut_out = position is none and play.game.draft.size == orders_size
+  is_spent = held == 0
+
   <button
     class="plain playing-card tone-{card_text.tone(card)}"
+    class.tool={held is not none}
     aria-label={card_text.title(card)}
+    aria-description={held.map(count => "{count} held")}
     aria-pressed={position is not none}
-    aria-disabled={is_shut_out}
+    aria-disabled={is_shut_out or is_spent}
     data-tip={
-      if is_shut_out { "Put a card back to make room." } else { card_text.small_print(card) }
+      if is_spent {
+        "You hold none of these."
+      } else if is_shut_out {
+        "Put a card back to make room."
+      } else {
+        card_text.small_print(card)
+      }
     }
-    ...
+    style.animation-delay="{slot * 45}ms"
+    on.click={play.toggle(slot)}
   >
     (first, second) = card_text.lines(card)
     <span class="band">
       <Icon name={emblem(card)}/>
       if card is :stop_if(_) {
         <span class="bonus">"+{rest_bonus}" <Icon name={icons.zap}/></span>
+      }
+      if held is some(count) {
+        <span class="bonus">"×" <span class="held">"{count}"</span></span>
       }
       if position is some(at) { <span class="ordinal">"{at + 1}"</span> }
     </span>
