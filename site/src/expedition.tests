@@ -1,6 +1,8 @@
 // The ticket's cases for expeditions, played on the page.
 import test_tabs { BrowserTab, css, open_tab }
-import ./playing { held, send_keys, set_out }
+import ./playing { has_notice, held, open_save, pack, records, save_key, send_keys, set_out }
+import ./rules/journeys { Leg, all_five, lost_at_last }
+import ./rules/sites { Site }
 
 with test_tabs
 
@@ -94,4 +96,173 @@ test "a tool that two tabs send is spent once" {
   one.press("s")
   other.press("s")
   expect held(one) == "0 0 1" and held(other) == "0 0 1"
+}
+
+fn actions(tab: BrowserTab) -> List<Text> { tab.texts(css(".ending button")) }
+
+// This escapes with the spare cell unspent, and the left fit sent but never run.
+fn escape_first_site() -> BrowserTab {
+  tab = open_packed("LC")
+  send_keys(tab, "534 546 236 316 467 812")
+  tab
+}
+
+test "an escape sets the record at once, and what's unspent carries on to the next site" {
+  tab = escape_first_site()
+  expect tab.is_visible("Free on sol 5!") and actions(tab) == ["On to Pebble Shoal"]
+  expect tab.is_visible("Both wheels are clear, with 11 charge to spare.")
+  expect tab.is_visible("That earns 2 tools, and makes 1 site in 5 sols.")
+  expect records(tab) == ["Expedition, Best: 1 site in 5 sols"]
+
+  tab.reload()
+  tab.visit(link)
+  tab.click("On to Pebble Shoal")
+  expect held(tab) == "0 0 1" and tab.count(css(".playing-card")) == 0
+  set_out(tab, "RR")
+  expect held(tab) == "0 2 1" and tab.texts(css(".battery strong")) == ["24 of 24"]
+
+  tab.visit("/?site=pass&seed=8")
+  tab.click("Take it")
+  expect not has_notice(tab) and tab.count(css(".playing-card")) == 7
+  expect records(tab) == ["Expedition, Best: 1 site in 5 sols"]
+  tab.visit("/?site=pass&seed=7")
+  expect has_notice(tab)
+}
+
+test "between sites, any link but the expedition's own asks first" {
+  tab = escape_first_site()
+  if each(false, true) { tab.click("On to Pebble Shoal") }
+  before = tab.screen()
+  tab.visit(each("/?site=shoal&seed=8", "/?expedition=8"))
+  tab.click("Keep my mission")
+  tab.visit(link)
+  expect tab.screen() == before
+}
+
+// Plays each site from its packing to its debrief.
+fn play_legs(tab: BrowserTab, legs: [Leg], is_practice: Bool = false) {
+  for at, leg in legs {
+    if at > 0 {
+      expect actions(tab) == ["On to {Site.all[at].title}"]
+      tab.click("On to {Site.all[at].title}")
+    }
+
+    expect has_notice(tab) == is_practice
+    set_out(tab, leg.packs)
+    expect has_notice(tab) == is_practice
+    send_keys(tab, leg.keys)
+    if tab.is_visible("Listen for the report") { tab.click("Listen for the report") }
+    expect has_notice(tab) == is_practice
+  }
+}
+
+fn challenge(tab: BrowserTab) -> Text {
+  tab.click("Challenge a friend")
+  tab.copied() else panic("nothing was copied")
+}
+
+test "the fifth escape ends it, with every result, and a worse expedition leaves its record" {
+  set_time_limit(240s)
+  tab = open_tab(link)
+  play_legs(tab, all_five)
+  tab.reload()
+  expect tab.texts(css(".logbook strong")) == Site.all.map(site => copy site.title)
+  expect tab.texts(css(".logbook span"))
+    == all_five.map(leg => "{leg.result}, with {leg.charge} charge")
+  expect tab.texts(css(".score")) == ["5 sites in 30 sols"]
+  expect actions(tab) == ["Play again", "Challenge a friend"]
+  expect records(tab) == ["Expedition, Best: 5 sites in 30 sols"]
+  expect challenge(tab).starts_with(
+    "My expedition escaped 5 sites in 30 sols. Can you beat that? Same cards, same dice: http"
+  )
+  expect challenge(tab).ends_with(link)
+
+  tab.visit("/?expedition=999999")
+  play_legs(tab, lost_at_last)
+  expect records(tab) == ["Expedition, Best: 5 sites in 30 sols"]
+}
+
+test "a silent rover ends it, and a better expedition raises its record" {
+  set_time_limit(240s)
+  tab = open_tab("/?expedition=999999")
+  play_legs(tab, lost_at_last)
+  expect tab.texts(css(".logbook span")) == [
+    "Free on sol 4, with 10 charge",
+    "Free on sol 4, with 12 charge",
+    "Free on sol 8, with 10 charge",
+    "Free on sol 9, with 6 charge",
+    "Silent on sol 11",
+  ]
+  expect tab.texts(css(".score")) == ["4 sites in 25 sols"]
+  expect records(tab) == ["Expedition, Best: 4 sites in 25 sols"]
+  expect challenge(tab).ends_with("/?expedition=999999")
+
+  tab.visit(link)
+  play_legs(tab, all_five)
+  expect records(tab) == ["Expedition, Best: 5 sites in 30 sols"]
+}
+
+test "losing the first site sets no record, and Play again is a new expedition" {
+  tab = open_tab(link)
+  lost = Leg { ..all_five[0], keys: "123 123 123 123 123" }
+  play_legs(tab, [lost])
+  expect tab.texts(css(".logbook span")) == ["Silent on sol 5"] and records(tab).is_empty()
+  expect challenge(tab).starts_with("My expedition escaped 0 sites in 0 sols.")
+  tab.click("Play again")
+  expect tab.is_visible("Pack for Amber Dunes") and held(tab) == "0 0 0" and not has_notice(tab)
+}
+
+fn open_after_seeing(seed: Int) -> BrowserTab {
+  tab = open_tab("/?site=pass&seed={seed}")
+  send_keys(tab, "123 123")
+  tab.visit(link)
+  tab.click("Take it")
+  tab
+}
+
+test "an expedition whose last seed has been seen is practice throughout" {
+  set_time_limit(240s)
+  tab = open_after_seeing(11)
+  play_legs(tab, all_five, is_practice: true)
+  expect records(tab).is_empty()
+  expect challenge(tab)
+    .starts_with("In practice, my expedition escaped 5 sites in 30 sols. Can you")
+}
+
+test "the seed after an expedition's last doesn't make it practice" {
+  tab = open_after_seeing(12)
+  play_legs(tab, all_five[..1])
+  expect records(tab) == ["Expedition, Best: 1 site in 5 sols"]
+}
+
+test "a saved expedition that cheats is warned of, and its record is kept" {
+  tab = escape_first_site()
+  tab.click("On to Pebble Shoal")
+  pack(tab, "RR")
+  (sound, faulty) = each(
+    ("[7,0,1]", "[8,0,1]"),
+    (`"right_fit"]`, `"right_fit","right_fit"]`),
+    (",[3,5,6],[7,0,1]", ""),
+  )
+
+  save = tab.stored(:local, save_key) else panic("nothing was saved")
+  tab.store(:local, save_key, save.replace(sound, faulty))
+  tab.reload()
+  expect tab.has_text(css(".toast"), "Your saved mission couldn't be read")
+  expect tab.is_visible("Draft sol 1") and records(tab) == ["Expedition, Best: 1 site in 5 sols"]
+}
+
+test "a save from before there were expeditions plays on, with no tools" {
+  tab = open_save(
+    `{"game":{"site":"dunes","seed":7,"sent":[[4,2,3],[4,3,5]],"draft":[],"has_listened":false,"is_practice":false},"records":[["dunes",8]],"seen":[7]}`
+  )
+  press(tab, "890")
+  expect tab.count(css(".toast, .instruction, .tool")) == 0
+  for damaged in ["/?expedition=1000000", "/?expedition=7&site=dunes&seed=7"] {
+    tab.visit(damaged)
+    expect tab.has_text(css(".toast"), "link is damaged") and tab.is_visible("Draft sol 3")
+  }
+
+  send_keys(tab, "236 316 467 123")
+  expect records(tab) == ["Amber Dunes, Best: 5 sols"]
 }

@@ -15,6 +15,7 @@ live career = storage.slot(save_key, Career(@first_seed), from_text: Career.read
 
 pub live game = @career.value.game
 pub live records = @career.value.records
+pub live best_expedition = @career.value.best_expedition
 pub live phase = @game.phase()
 pub live hand = @game.hand()
 pub live mission = @game.mission()
@@ -60,6 +61,11 @@ pub fn listen() {
     it.note_result()
   })
 
+  show_board()
+}
+
+pub fn go_on() {
+  @career.change(it => it.game.go_on())
   show_board()
 }
 

@@ -5,6 +5,7 @@ import ./tools { Tool }
 // `packs` has L, R or C for each tool, and `keys` has the number keys for each sol's orders.
 pub data Leg { packs: Text, keys: Text, result: Text, charge: Int }
 
+// This is played on seed 7.
 pub const all_five: List<Leg> = [
   Leg { packs: "LR", keys: "958 325 157 567 567 571", result: "Free on sol 5", charge: 12 },
   Leg { packs: "LC", keys: "835 564 635 465 574 350 475 576", result: "Free on sol 7", charge: 12 },
@@ -17,8 +18,6 @@ pub const all_five: List<Leg> = [
   Leg { packs: "L", keys: "835 235 546 467 465 361", result: "Free on sol 5", charge: 11 },
   Leg { packs: "RC", keys: "912 135 140 564 657", result: "Free on sol 4", charge: 13 },
 ]
-
-pub const all_five_seed = 7
 
 pub const lost_at_last: List<Leg> = [
   Leg { packs: "LR", keys: "928 316 563 567 567", result: "Free on sol 4", charge: 10 },

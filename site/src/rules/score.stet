@@ -34,3 +34,5 @@ pub fn score_of(game: Game) -> Score? {
   if mission.fate() == :free { sols.push(mission.reports.size) }
   Score { sites: sols.size, sols: sols.sum() }
 }
+
+pub fn Score.words(self) -> Text { "{@sites.with_noun("site", "sites")} in {@sols.with_noun("sol", "sols")}" }

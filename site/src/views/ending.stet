@@ -2,9 +2,12 @@
 import icons { Icon }
 import ../challenge
 import ../play
-import ../rules/game { Game }
+import ../rules/expedition { picks_earned }
+import ../rules/game { Escape, Game }
 import ../rules/luck
 import ../rules/mission { Mission }
+import ../rules/score { Score, score_of }
+import ../rules/sites { Site }
 import ./history_chart { HistoryCharts }
 
 pub view LastWait() {
@@ -29,20 +32,75 @@ pub view Debrief() {
         <p>{verdict_on_luck(play.mission)}</p>
       </div>
       <div class="actions">
-        next = if play.mission.fate() == :free { play.game.site.next() } else { none }
-        if next is some(site) {
-          <button class="primary" on.click={play.start(site)}>"On to {site.title}"</button>
+        match score_of(play.game) {
+          some(score) => <ExpeditionActions score={score}/>
+          none => <MissionActions/>
         }
-        <button class.primary={next is none} on.click={play.start(play.game.site)}>
-          "Play again"
-        </button>
-        <button on.click={challenge.copy_link(boast(play.mission, play.game))}>
-          <Icon name={icons.link}/> "Challenge a friend"
-        </button>
       </div>
     </header>
+    if play.game.expedition is some(trip) and score_of(play.game) is some(score) {
+      if play.game.next_site() is none {
+        <Logbook escapes={trip.escapes} score={score}/>
+      } else {
+        earned = picks_earned(play.mission.last_heard().charge).with_noun("tool", "tools")
+        <p class="progress">"That earns {earned}, and makes {score.words()}."</p>
+      }
+    }
     <HistoryCharts mission={play.mission}/>
   </section>
+}
+
+view MissionActions() {
+  next = if play.mission.fate() == :free { play.game.site.next() } else { none }
+
+  if next is some(site) {
+    <button class="primary" on.click={play.start(site)}>"On to {site.title}"</button>
+  }
+  <button class.primary={next is none} on.click={play.start(play.game.site)}>"Play again"</button>
+  <ChallengeButton boast={boast(play.mission, play.game)}/>
+}
+
+view ExpeditionActions(score: Score) {
+  if play.game.next_site() is some(site) {
+    <button class="primary" on.click={play.go_on()}>"On to {site.title}"</button>
+  } else {
+    opening = if play.game.is_practice { "In practice, my" } else { "My" }
+    <button class="primary" on.click={play.start_expedition()}>"Play again"</button>
+    <ChallengeButton boast="{opening} expedition escaped {score.words()}. Can you beat that?"/>
+  }
+}
+
+view ChallengeButton(boast: Text) {
+  <button on.click={challenge.copy_link(boast)}>
+    <Icon name={icons.link}/> "Challenge a friend"
+  </button>
+}
+
+// How each site of a finished expedition went. The last is the one in hand.
+view Logbook(escapes: List<Escape>, score: Score) {
+  <section class="logbook" aria-labelledby="score-title">
+    <h3 id="score-title">"Your expedition escaped " <b class="score">{score.words()}</b></h3>
+    <ol>
+      for escape in escapes key escape.site {
+        <LogEntry site={escape.site} is_free={true} sols={escape.sols} charge={escape.charge}/>
+      }
+      <LogEntry
+        site={play.game.site}
+        is_free={play.mission.fate() == :free}
+        sols={play.mission.reports.size}
+        charge={play.mission.last_heard().charge}
+      />
+    </ol>
+  </section>
+}
+
+view LogEntry(site: Site, is_free: Bool, sols: Int, charge: Int) {
+  <li class.lost={not is_free}>
+    <strong>{site.title}</strong>
+    <span>
+      if is_free { "Free on sol {sols}, with {charge} charge" } else { "Silent on sol {sols}" }
+    </span>
+  </li>
 }
 
 pub fn headline(mission: Mission) -> Text {

@@ -57,5 +57,8 @@ view ExpeditionButton(...button) {
       <span>"All five sites, with tools to spend or save."</span>
       <small>"One silent rover ends it"</small>
     </span>
+    if play.best_expedition is some(score) {
+      <span class="badge success record">"Best: {score.words()}"</span>
+    }
   </button>
 }
