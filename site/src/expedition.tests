@@ -266,3 +266,19 @@ test "a save from before there were expeditions plays on, with no tools" {
   send_keys(tab, "236 316 467 123")
   expect records(tab) == ["Amber Dunes, Best: 5 sols"]
 }
+
+test "every report of a mission that spare cells have drawn out stays in reach" {
+  set_time_limit(120s)
+  tab = open_packed("CC")
+  send_keys(tab, "534 546 236 316 467 123")
+  tab.click("On to Pebble Shoal")
+  set_out(tab, "CC")
+  while tab.count(css(".playing-card")) > 0 { send_keys(tab, "0671") }
+  if tab.is_visible("Listen for the report") { tab.click("Listen for the report") }
+  expect tab.is_visible("The rover fell silent on sol 16")
+  for width in [390, 1280] {
+    tab.resize(width, 800)
+    expect not tab.overflows_horizontally(css(".sols"))
+      and not tab.overflows_horizontally(css("html"))
+  }
+}

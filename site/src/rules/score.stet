@@ -35,4 +35,6 @@ pub fn score_of(game: Game) -> Score? {
   Score { sites: sols.size, sols: sols.sum() }
 }
 
-pub fn Score.words(self) -> Text { "{@sites.with_noun("site", "sites")} in {@sols.with_noun("sol", "sols")}" }
+pub fn Score.words(self) -> Text {
+  "{@sites.with_noun("site", "sites")} in {@sols.with_noun("sol", "sols")}"
+}

@@ -15,3 +15,10 @@
   .console { grid-template-columns: minmax(0, 1fr) }
   .console > :global(.draft) { order: 1 }
 }
+
+/* On a phone the cards, the orders and each wheel's chances share one screen. The forecast goes
+   last, since its height varies, and its footnote can then run off the bottom. */
+@media (max-width: 560px) {
+  .desk, .console { gap: 8px }
+  .console > :global(.draft) { order: 0 }
+}

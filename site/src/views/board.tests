@@ -1,7 +1,7 @@
 // The dice in flight mustn't show anywhere on the page, on any sol.
 import json
-import test_tabs { BrowserTab, css }
-import ../playing { open_game, pick }
+import test_tabs { BrowserTab, css, open_blank_tab }
+import ../playing { open_game, pick, set_out }
 
 with test_tabs
 
@@ -68,4 +68,39 @@ test "two games look the same until the dice in which they differ are reported" 
   (other_before, other_after) = before_and_after(site, other)
   expect one_before == other_before
   expect one_after != other_after
+}
+
+// The height from the top of the cards to the bottom of the wheels' charts and the button to send.
+fn drafting_height(tab: BrowserTab) -> F64 {
+  boxes = tab.bounding_boxes(css(".playing-card, .instruction, .vacant, .send, .charts .wheel"))
+  expect boxes.all(box => box.height > 0.0 and box.x >= 0.0 and box.x + box.width <= 390.0)
+  var top = boxes[0].y, bottom = boxes[0].y
+  for box in boxes {
+    (top, bottom) = (min(top, box.y), max(bottom, box.y + box.height))
+  }
+
+  bottom - top
+}
+
+test "on a phone, every card, each wheel's chances and Send orders fit on one screen" {
+  set_time_limit(240s)
+  (address, cards, keys) = each(
+    ("/?expedition=7", 10, "534 546 236 316 467"),
+    ("/?expedition=8", 10, "135 138 130 135"),
+    ("/?site=crater&seed=7", 7, "135 135 135 135"),
+  )
+
+  tab = open_blank_tab()
+  if each(false, true) { tab.add_touch_screen() }
+  tab.visit(address)
+  tab.set_reduced_motion(true)
+  tab.resize(390, 800)
+  if cards == 10 { set_out(tab, "LC") }
+  for group in keys.split(' ') {
+    expect tab.count(css(".playing-card")) == cards and drafting_height(tab) <= 800.0
+    for key in group.chars { tab.press("{key}") }
+    expect tab.is_visible("Send orders") and drafting_height(tab) <= 800.0
+    expect not tab.overflows_horizontally(css("html"))
+    tab.press("s")
+  }
 }

@@ -9,8 +9,8 @@
 .briefing li { display: block; padding-left: 12px; border-left: 2px solid var(--amber); color: var(--dim); font-size: 0.88rem }
 .briefing b { display: block; color: var(--text) }
 
-.sols { display: flex; gap: 2px; border: 0; box-shadow: none }
-.sols :global([role="tab"]) { flex: 0 1 30px; min-width: 22px; min-height: 28px; margin: 0; padding: 0; border: 0; border-radius: 7px; box-shadow: none; font: 600 0.82rem var(--font-mono) }
+.sols { display: flex; flex-wrap: wrap; gap: 2px; border: 0; box-shadow: none }
+.sols :global([role="tab"]) { flex: 1 1 22px; min-width: 22px; max-width: 30px; min-height: 28px; margin: 0; padding: 0; border: 0; border-radius: 7px; box-shadow: none; font: 600 0.82rem var(--font-mono) }
 .sols :global([aria-selected="true"]) { background: var(--amber); color: var(--ink) }
 .sol { padding: 0 }
 

@@ -26,3 +26,10 @@ header button { font-size: 0.8rem }
 .acts b { color: var(--text); font-size: 0.8rem }
 
 .send { min-height: 42px; margin-top: auto; font-weight: 700 }
+
+@media (max-width: 560px) {
+  .draft { gap: 5px; padding: 8px 10px }
+  .slots, .drafted { gap: 4px }
+  .drafted :global(li), .vacant { height: 36px }
+  .title { line-height: 1.15 }
+}

@@ -10,3 +10,9 @@ dd { margin: 0; font-size: 0.9rem; font-weight: 700; font-variant-numeric: tabul
 
 .charts { display: grid; gap: 12px 20px; grid-template-columns: repeat(auto-fit, minmax(220px, 1fr)) }
 .footnote { margin: auto 0 0; color: var(--dim); font-size: 0.78rem }
+
+@media (max-width: 560px) {
+  .forecast { gap: 4px; padding: 8px 10px }
+  header { row-gap: 0 }
+  .charts { gap: 6px; grid-template-columns: minmax(0, 1fr) }
+}

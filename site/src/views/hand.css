@@ -1,3 +1,4 @@
+section { container-type: inline-size }
 header { display: flex; flex-wrap: wrap; align-items: baseline; gap: 0 12px; margin-bottom: 12px }
 h2 { margin: 0; font-size: 1.1rem }
 header p { margin: 0; color: var(--dim); font-size: 0.88rem }
@@ -23,7 +24,8 @@ header p { margin: 0; color: var(--dim); font-size: 0.88rem }
   animation: deal 0.35s backwards;
 }
 
-.playing-card:hover { translate: 0 -2px }
+/* A card that rose under the pointer would flicker, if that was on its bottom edge. */
+.playing-card:hover { filter: brightness(1.07) }
 .playing-card:focus-visible { outline: 3px solid #fff; outline-offset: 3px }
 .playing-card[aria-pressed="true"] { translate: 0 -6px; box-shadow: 0 0 0 2px var(--tone), 0 6px 20px -4px var(--tone) }
 .playing-card[aria-disabled="true"] { translate: none; opacity: 0.5; cursor: not-allowed }
@@ -50,7 +52,7 @@ strong { padding: 0 3px; font-size: 0.84rem }
 
 @keyframes deal { from { opacity: 0; transform: translateY(16px) rotate(3deg) } }
 
-@media (max-width: 1300px) { .with-tools { grid-template-columns: repeat(5, minmax(0, 1fr)); row-gap: 10px } }
+@container (width < 840px) { .cards.with-tools { grid-template-columns: repeat(5, minmax(0, 1fr)) } }
 
 @media (max-width: 700px) {
   .cards { gap: 10px 6px; grid-template-columns: repeat(4, minmax(0, 1fr)) }
@@ -58,4 +60,18 @@ strong { padding: 0 3px; font-size: 0.84rem }
   .band { height: 26px; padding: 0 6px }
   strong { font-size: 0.78rem }
   .target { font-size: 0.72rem }
+}
+
+@media (max-width: 560px) {
+  .cards { gap: 7px 5px }
+  .playing-card { padding-bottom: 4px; line-height: 1.15 }
+  .playing-card[aria-pressed="true"] { translate: 0 -3px }
+  .band { height: 22px }
+  .band .ordinal { width: 1.15rem; height: 1.15rem }
+  .example { height: 20px; margin-block: 3px 1px }
+  .with-tools .example { --die-size: 14px; gap: 1px; margin-inline: 0 }
+  .with-tools .band { padding: 0 4px }
+  .with-tools .bonus { margin-left: 2px }
+  .with-tools strong { padding: 0 1px; font-size: 0.72rem }
+  .with-tools .target { padding: 0 1px; font-size: 0.68rem }
 }

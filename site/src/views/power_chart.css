@@ -28,3 +28,11 @@ text { fill: var(--dim); font-size: 10.5px }
 .grip { fill: var(--good) }
 .clear .grip { fill: #b3adc7 }
 .ideal { fill: var(--ink) }
+
+@media (max-width: 560px) {
+  .wheel { align-items: baseline; gap: 0 6px; grid-template-columns: auto 1fr }
+  h3 { font-size: 0.82rem }
+  .effects { justify-content: end; column-gap: 8px; font-size: 0.72rem }
+  .effects b { font-size: 0.88rem }
+  svg { grid-column: 1 / -1; max-width: 300px }
+}
