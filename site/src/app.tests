@@ -161,6 +161,22 @@ test "the help gives the rules' own numbers, and keeps the keys from the game" {
   expect tab.count(css("dialog")) == 0 and drafted(tab).is_empty()
 }
 
+test "the help explains expeditions and each tool" {
+  tab = open_tab("/")
+  tab.click("How to play")
+  for words in [
+    "More sites is better, then fewer sols.",
+    "You pack 2 at first. Each escape earns 1 more, or 2 with at least 10 charge to spare",
+    "Ties go to fewer dice, then the lower total, then the pair with the lowest die.",
+    "It adds 6 charge",
+  ] {
+    expect tab.has_text(css("dialog"), words)
+  }
+
+  expect tab.texts(css(".keys p"))[0]
+    .contains("8 is the left fit, 9 the right fit and 0 the spare cell.")
+}
+
 test "a screen reader is told each report" {
   tab = open_game("dunes", 7)
   send(tab, [4, 2, 3])

@@ -3,7 +3,8 @@ import icons { Icon }
 import widgets/dialog
 import widgets/shortcuts
 import ../commands
-import ../rules/rover { cost_per_die, fade_per_sol, heater_cost, rest_bonus }
+import ../rules/expedition { bonus_charge, first_picks }
+import ../rules/rover { cell_charge, cost_per_die, fade_per_sol, heater_cost, rest_bonus }
 import ../rules/wheels { Soil, Wheel, bedrock }
 import ./report_text
 
@@ -37,13 +38,42 @@ pub view Help(on.close) {
       "A die sent to the battery adds its pips, and a stop that's set off adds {rest_bonus}. "
       "But the most that the battery can hold fades by {fade_per_sol} every sol."
     </Rule>
+    <Rule icon={icons.route} title="Go on an expedition">
+      "“New mission” also offers an expedition: all five sites in order, each with its usual depths and battery. "
+      "A silent rover or the fifth escape ends it. "
+      "Your score is the sites that you escaped and the sols that those took. More sites is better, then fewer sols. "
+      "Your best is updated at each escape, and the sites' own records aren't touched. "
+      "If you've had a report from any of its five sites' dice before, it's practice throughout, and sets no record. "
+      "It's saved as you go, and at the end you get a link that deals a friend the same cards and dice."
+    </Rule>
+    <Rule icon={icons.backpack} title="Pack tools, to spend or save">
+      "Before each site of an expedition, you see the ground and pack tools of any kinds. You can change your picks until you set out. "
+      "You pack {first_picks} at first. Each escape earns 1 more, or 2 with at least {bonus_charge} charge to spare, and unspent tools carry on. "
+      "Tools are cards beside the seven that are dealt. Orders are still three cards, with at most one tool of each kind. "
+      "Sending a tool spends it at once, even if it's skipped or never run. Single missions have no tools."
+    </Rule>
+    <Rule icon={icons.crosshair} title="Best fit, to the left or the right wheel">
+      "It claims the one or two remaining dice that make its wheel climb furthest, counting the power that the wheel already has. "
+      "The band's middle always beats the rest of it. Ties go to fewer dice, then the lower total, then the pair with the lowest die. "
+      "It's skipped if the wheel is clear, no choice lands in the band, or none betters the power that's already there."
+    </Rule>
+    <Rule icon={icons.battery_plus} title="Spare cell">
+      "It claims no die and needs none. It adds {cell_charge} charge, up to the most that the battery can hold, which doesn't fade that sol. "
+      "A stop that's set off before it skips it, like any other card."
+    </Rule>
     <section class="keys">
       <h3>"Keys"</h3>
       <p>
         <shortcuts.KeyCaps keys="1"/>
         " to "
         <shortcuts.KeyCaps keys="7"/>
-        " pick a card, or put it back. In a forecast's chart, the arrows give the chance of each power."
+        " pick a card, or put it back. On an expedition, "
+        <shortcuts.KeyCaps keys="8"/>
+        " is the left fit, "
+        <shortcuts.KeyCaps keys="9"/>
+        " the right fit and "
+        <shortcuts.KeyCaps keys="0"/>
+        " the spare cell. In a forecast's chart, the arrows give the chance of each power."
       </p>
       <shortcuts.Sheet commands={commands.listed}/>
     </section>
