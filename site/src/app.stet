@@ -17,7 +17,7 @@ import ./views/site_picker { SitePicker }
 
 // Dice are rolled only to work out the mission, which is proved to hide those that are unreported,
 // and to check an escape that's been reported.
-claim never uses game.roll_on except [game.Game.mission, game.escape_by]
+claim never uses game.roll_on except [game.Game.mission, game.Escape.is_true]
 
 // Nor does other code draw the same numbers from the seed.
 claim never uses random.stream except [game.roll_on, game.hand_on]

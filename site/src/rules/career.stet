@@ -38,7 +38,11 @@ pub fn Career.read(text: Str, new_seed: Seed) -> Career? {
     every escape in trip.escapes { kept.seen.has(escape.seed) }
   }
 
-  var career = json.try_decode<Career>(text) else try salvage(text, new_seed)
+  var career = if json.try_decode<Career>(text) is some(whole) and whole.game.has_true_past() {
+    whole
+  } else {
+    try salvage(text, new_seed)
+  }
 
   // An older save has no list of seeds, and a faulty one may have lost its own.
   career.note_dice()
@@ -55,7 +59,8 @@ const lenient = json.Options { allow_duplicates: true, keep_deeper_raw: true }
 // A save's game, if that can be read.
 pub fn read_game(text: Str) -> Game? {
   save = json.parse_with(text, lenient) catch _ { return none }
-  json.try_decode<Game>(save.at("game").json())
+  saved = try json.try_decode<Game>(save.at("game").json())
+  if saved.has_true_past() { saved } else { none }
 }
 
 fn salvage(text: Str, new_seed: Seed) -> Career? {

@@ -1,4 +1,5 @@
 import ./cards { Card }
+import ./career { read_game }
 import ./game { Game, Slot }
 import ./journeys { Leg, all_five, lost_at_last, lost_at_last_seed, play_leg }
 
@@ -10,6 +11,8 @@ fn set_out_with(tools: [Tool]) -> Game {
 }
 
 fn held(game: Game) -> List<Int> { Tool.all.map(tool => game.held(tool)) }
+
+fn reread(saved: Str) -> Game? { read_game("\{\"game\":{saved}}") }
 
 test "two tools are packed at first, and can change until setting out, which needs both" {
   var game = set_out_with([:left_fit])
@@ -66,7 +69,7 @@ test "the five sites come in order on seeds that follow, and the last ends it, w
       == (leg.result, leg.charge)
     expect game.site == Site.all[at] and game.seed == seeds[at] and heard.start == game.site.rover()
     expect game.is_under_way() == (at < 4)
-    expect json.try_decode<Game>(json.encode(game)) == game
+    expect reread(json.encode(game)) == game
   }
 
   ended = copy game
@@ -125,8 +128,8 @@ test "a save isn't read if it breaks the rules of an expedition" {
     (`"expedition":{"seed":7`, `"expedition":{"seed":6`),
   )
 
-  expect saved.contains(sound) and json.try_decode<Game>(saved) == game
-  expect json.try_decode<Game>(saved.replace(sound, faulty)) is none
+  expect saved.contains(sound) and reread(saved) == game
+  expect reread(saved.replace(sound, faulty)) is none
 }
 
 type Move = pack(Tool) | unpack(Tool) | set_out | toggle(Slot) | send(Slot) | listen | go_on
@@ -178,6 +181,6 @@ test "whatever the player does, each tool held is one that was packed and hasn't
     }
 
     expect held(game) == Tool.all.map(tool => (bag + picks).count(it => it == tool))
-    expect json.try_decode<Game>(json.encode(game)) == game
+    expect reread(json.encode(game)) == game
   }
 }

@@ -58,18 +58,21 @@ pub type Escape {
   has_listened: Bool,
   pub readonly sols: Size,
   pub readonly charge: Charge,
-}
-  where sent.all(orders => orders.size == orders_size)
-    and escape_by(site, seed, sent, has_listened) == (sols, charge)
+} where sent.all(orders => orders.size == orders_size)
 
 pub Escape is Json
 
-// The sols that these orders took to free the rover and the charge to spare, if that was reported.
-fn escape_by(site: Site, seed: Seed, sent: [Draft], has_listened: Bool) -> (Size, Charge)? {
-  require sent.all(orders => orders.size == orders_size)
+// Whether its orders did free the rover, as it says. This isn't in the type's `where`, since saved/
+// would then hold a copy of all the rules.
+fn Escape.is_true(self) -> Bool {
+  heard = replay(@site.rover(), sols_of(@seed, @sent), @has_listened)
+  heard.fate() == :free and heard.reports.size == @sols and heard.last_heard().charge == @charge
+}
 
-  heard = replay(site.rover(), sols_of(seed, sent), has_listened)
-  if heard.fate() == :free { (heard.reports.size, heard.last_heard().charge) } else { none }
+// Every site that the game has left behind was escaped. Only a save can say otherwise.
+pub fn Game.has_true_past(self) -> Bool {
+  trip = @expedition else return true
+  trip.escapes.all(escape => escape.is_true())
 }
 
 pub fn Game.new(site: Site, seed: Seed, is_practice: Bool = false) -> Game {
