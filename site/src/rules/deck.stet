@@ -25,6 +25,9 @@ const stop_cards: List<Card> = [
 // Every hand has the same shape, so that there's always something to try on either wheel, and
 // always a way to leave one alone.
 pub fn deal(edit rng: Rng) -> Hand {
+  // A tool is never dealt.
+  claim every card in result { card is :send(_, _) | :stop_if(_) }
+
   var hand = sends(edit rng, wheel_picks, :left, 2)
   hand.append(sends(edit rng, wheel_picks, :right, 2))
   hand.append(rng.sample(clever_cards, 1))

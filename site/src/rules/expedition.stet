@@ -17,9 +17,8 @@ pub type Expedition {
   pub readonly escapes: List<Escape>,
   pub readonly packed: List<Tool>,
   pub readonly has_set_out: Bool,
-}
+} where escapes.size < site_count
   // The sites come in their listed order, each on the seed after the last one's.
-  claim @escapes.size < site_count
   claim every at, escape in @escapes {
     Int(escape.site) == at and escape.seed == seed_at(@seed, at)
   }
@@ -28,10 +27,8 @@ pub type Expedition {
   claim @packed.size <= picks_after(@escapes)
   claim not @has_set_out or @packed.size == picks_after(@escapes)
   // No tool was spent before it had been packed.
-  // allow(slow-guard): The first claim leaves at most four escapes to add up.
-  claim every count in 0..=@escapes.size {
-    Tool.all.all(tool => carried(tool, @escapes[..count]) >= 0)
-  }
+  // allow(slow-guard): There are at most four escapes to add up.
+  claim every count in 0..=@escapes.size { spends_only_packed(@escapes[..count]) }
 
 pub Expedition is Json
 
@@ -70,11 +67,28 @@ fn picks_after(escapes: [Escape]) -> Int {
 pub fn Expedition.picks(self) -> Int { picks_after(@escapes) }
 
 fn carried(tool: Tool, escapes: [Escape]) -> Int {
+  proved require escapes.size < site_count
+
+  claim -(1 << 58) <= result <= 1 << 58
+  claim never panics
+
   escapes.sum(escape => tool.times_in(escape.packed) - tool.times_sent(escape.sent))
+}
+
+fn spends_only_packed(escapes: [Escape]) -> Bool {
+  proved require escapes.size < site_count
+
+  claim result == every tool: Tool { carried(tool, escapes) >= 0 }
+  claim never panics
+
+  Tool.all.all(tool => carried(tool, escapes) >= 0)
 }
 
 // How many of a tool there are before any orders go at the site in hand.
 pub fn Expedition.stock(self, tool: Tool) -> Int {
+  claim 0 <= result <= 1 << 59
+  claim never panics
+
   carried(tool, @escapes) + tool.times_in(@packed)
 }
 
@@ -108,7 +122,7 @@ pub fn Expedition.set_out(edit self) {
   if @packed.size == @picks() { @has_set_out = true }
 }
 
-pub fn Expedition.go_on(edit self, take escape: Escape) {
+pub fn Expedition.go_on(edit self, escape: Escape) {
   proved require @has_set_out and @escapes.size + 1 < site_count
   proved require escape.site == @site() and escape.seed == @site_seed() and escape.packed == @packed
   proved require every tool: Tool { tool.times_sent(escape.sent) <= @stock(tool) }
@@ -127,4 +141,11 @@ pub fn Expedition.go_on(edit self, take escape: Escape) {
   @escapes.push(escape)
   @packed = []
   @has_set_out = false
+  prove every tool: Tool {
+    carried(tool, @escapes)
+      == carried(tool, old @escapes) + tool.times_in(escape.packed) - tool.times_sent(escape.sent)
+  }
+
+  prove every tool: Tool { carried(tool, @escapes) >= 0 }
+  prove every count in 0..@escapes.size { @escapes[..count] == (old @escapes)[..count] }
 }

@@ -5,14 +5,14 @@ import ./wheels { Wheel }
 // Two dice, or the same die twice for that one alone.
 pub type Choice = (Die, Die)
 
-const all_choices: List<Choice> = [
+const all_choices: [Choice; 10] = [
   (0, 0), (1, 1), (2, 2), (3, 3), (0, 1), (0, 2), (0, 3), (1, 2), (1, 3), (2, 3),
 ]
 
 // The one or two `free` dice that come first by the card's rule, with the lower face first. They
 // may still miss the band.
 pub fn best_dice(wheel: Wheel, power: Int, roll: Roll, free: [Die]) -> List<Die> {
-  proved require wheel.depth > 0 and not free.is_empty()
+  proved require wheel.depth > 0 and not free.is_empty() and 0 <= power <= 1 << 62
 
   claim result.size == 1 or (result.size == 2 and result[0] != result[1])
   claim every die in result { free.has(die) }
@@ -20,6 +20,15 @@ pub fn best_dice(wheel: Wheel, power: Int, roll: Roll, free: [Die]) -> List<Die>
 
   choices = all_choices.filter(choice => free.has(choice.0) and free.has(choice.1))
   (a, b) = choices.min_by(choice => rank(choice, wheel, power, roll)) else panic("a die is free")
+  prove is_unbeaten((a, b), wheel, power, roll, free) by {
+    prove every x in free {
+      every y in free { not beats((x, y), (a, b), wheel, power, roll) }
+    } by {
+      prove choices.has((min(x, y), max(x, y)))
+      ranks_follow_the_rule((min(x, y), max(x, y)), (a, b), wheel, power, roll)
+    }
+  }
+
   if a == b { return [a] }
   if roll[a] <= roll[b] { [a, b] } else { [b, a] }
 }
@@ -29,6 +38,13 @@ fn rank(choice: Choice, wheel: Wheel, power: Int, roll: Roll) -> (Int, Int, Int,
   (a, b) = choice
   (count, total) = if a == b { (1, Int(roll[a])) } else { (2, roll[a] + roll[b]) }
   (-lift(wheel, power + total), count, total, min(roll[a], roll[b]))
+}
+
+proof fn ranks_follow_the_rule(one: Choice, other: Choice, wheel: Wheel, power: Int, roll: Roll) {
+  require wheel.depth > 0 and 0 <= power <= 1 << 62
+
+  claim beats(one, other, wheel, power, roll)
+    == (rank(one, wheel, power, roll) < rank(other, wheel, power, roll))
 }
 
 // The notches that a power is worth, even to a wheel that has only one left to climb.

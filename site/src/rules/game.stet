@@ -7,7 +7,7 @@ import ./deck { Hand, hand_size }
 import ./dice { Roll, numbered_roll, roll_count }
 import ./expedition { Expedition }
 import ./forecast { is_sure_to_end }
-import ./mission { Mission, orders_size }
+import ./mission { Mission, battery_limits_the_sols, orders_size }
 import ./replay { Sol, is_heard_of, listening_ends_the_wait, replay }
 import ./rover { Charge }
 import ./sites { Site }
@@ -90,8 +90,15 @@ fn arrival(take trip: Expedition, is_practice: Bool) -> Game {
 }
 
 pub fn Game.held(self, tool: Tool) -> Int {
+  // That's just those packed at every site so far, less those sent, and never fewer than none.
   claim result >= 0
-  claim if @expedition is none { result == 0 }
+  claim result == match @expedition {
+    some(trip) => trip.escapes.sum(escape => escape.packed.count(it => it == tool))
+      + trip.packed.count(it => it == tool)
+      - trip.escapes.sum(escape => escape.sent.count(orders => orders.has(tool.slot())))
+      - @sent.count(orders => orders.has(tool.slot()))
+    none => 0
+  }
 
   unspent(tool, @expedition, @sent)
 }
@@ -119,6 +126,13 @@ pub fn Game.hand(self) -> Hand { hand_on(@seed, @sent.size + 1) }
 pub fn Game.drafted_cards(self) -> List<Card> {
   // The forecast is given the cards that `sols` will give the rover, once the draft has been sent.
   claim result == cards_at(@draft, hand_on(@seed, @sent.size + 1))
+
+  // A tool's card comes only from its own slot, and only if it's held.
+  claim every at, card in result {
+    every tool: Tool { (card == tool.card) == (@draft[at] == tool.slot()) }
+  }
+
+  claim every tool: Tool { @held(tool) > 0 or not result.has(tool.card) }
 
   cards_at(@draft, @hand())
 }
@@ -157,6 +171,26 @@ pub fn Game.mission(self) -> Mission {
   replay(@site.rover(), sols_of(@seed, @sent), @has_listened)
 }
 
+// A single mission runs no tool, so it lasts no more sols than half its battery, rounded up.
+pub proof fn single_missions_have_no_tools(game: Game) {
+  require game.expedition is none
+
+  heard = game.mission()
+  claim every report in heard.reports {
+    every card in report.cards { card is :send(_, _) | :stop_if(_) }
+  }
+
+  claim 2 * heard.reports.size <= Int(game.site.battery) + 1
+
+  prove every tool: Tool { game.held(tool) == 0 and tool.times_sent(game.sent) == 0 }
+  prove every orders in game.sent {
+    every slot in orders { slot < hand_size }
+  }
+
+  prove every report in heard.reports { not report.steps.has(:charged) }
+  battery_limits_the_sols(heard)
+}
+
 // The game is `waiting` when the orders in flight are sure to end it, one way or the other.
 pub type Phase = packing | drafting | waiting | over
 
@@ -170,8 +204,9 @@ pub fn Game.phase(self) -> Phase {
   // An expedition shows no hand until it has set out.
   claim (result == :packing) == (@expedition is some(trip) and not trip.has_set_out)
 
-  if is_packing(@expedition) { return :packing }
   mission = @mission()
+  prove if @sent.is_empty() { mission.rover_after([1, 1, 1, 1]).fate() == :stuck }
+  if is_packing(@expedition) { return :packing }
   if mission.fate() != :stuck { return :over }
   if is_sure_to_end(mission) { :waiting } else { :drafting }
 }
@@ -189,6 +224,8 @@ pub fn Game.go_on(edit self) {
       and @seed == (if old @seed == 999_999 { 0 } else { old @seed + 1 })
       and @expedition is some(now)
       and now.seed == was.seed
+      and now.escapes[..now.escapes.size - 1] == was.escapes
+      and now.escapes.last()?.sols == heard.reports.size
       and now.packed.is_empty()
       and not now.has_set_out
       and now.picks() == (if heard.last_heard().charge >= 10 { 2 } else { 1 })
@@ -201,6 +238,7 @@ pub fn Game.go_on(edit self) {
   if @next_site() is none { return }
   mission = @mission()
   var trip = copy @expedition else return
+  prove every tool: Tool { tool.times_sent(@sent) <= trip.stock(tool) } by { cases tool }
   trip.go_on(Escape {
     site: @site,
     seed: @seed,

@@ -159,6 +159,7 @@ pub fn unclaimed(steps: [Step]) -> List<Die> {
 // The pips that these steps have sent to an outlet.
 pub fn power_to(outlet: Outlet, steps: [Step], roll: Roll) -> Int {
   claim result == pips_sent(outlet, steps, roll)
+  claim 0 <= result <= 12 * steps.size
   claim never panics
 
   steps.sum(step => if step is :claimed(dice, to) and to == outlet { pips(roll, dice) } else { 0 })

@@ -5,9 +5,10 @@
 // die. So the proof follows how many unclaimed dice show each face, which stays the same in both.
 import ../cards { Card, Pick }
 import ../dice { Die, Face, Roll, all_dice }
-import ../program { Outlet, Step, is_true_account, pips_sent, unclaimed }
-import ../rover { Report, Rover, dice_on_wheels, work_sol }
-import ../wheels { Side, Wheels }
+import ../fit { can_exceed }
+import ../program { Outlet, Step, is_true_account, is_true_fit, pips_sent, unclaimed }
+import ../rover { Report, Rover, cells_used, dice_on_wheels, work_sol }
+import ../wheels { Side, Wheel, Wheels }
 
 // How many of these dice show a face.
 spec fn showing(face: Int, dice: [Die], roll: Roll) -> Int {
@@ -109,10 +110,71 @@ spec fn are_alike(a: Step, roll_a: Roll, b: Step, roll_b: Roll) -> Bool {
     and faces(dice_a, roll_a) == faces(dice_b, roll_b)
 }
 
+// If one set of dice can lift a wheel past some merit, so can another with the same faces.
+proof fn reaches_no_less(
+  floor: Int,
+  wheel: Wheel,
+  power: Int,
+  a: [Die],
+  roll_a: Roll,
+  b: [Die],
+  roll_b: Roll,
+) {
+  require have_same_faces(a, roll_a, b, roll_b) and can_exceed(floor, wheel, power, roll_a, a)
+
+  claim can_exceed(floor, wheel, power, roll_b, b)
+
+  prove every x in a {
+    every x2 in a { has_like(x, x2, roll_a, b, roll_b) }
+  } by {
+    find_like(x, x2, a, roll_a, b, roll_b)
+  }
+}
+
+// Each set could match the other's best fit, and the rule's ties leave only one pair of faces.
+proof fn fits_alike(
+  side: Side,
+  wheel: Wheel,
+  power: Int,
+  a: Step,
+  free_a: [Die],
+  roll_a: Roll,
+  b: Step,
+  free_b: [Die],
+  roll_b: Roll,
+) {
+  require have_same_faces(free_a, roll_a, free_b, roll_b) and free_a.is_empty() == free_b.is_empty()
+  require is_true_fit(a, side, wheel, power, roll_a, free_a)
+  require is_true_fit(b, side, wheel, power, roll_b, free_b)
+
+  claim are_alike(a, roll_a, b, roll_b)
+
+  prove every floor: Int {
+    can_exceed(floor, wheel, power, roll_a, free_a)
+      == can_exceed(floor, wheel, power, roll_b, free_b)
+  } by {
+    if can_exceed(floor, wheel, power, roll_a, free_a) {
+      reaches_no_less(floor, wheel, power, free_a, roll_a, free_b, roll_b)
+    }
+
+    if can_exceed(floor, wheel, power, roll_b, free_b) {
+      reaches_no_less(floor, wheel, power, free_b, roll_b, free_a, roll_a)
+    }
+  }
+
+  if a is :claimed(dice_a, _) and b is :claimed(dice_b, _) {
+    find_like(dice_a[0], dice_a[dice_a.size - 1], free_a, roll_a, free_b, roll_b)
+    find_like(dice_b[0], dice_b[dice_b.size - 1], free_b, roll_b, free_a, roll_a)
+    prove dice_a.size == dice_b.size and faces(dice_a, roll_a) == faces(dice_b, roll_b)
+  }
+}
+
 // Two runs have left the same faces, and have done the same with the rest.
 spec fn are_level(a: [Step], roll_a: Roll, b: [Step], roll_b: Roll) -> Bool {
   have_same_faces(unclaimed(a), roll_a, unclaimed(b), roll_b)
     and a.has(:stopped) == b.has(:stopped)
+    and a.has(:charged) == b.has(:charged)
+    and cells_used(a) == cells_used(b)
     and a.sum(dice_on_wheels) == b.sum(dice_on_wheels)
     and every outlet: Outlet { pips_sent(outlet, a, roll_a) == pips_sent(outlet, b, roll_b) }
 }
@@ -145,6 +207,12 @@ proof fn steps_alike(
     every x2 in free_b { has_like(x, x2, roll_b, free_a, roll_a) }
   } by {
     find_like(x, x2, free_b, roll_b, free_a, roll_a)
+  }
+
+  if not before_a.has(:stopped) and card is :best_fit(side) {
+    power = pips_sent(:wheel(side), before_a, roll_a)
+    prove free_a.is_empty() == free_b.is_empty()
+    fits_alike(side, wheels.on(side), power, a, free_a, roll_a, b, free_b, roll_b)
   }
 
   if not before_a.has(:stopped) and card is :send(pick, target) {
