@@ -282,3 +282,11 @@ test "every report of a mission that spare cells have drawn out stays in reach" 
       and not tab.overflows_horizontally(css("html"))
   }
 }
+
+test "no run of clicks and reloads breaks an expedition" {
+  set_time_limit(120s)
+  tab = escape_first_site()
+  tab.click("On to Pebble Shoal")
+  set_out(tab, "LR")
+  tab.run_random_steps(60)
+}
