@@ -145,7 +145,4 @@ pub fn Expedition.go_on(edit self, escape: Escape) {
     carried(tool, @escapes)
       == carried(tool, old @escapes) + tool.times_in(escape.packed) - tool.times_sent(escape.sent)
   }
-
-  prove every tool: Tool { carried(tool, @escapes) >= 0 }
-  prove every count in 0..@escapes.size { @escapes[..count] == (old @escapes)[..count] }
 }

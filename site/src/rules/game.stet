@@ -93,9 +93,10 @@ pub fn Game.held(self, tool: Tool) -> Int {
   // That's just those packed at every site so far, less those sent, and never fewer than none.
   claim result >= 0
   claim result == match @expedition {
-    some(trip) => trip.escapes.sum(escape => escape.packed.count(it => it == tool))
+    some(trip) => trip.escapes.sum(
+      escape => tool.times_in(escape.packed) - tool.times_sent(escape.sent)
+    )
       + trip.packed.count(it => it == tool)
-      - trip.escapes.sum(escape => escape.sent.count(orders => orders.has(tool.slot())))
       - @sent.count(orders => orders.has(tool.slot()))
     none => 0
   }
@@ -213,6 +214,9 @@ pub fn Game.phase(self) -> Phase {
 
 // The site that an expedition goes on to, once the one in hand has been escaped.
 pub fn Game.next_site(self) -> Site? {
+  claim (result is not none)
+    == (@expedition is not none and @mission().fate() == :free and @site != :pass)
+
   if @expedition is not none and @mission().fate() == :free { @site.next() } else { none }
 }
 
@@ -274,11 +278,21 @@ pub fn Game.is_under_way(self) -> Bool {
 pub fn Game.pack(edit self, tool: Tool) {
   claim self == Game { ..old self, expedition: @expedition }
 
+  spec has_room = old @expedition is some(was) and was.packed.size < was.picks()
+  claim every kind: Tool {
+    @held(kind) == old @held(kind) + if kind == tool and has_room { 1 } else { 0 }
+  }
+
   if edit @expedition is some(trip) { trip.pack(tool) }
 }
 
 pub fn Game.unpack(edit self, tool: Tool) {
   claim self == Game { ..old self, expedition: @expedition }
+
+  spec is_pick = old @expedition is some(was) and not was.has_set_out and was.packed.has(tool)
+  claim every kind: Tool {
+    @held(kind) == old @held(kind) - if kind == tool and is_pick { 1 } else { 0 }
+  }
 
   if edit @expedition is some(trip) { trip.unpack(tool) }
 }
@@ -292,6 +306,9 @@ pub fn Game.set_out(edit self) {
 
 // A dealt card can be picked once the packing is done, and so can a tool that's held.
 fn Game.offers(self, slot: Slot) -> Bool {
+  claim result
+    == (not is_packing(@expedition) and every tool: Tool { tool.slot() != slot or @held(tool) > 0 })
+
   not is_packing(@expedition) and (if tool_at(slot) is some(tool) { @held(tool) > 0 } else { true })
 }
 
