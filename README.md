@@ -36,7 +36,8 @@ Decided here, where the brief is silent:
 - Each card, including a stop, looks only at the dice that earlier cards left. When the wheels are
   level, the left counts as the deeper. A wheel that's already clear doesn't count as gripping.
 - A sol costs 2 charge, and 1 more for each die sent to a wheel. A die sent to the battery adds its
-  pips, and a stop that's set off adds 3. The battery's capacity fades by 2 every sol.
+  pips, and a stop that's set off adds 3. The battery's capacity fades by 2 every sol,
+  unless a spare cell is used.
 - The battery is settled at the end of the sol, so a rover that gets clear as it runs out has
   escaped. Orders that reach a free or silent rover are never run.
 - When the orders in flight are sure to end the mission, you listen for their report and send no
@@ -104,6 +105,7 @@ Decided here, where the owner is silent on expeditions:
 - A spare cell that's skipped doesn't hold off the fade.
 - Only the picks for this site can be unpacked, and not tools that were carried here. Unpacking the
   first site's picks leaves the expedition not under way, as putting back a first card does.
+- An expedition's practice notice has a mission's words, and its link asks the same way.
 - Losing the first site scores "0 sites in 0 sols", which is no record.
 - A link to the site and seed that an expedition is on is another mission's link, so it asks first.
 - A saved expedition also can't be read if it set out with picks unmade, drafted before setting out
@@ -113,18 +115,22 @@ Decided here, where the owner is silent on expeditions:
 
 The proofs are about the values in site/src/rules. None says what the page draws from them.
 
-**A sol,** for every roll, every list of cards and every state of the rover:
+**A sol,** for every roll, every list of cards, tools among them, and every state of the rover:
 
 - There's one step in a report for each instruction, in the order sent, and it depends only on the
   roll, the wheels and the steps before it.
 - No die is claimed twice. A card's dice go where the card says, and a stop card takes none.
 - A card is offered all the dice that remain, and picks the ones that it names. A "safe" die allows
   for the power that its wheel already has. Which of two equal dice it takes is only tested.
-- Each of the four reasons for a skip is given just when it's true: an earlier card stopped, every
-  die is claimed, no die fits, or a stop's condition isn't met. In any other case the card acts.
+- A best fit takes the one or two remaining dice that no other choice beats, by the rule and ties
+  above. They bring the wheel's power into its band, and never to where it would climb less.
+- Each reason for a skip is given just when it's the first that's true: an earlier card stopped,
+  every die is claimed, no die fits, a stop's condition isn't met, or one of a best fit's three. In
+  any other case the card acts, so only a stop skips a spare cell.
 - A wheel's power is the sum of its dice, and it climbs, stays or sinks as above, in its soil's
   band. A report says that it gripped just when it climbed, and it never sinks unless it spun.
-- The battery's charge follows the costs and gains above, and its capacity falls by 2 until it's gone.
+- The battery's charge follows the costs and gains above, and its capacity falls by 2 until it's gone,
+  except on a sol when a spare cell is used.
 - Working a sol never panics, and nor does putting one of its steps into words.
 
 **The delay,** for every game, including any save that can be read:
@@ -134,17 +140,33 @@ The proofs are about the values in site/src/rules. None says what the page draws
 - While the rover is stuck, the reports are exactly one sol behind the orders. The latest orders are
   reported only if you listened, and every roll would have ended the mission.
 - Changing any dice that haven't been reported changes nothing in the mission that the page is
-  given. The compiler also checks that the game's dice are rolled only to work out that mission, that
-  no other code calls `random.stream`, and that only the player's own moves send or listen. The seed
-  itself is no secret, so this doesn't stop a player who reads the save, or new code that forges one.
+  given. The compiler also checks that the game's dice are rolled only to work out that mission or
+  to check a saved escape, that no other code calls `random.stream`, and that only the player's own
+  moves send or listen. The seed itself is no secret, so this doesn't stop a player who reads the
+  save, or new code that forges one.
 - A game is over just when a report has said that the rover is free or silent. You wait just when no
   roll leaves it stuck, and listening then ends the game.
 - Only a full draft is sent, as it was drafted, and sending leaves earlier orders alone. Picking,
   moving and clearing cards change nothing but the draft. A moved card lands where it was put, and
   the others keep their order.
-- A game counts as under way just when it's unfinished, and has a pick or an order to lose. That the
-  page then warns before replacing it is only tested.
-- No mission lasts more sols than half its battery, rounded up.
+- A game counts as under way just when it's unfinished, and has a pick, an order, a packed
+  tool or an escape to lose. That the page then warns before replacing it is only tested.
+- No single mission lasts more sols than half its battery, rounded up. On an expedition, each spare
+  cell that's used allows one more.
+
+**Expeditions,** for every game, including any save that can be read:
+
+- For each kind, the tools held are those packed less those sent, and never fewer than none. Packing
+  adds one, unpacking takes back one of this site's picks, sending spends one of each kind in the
+  orders, and setting out or going on changes none.
+- A tool can be picked just when it's held and there's room. None is ever dealt, so a single mission
+  holds and runs none.
+- No more is packed than was earned, and setting out needs it all. Until then no card can be picked,
+  and afterward the packing can't change. That the page hides the hand is only tested.
+- Going on needs a reported escape from one of the first four sites. It leads to the next site and
+  seed, with one pick, or two for at least 10 charge.
+- The score counts the sites escaped and their sols, and the site in hand only once its escape has
+  been reported.
 
 **The forecast,** for every mission and every draft:
 
@@ -158,13 +180,15 @@ The proofs are about the values in site/src/rules. None says what the page draws
 **Records and practice:**
 
 - Starting a mission gives the site and seed that were passed in, as practice just when that seed is
-  among those seen. No move changes whether a mission is practice. The compiler also checks that the
-  page has no other call that deals a game, apart from the one for a fresh start.
-- Noting a result sets a record just for an escape that isn't practice, at its own site, and keeps
-  the fewer sols. It marks a first try's seed as seen just when there's a report, and marks no other
-  seed. That the page notes each result is only tested.
-- When a save is read, its mission's seed is seen if it has a report.
-- Neither starting a mission nor noting a result loses a record, worsens one, or forgets a seed.
+  among those seen. An expedition is practice just when any of its five is. No move changes that, not
+  even going on. The compiler also checks that the page has no other call that starts a game, apart
+  from the one for a fresh start.
+- Noting a result sets a record just for an escape that isn't practice. A single mission's is at its
+  own site, and keeps the fewer sols. An expedition's keeps the better score, and touches no site's.
+  It marks the seed of a first try, or of any expedition's site, as seen just when there's a report,
+  and marks no other seed. That the page notes each result is only tested.
+- When a save is read, its mission's seed is seen if it has a report, and so is each escaped site's.
+- Neither starting a game nor noting a result loses a record, worsens one, or forgets a seed.
   That they outlast saving and reading, and all else that the page does, is only tested.
 
 The claims about a game are for calls that return, and suppose that dealing and rolling from a seed
@@ -174,6 +198,8 @@ do.
 
 - A saved game is read only if its seed is in range, its cards are in the hand and aren't repeated,
   and each set of orders has three. Otherwise the page starts a new game.
+- A saved expedition also has to keep the rules above for its sites, seeds, packing and tools. Each
+  site that it has passed is played again, and has to give the escape that the save says it did.
 - A hand has seven cards, and a draft has at most three, with none twice.
 
 ## What's only tested
@@ -193,6 +219,10 @@ do.
   a list of faults in the seen seeds.
 - That the page shows practice, and withholds the record, just when it should, after seven kinds of
   earlier mission that are each left in four ways.
+- The ticket's eight cases for expeditions, on the page, with their debriefs, links and records, and
+  that an expedition outlasts saving and reading after any generated moves.
+- That the cards, the orders and both wheels' charts fit in 800 pixels at a width of 390, through
+  several sols of three games, with a mouse or a touch screen.
 - That a held number key acts once, and that the warning of a lost mission comes just when it's due.
 - That each way of starting a mission on the page keeps the records.
 - That a new mission is at the site asked for, on a newly drawn seed, and that a challenge link from
@@ -200,18 +230,18 @@ do.
 - All else that the page draws and does: drafting, dragging, the keys, charts, links, saving, two
   tabs at once and a phone's width.
 - The sites' difficulty. A simple player that weighs 30 drafts wins at least half of its games at
-  each site, and one that guesses wins fewer than half.
+  each site, and one that guesses wins fewer than half. That's with no tools.
 
 ## The code
 
 | In site/src | What's there |
 |-|-|
-| rules/ | The game, with no page in it. Read wheels, cards, program, rover, mission, forecast, replay and game, in that order |
+| rules/ | The game, with no page in it. Read wheels, cards, fit, program, rover, mission, forecast, replay, game, tools, expedition, score and career, in that order |
 | rules/proofs/ | The lemmas which show that the forecast's shortcuts lose nothing |
 | play.stet | The saved game, and the values that are worked out from it |
 | app.stet, commands.stet, challenge.stet | The frame, the keys and the links |
-| views/ | The picture, the hand, the charts and the reports, each with its own style sheet |
+| views/ | The picture, the packing, the hand, the charts and the reports, each with its own style sheet |
 
 The page uses Stet's look, icons, dialog, tabs, toasts, tooltips, shortcuts, list_keys and
-extra/sortable. It leaves extra/data_table, since reports are read one at a time, and have nothing
-to sort or filter.
+extra/sortable. It leaves extra/data_table, since reports are read one at a time, an expedition's
+results are a list of at most five in a fixed order, and neither has anything to sort or filter.
