@@ -10,7 +10,8 @@ both wheels clear before the battery runs out.
 
 There are five sites, each with a record to beat, and a finished game gives you a link that deals a
 friend the same cards and dice. An expedition plays all five in turn, with tools to spend or save.
-The game is kept in your browser. Press `?` for the rules and keys.
+It can wait while you play a single mission. The game is kept in your browser. Press `?` for the
+rules and keys.
 
     stet run --watch    # serves it at http://127.0.0.1:8080
     stet test           # some of the tests need Chromium
@@ -45,9 +46,9 @@ Decided here, where the brief is silent:
   you listened at any other time is played on as if you hadn't, and keeps its records.
 - The forecast's chances of each ending count the sol in flight too. Its other figures suppose that
   the rover is still stuck when the draft arrives, and a footnote says so whenever it may not be.
-- If part of a save can't be read, the rest is kept: the game (a mission or a whole expedition), each
-  record and each seen seed stand or fall alone. A save that isn't JSON at all gives a fresh start,
-  with no records or seen seeds.
+- If part of a save can't be read, the rest is kept: the game in hand (a mission or a whole
+  expedition), a waiting expedition, each record and each seen seed stand or fall alone. A save that
+  isn't JSON at all gives a fresh start, with none of them.
 - Orders go in the order on the screen, even if a card is still being held in its new place.
 - Cards and dice come from a seed, which is in the save and in a challenge link.
 - A mission is under way from its first pick until its end. Its own link carries on with it, and any
@@ -105,11 +106,38 @@ Decided here, where the owner is silent on expeditions:
 - A spare cell that's skipped doesn't hold off the fade.
 - Only the picks for this site can be unpacked, and not tools that were carried here. Unpacking the
   first site's picks leaves the expedition not under way, as putting back a first card does.
-- An expedition's practice notice has a mission's words, and its link asks the same way.
+- An expedition's practice notice has a mission's words, and its link's question has the same buttons.
 - Losing the first site scores "0 sites in 0 sols", which is no record.
-- A link to the site and seed that an expedition is on is another mission's link, so it asks first.
+- A link to the site and seed that an expedition is on is a single mission's link, so it puts the
+  expedition aside.
 - A saved expedition also can't be read if it set out with picks unmade, drafted before setting out
   or with a tool it doesn't hold, or has a site or seed out of turn.
+
+A waiting expedition, as the owner decided it:
+
+- There's at most one expedition, and one that's under way is never lost without a warning.
+- Starting a single mission, from the list or a link, puts an expedition that's under way aside
+  without asking, and the page says that it's waiting. It waits through any missions and reloads.
+  No other game is kept.
+- "Resume expedition", which is first under "New mission", or its own link brings it back with the
+  same cards, dice, tools and progress. That replaces the single mission, with the usual warning or
+  question if that's under way.
+- Starting another expedition abandons the first, in hand or waiting. The list says so, and a link
+  asks once, naming all that would be lost. Declining changes nothing.
+- If a waiting expedition can't be read, only it is lost, and the page warns. It outlasts a mission
+  that can't be read.
+
+Decided here, where the owner is silent on waiting:
+
+- **For the owner to confirm:** a waiting expedition becomes practice if a single mission reports
+  dice that it has yet to hear. Those are any from a later site's seed, or from a sol that it hasn't
+  had reported at a site where it's still stuck. Its escapes would otherwise count as usual, but
+  only a first try sets a record, and this would let you look at its dice first. The best that it
+  had already set stays.
+- The page says that an expedition is waiting for as long as it waits, and no longer.
+- If another tab puts something else at stake while a link is asking, the link asks again.
+- A saved waiting expedition also can't be read if it isn't an expedition that's under way, or if
+  the game in hand is an expedition too.
 
 ## What's proved
 
