@@ -1,5 +1,6 @@
-// All that's kept between visits: the game in hand, the quickest escape from each site, the best
-// expedition, and the seeds from which a report has arrived.
+// All that's kept between visits: the game in hand, an expedition that's been put aside, the
+// quickest escape from each site, the best expedition, and the seeds from which a report has
+// arrived.
 import json { Json }
 import ./expedition { seed_at, site_count }
 import ./game { Game, Seed }
@@ -8,6 +9,7 @@ import ./sites { Site }
 
 pub type Career {
   pub game: Game,
+  pub readonly waiting_expedition: Game? = none,
   pub readonly records: Map<Site, Int> = Map(),
   pub readonly best_expedition: Score? = none,
   seen: Set<Seed> = Set(),
@@ -84,6 +86,18 @@ fn salvage(text: Str, new_seed: Seed) -> Career? {
   career
 }
 
+// The expedition that's under way, whether it's in hand or waiting.
+pub fn Career.begun_expedition(self) -> Game? {
+  if @game.is_expedition_under_way() { @game } else { @waiting_expedition }
+}
+
+// All that waits is an expedition under way, and then there isn't a second one in hand. This can't
+// be a claim on the type, since other files make moves in `game`.
+fn Career.waits_rightly(self) -> Bool {
+  aside = @waiting_expedition else return true
+  aside.is_expedition_under_way() and @game.expedition is none
+}
+
 pub fn Career.start(edit self, site: Site, seed: Seed) {
   // It's the mission that was asked for, and is practice just when its dice have been seen.
   claim @game.site == site
@@ -95,7 +109,33 @@ pub fn Career.start(edit self, site: Site, seed: Seed) {
   claim identical(@records, old @records) and identical(@seen, old @seen)
   claim @best_expedition == old @best_expedition
 
+  // An expedition that's under way is put aside, and no other game is.
+  claim @waiting_expedition
+    == if old @game.expedition is not none and old @game.is_under_way() {
+      some(old @game)
+    } else {
+      old @waiting_expedition
+    }
+
+  // No mission costs the player an expedition, or leaves them with two.
+  claim @begun_expedition() == old @begun_expedition()
+  claim if old @waits_rightly() { @waits_rightly() }
+
+  @waiting_expedition = @begun_expedition()
   @game = Game(site, seed, is_practice: @seen.has(seed))
+}
+
+// Brings back the waiting expedition, if there is one, in place of the single mission.
+pub fn Career.resume(edit self) {
+  claim identical(self, Career {
+    ..old self,
+    game: (old @waiting_expedition) else old @game,
+    waiting_expedition: none,
+  })
+
+  claim if old @waits_rightly() { @begun_expedition() == old @begun_expedition() }
+
+  if @waiting_expedition.take() is some(aside) { @game = aside }
 }
 
 pub fn Career.start_expedition(edit self, seed: Seed) {
@@ -107,8 +147,9 @@ pub fn Career.start_expedition(edit self, seed: Seed) {
     and trip.escapes.is_empty()
     and trip.packed.is_empty()
   claim @game.is_practice == any later in 0..5 { (old @seen).has((seed + later) % 1_000_000) }
-  claim identical(self, Career { ..old self, game: @game })
+  claim identical(self, Career { ..old self, game: @game, waiting_expedition: none })
 
+  @waiting_expedition = none
   seeds = List.filled_by(site_count, at => seed_at(seed, at))
   @game = Game.new_expedition(seed, is_practice: seeds.any(it => @seen.has(it)))
 }

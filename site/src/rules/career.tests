@@ -176,3 +176,47 @@ test "an expedition, its record, the sites' records and the seeds each outlast a
   expect reread(save.replace(`"sites":2`, each(`"sites":6`, `"sites":"2"`, `"lost":2`)))
     == Career { ..career, best_expedition: none }
 }
+
+// This has escaped Amber Dunes. At Pebble Shoal it has one report, sol 2 in flight and a card
+// picked.
+fn midway() -> Career {
+  var career = Career(0)
+  play_expedition(edit career, 7, all_five[..1] + [Leg { ..all_five[1], keys: "835 564" }])
+  career.game.toggle(9)
+  career
+}
+
+test "an expedition waits through missions and reloads, and comes back as it was" {
+  var career = midway()
+  before = copy career.game
+  for seed in [20, 21] {
+    play_mission(edit career, :pass, seed, 2)
+    career = reread(json.encode(career))
+    expect career.waiting_expedition == before and career.game.expedition is none
+  }
+
+  for _ in 0..2 {
+    career.resume()
+    expect career.game == before and career.waiting_expedition is none
+  }
+}
+
+test "a single mission isn't kept, nor an expedition that's unbegun, lost or won" {
+  var career = Career(0)
+  match each(0..4) {
+    0 => play_mission(edit career, :dunes, 7, 2)
+    1 => career.start_expedition(7)
+    2 => play_expedition(edit career, 999_999, lost_at_last)
+    else => play_expedition(edit career, 7, all_five)
+  }
+
+  career.start(:pass, 20)
+  expect career.waiting_expedition is none
+}
+
+test "another expedition abandons the one that waits" {
+  var career = midway()
+  career.start(:pass, 20)
+  career.start_expedition(100)
+  expect career.game == Game.new_expedition(100) and career.begun_expedition() is none
+}

@@ -275,6 +275,8 @@ pub fn Game.is_under_way(self) -> Bool {
   has_begun and (@phase() != :over or @next_site() is not none)
 }
 
+pub fn Game.is_expedition_under_way(self) -> Bool { @expedition is not none and @is_under_way() }
+
 pub fn Game.pack(edit self, tool: Tool) {
   claim self == Game { ..old self, expedition: @expedition }
 
