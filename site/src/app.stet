@@ -40,7 +40,7 @@ var keys = shortcuts.Listener()
 
 task open_page {
   // This comes first, since taking a link writes over the save.
-  play.warn_if_mission_lost()
+  play.warn_of_lost_games()
   await challenge.accept_link()
 }
 

@@ -1,7 +1,7 @@
 // The game that's being played, and all that the views work out from it.
 import storage
 import widgets/toasts
-import ./rules/career { Career, read_game }
+import ./rules/career { Career, mentions_waiting_expedition, read_game }
 import ./rules/forecast
 import ./rules/game { Seed, Slot }
 import ./rules/sites { Site }
@@ -14,6 +14,7 @@ var first_seed = new_seed()
 live career = storage.slot(save_key, Career(@first_seed), from_text: Career.read(_, @first_seed))
 
 pub live game = @career.value.game
+pub live waiting_expedition = @career.value.waiting_expedition
 pub live records = @career.value.records
 pub live best_expedition = @career.value.best_expedition
 pub live phase = @game.phase()
@@ -24,9 +25,14 @@ pub live odds = @outlook.forecast(@game.drafted_cards())
 
 fn new_seed() -> Seed { Random.below(1_000_000) }
 
-pub fn warn_if_mission_lost() {
-  if Storage.get(:local, save_key) is some(save) and read_game(save) is none {
+pub fn warn_of_lost_games() {
+  save = Storage.get(:local, save_key) else return
+  if read_game(save) is none {
     toasts.show("Your saved mission couldn't be read, so here's a new one.", kind: :warning)
+  }
+
+  if @waiting_expedition is none and mentions_waiting_expedition(save) {
+    toasts.show("Your waiting expedition couldn't be read.", kind: :warning)
   }
 }
 

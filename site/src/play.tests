@@ -118,6 +118,24 @@ test "a first visit gets no warning, and nor does a reload of it" {
   expect warnings(tab).is_empty()
 }
 
+const lost_expedition_warning = "Your waiting expedition couldn't be read."
+const sound_expedition = `{"site":"dunes","seed":9,"sent":[],"draft":[],"has_listened":false,"expedition":{"seed":9,"escapes":[],"packed":["left_fit"],"has_set_out":false}}`
+
+test "the mission and the waiting expedition each have their own warning, even by a link" {
+  (is_mission_sound, is_expedition_sound) = (each(false, true), each(false, true))
+  in_hand: Text = if is_mission_sound { sound_game } else { "null" }
+  aside: Text = if is_expedition_sound { sound_expedition } else { each("null", "7", sound_game) }
+  save = "\{\"game\":{in_hand},\"waiting_expedition\":{aside}}"
+  tab = open_save(save, address: each("/", "/?site=shoal&seed=7"))
+  expect tab.is_visible(if is_mission_sound { "Draft sol 2" } else { "Draft sol 1" })
+  expect warnings(tab).has(lost_warning) == not is_mission_sound
+  expect warnings(tab).has(lost_expedition_warning) == not is_expedition_sound
+
+  pick(tab, [0])
+  tab.reload()
+  expect warnings(tab).is_empty()
+}
+
 type Start = again | onward | chosen(Site) | linked(Site)
 
 test "no way of starting a mission loses a record" {

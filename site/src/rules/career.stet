@@ -40,19 +40,37 @@ pub fn Career.read(text: Str, new_seed: Seed) -> Career? {
     every escape in trip.escapes { kept.seen.has(escape.seed) }
   }
 
+  claim if result is some(kept) { kept.waits_rightly() }
+  claim if result is some(kept) and kept.waiting_expedition is some(aside) {
+    (aside.mission().reports.is_empty() or kept.seen.has(aside.seed))
+      and aside.expedition is some(trip)
+      and every escape in trip.escapes { kept.seen.has(escape.seed) }
+  }
+
   var career = if json.try_decode<Career>(text) is some(whole) and whole.game.has_true_past() {
     whole
   } else {
     try salvage(text, new_seed)
   }
 
-  // An older save has no list of seeds, and a faulty one may have lost its own.
-  career.note_dice()
-  if career.game.expedition is some(trip) {
-    for escape in trip.escapes { career.seen.add(escape.seed) }
+  if career.waiting_expedition is some(aside)
+      and not (aside.has_true_past() and career.waits_rightly()) {
+    career.waiting_expedition = none
   }
 
+  // An older save has no list of seeds, and a faulty one may have lost its own.
+  career.note_dice()
+  add_reported_seeds(edit career.seen, career.game)
+  if career.waiting_expedition is some(aside) { add_reported_seeds(edit career.seen, aside) }
+
   career
+}
+
+fn add_reported_seeds(edit seen: Set<Seed>, game: Game) {
+  if not game.mission().reports.is_empty() { seen.add(game.seed) }
+  if game.expedition is some(trip) {
+    for escape in trip.escapes { seen.add(escape.seed) }
+  }
 }
 
 // A repeated name or deep nesting spoils only the part of a save that it's in.
@@ -63,6 +81,12 @@ pub fn read_game(text: Str) -> Game? {
   save = json.parse_with(text, lenient) catch _ { return none }
   saved = try json.try_decode<Game>(save.at("game").json())
   if saved.has_true_past() { saved } else { none }
+}
+
+// Whether a save has anything where its waiting expedition goes, sound or not.
+pub fn mentions_waiting_expedition(text: Str) -> Bool {
+  save = json.parse_with(text, lenient) catch _ { return false }
+  save.root().get("waiting_expedition") is not none
 }
 
 fn salvage(text: Str, new_seed: Seed) -> Career? {
@@ -83,6 +107,7 @@ fn salvage(text: Str, new_seed: Seed) -> Career? {
     none => career.start(career.game.site, new_seed)
   }
 
+  career.waiting_expedition = json.try_decode<Game>(save.at("waiting_expedition").json())
   career
 }
 

@@ -220,3 +220,44 @@ test "another expedition abandons the one that waits" {
   career.start_expedition(100)
   expect career.game == Game.new_expedition(100) and career.begun_expedition() is none
 }
+
+fn put_aside_midway() -> Career {
+  var career = midway()
+  play_mission(edit career, :pass, 20, 2)
+  career
+}
+
+test "a waiting expedition outlasts a fault in any other part, and its seeds are still seen" {
+  career = put_aside_midway()
+  save = json.encode(career)
+  expect reread(save.replace(`"seen":`, `"seen":0,"lost":`)) == career
+  expect reread(save.replace(`"records":`, `"records":0,"lost":`)) == career
+  expect reread(save.replace(`"pass"`, `"moon"`)) == Career { ..career, game: Game(:dunes, 0) }
+}
+
+test "a fault in a waiting expedition loses nothing else" {
+  career = put_aside_midway()
+  (sound, faulty) = each(
+    (`["left_fit","spare_cell"]`, `["left_fit","spare_cell","spare_cell"]`),
+    (`"draft":[9]`, `"draft":[8]`),
+    (`"charge":12`, `"charge":13`),
+    (`"shoal"`, `"moon"`),
+    (`"expedition":`, `"expedition":null,"lost":`),
+  )
+
+  expect reread(json.encode(career).replace(sound, faulty))
+    == Career { ..career, waiting_expedition: none }
+}
+
+test "a save can't make anything wait but the one expedition that's under way" {
+  var ended = Career(0)
+  play_expedition(edit ended, 7, all_five)
+  (game, aside) = each(
+    (Game(:pass, 20), escaped()),
+    (Game(:pass, 20), Game.new_expedition(7)),
+    (Game(:pass, 20), ended.game),
+    (Game.new_expedition(100), midway().game),
+  )
+
+  expect reread(json.encode(Career { game, waiting_expedition: aside })) == Career { game }
+}
