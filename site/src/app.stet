@@ -89,6 +89,10 @@ view Page() {
           play.start_expedition()
           @overlay = none
         }
+        on.resume={
+          play.resume()
+          @overlay = none
+        }
         on.close={@overlay = none}
       />
     }

@@ -137,5 +137,6 @@ test "from its first packed tool, an expedition's own link carries on and any ot
   tab.visit(each("/?expedition=8", "/?site=dunes&seed=7"))
   tab.click("Keep my mission")
   tab.click("New mission")
-  expect held(tab) == "0 1 0" and tab.is_visible("A new mission abandons the one that you're on.")
+  expect held(tab) == "0 1 0"
+    and tab.is_visible("A new expedition abandons the one that you've begun.")
 }

@@ -15,6 +15,8 @@ live career = storage.slot(save_key, Career(@first_seed), from_text: Career.read
 
 pub live game = @career.value.game
 pub live waiting_expedition = @career.value.waiting_expedition
+pub live begun_expedition = @career.value.begun_expedition()
+pub live is_mission_under_way = @game.expedition is none and @game.is_under_way()
 pub live records = @career.value.records
 pub live best_expedition = @career.value.best_expedition
 pub live phase = @game.phase()
@@ -88,6 +90,11 @@ pub fn start_expedition() {
 }
 
 pub fn start_expedition_with_seed(seed: Seed) { @career.change(it => it.start_expedition(seed)) }
+
+pub fn resume() {
+  @career.change(it => it.resume())
+  show_board()
+}
 
 // The button that was pressed has gone or been disabled, so the focus needs a new home. When the
 // page is one column, the news is also out of sight above it.

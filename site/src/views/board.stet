@@ -14,6 +14,11 @@ import ./scene { Scene }
 pub view Board() {
   <main id="board" class="board" tabindex="-1">
     <div>
+      <div role="status">
+        if play.waiting_expedition is not none {
+          <p class="panel reminder">"Your expedition is waiting under New mission."</p>
+        }
+      </div>
       if play.game.is_practice {
         <p class="panel practice">
           "Practice: you've seen these dice, so this mission sets no record."

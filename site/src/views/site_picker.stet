@@ -1,6 +1,7 @@
 // The dialog in which to choose where the next rover is stuck.
 import widgets/dialog
 import ../play
+import ../rules/expedition { site_count }
 import ../rules/rover { fade_per_sol }
 import ../rules/sites { Site }
 import ../rules/wheels { Side }
@@ -13,13 +14,19 @@ table blurb(site: Site) -> Str {
   :pass    => "One heavy wheel, one light, and little time."
 }
 
-pub view SitePicker(on.choose: Site, on.expedition, on.close) {
+pub view SitePicker(on.choose: Site, on.expedition, on.resume, on.close) {
   <dialog.Dialog aria-labelledby="sites-title" class="site-picker" on.close={on.close()}>
     <h2 id="sites-title">"Choose a site"</h2>
-    if play.game.is_under_way() {
+    if play.is_mission_under_way {
       <p class="caution">"A new mission abandons the one that you're on."</p>
     }
+    if play.begun_expedition is not none {
+      <p class="caution">"A new expedition abandons the one that you've begun."</p>
+    }
     <ul>
+      if play.waiting_expedition is some(aside) {
+        <li><ResumeButton site={aside.site} on.click={on.resume()}/></li>
+      }
       for site in Site.all {
         <li><SiteButton site={site} on.click={on.choose(site)}/></li>
       }
@@ -27,6 +34,16 @@ pub view SitePicker(on.choose: Site, on.expedition, on.close) {
     </ul>
     <footer><button on.click={on.close()}>"Cancel"</button></footer>
   </dialog.Dialog>
+}
+
+view ResumeButton(site: Site, ...button) {
+  <button class="plain site" aria-label="Resume expedition" aria-describedby="about-resume" ...>
+    <span class="postcard site-{site.name}"></span>
+    <span class="about">
+      <strong>"Resume expedition"</strong>
+      <span id="about-resume">"Site {Int(site) + 1} of {site_count}, {site.title}"</span>
+    </span>
+  </button>
 }
 
 view SiteButton(site: Site, ...button) {
