@@ -128,13 +128,14 @@ test "an expedition's link asks before it replaces a mission on the same seed" {
   expect tab.is_visible("Pack for Amber Dunes") and tab.address() == "/"
 }
 
-test "from its first packed tool, an expedition's own link carries on and any other asks" {
+test "from its first packed tool, an expedition's own link carries on and another's asks" {
   tab = open_tab("/?expedition=3")
   tab.visit("/?expedition=7")
   pack(tab, "R")
   tab.visit("/?expedition=7")
   expect tab.count(css("dialog")) == 0 and held(tab) == "0 1 0"
-  tab.visit(each("/?expedition=8", "/?site=dunes&seed=7"))
+  tab.visit("/?expedition=8")
+  expect tab.is_visible("That abandons the expedition that you're on.")
   tab.click("Keep my mission")
   tab.click("New mission")
   expect held(tab) == "0 1 0"

@@ -122,19 +122,24 @@ test "an escape sets the record at once, and what's unspent carries on to the ne
   expect held(tab) == "0 2 1" and tab.texts(css(".battery strong")) == ["24 of 24"]
 
   tab.visit("/?site=pass&seed=8")
-  tab.click("Take it")
   expect not has_notice(tab) and tab.count(css(".playing-card")) == 7
   expect records(tab) == ["Expedition, Best: 1 site in 5 sols"]
   tab.visit("/?site=pass&seed=7")
   expect has_notice(tab)
 }
 
-test "between sites, any link but the expedition's own asks first" {
+test "between sites, another expedition's link asks first, and a mission's puts it aside" {
   tab = escape_first_site()
   if each(false, true) { tab.click("On to Pebble Shoal") }
   before = tab.screen()
-  tab.visit(each("/?site=shoal&seed=8", "/?expedition=8"))
-  tab.click("Keep my mission")
+  if each(false, true) {
+    tab.visit("/?expedition=8")
+    tab.click("Keep my mission")
+  } else {
+    tab.visit("/?site=shoal&seed=8")
+    expect tab.count(css("dialog")) == 0 and tab.is_visible("Draft sol 1")
+  }
+
   tab.visit(link)
   expect tab.screen() == before
 }

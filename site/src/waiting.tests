@@ -1,10 +1,13 @@
 // An expedition waits while single missions are played.
 import test_tabs { BrowserTab, css, open_tab }
-import ./playing { held, pack, send_keys, set_out }
+import ./playing { held, open_save, pack, records, save_key, send_keys, set_out }
+import ./rules/journeys { all_five }
+import ./rules/sites { Site }
 
 with test_tabs
 
 const link = "/?expedition=7"
+const quick = "/?site=dunes&seed=20"
 const mission_caution = "A new mission abandons the one that you're on."
 const expedition_caution = "A new expedition abandons the one that you've begun."
 
@@ -67,4 +70,174 @@ test "the list names the site that the expedition has gone on to" {
   expect waits_at(tab) == "Site 2 of 5, Pebble Shoal"
   choose(tab, "Resume expedition")
   expect tab.screen() == before
+}
+
+fn drafted(tab: BrowserTab) -> List<Text> { tab.texts(css(".instruction .title")) }
+
+// What the open question says would be lost.
+fn question(tab: BrowserTab) -> Text? { tab.texts(css("dialog p")).first() }
+
+// Packs a left fit and a spare cell, sends these orders, and opens the quick mission.
+fn put_aside_after(keys: Str) -> BrowserTab {
+  tab = open_tab(link)
+  set_out(tab, "LC")
+  if not keys.is_empty() { send_keys(tab, keys) }
+  tab.visit(quick)
+  tab
+}
+
+test "in the middle of a site, it comes back with its draft, tools, report and orders in flight" {
+  tab = open_tab(link)
+  set_out(tab, "LC")
+  send_keys(tab, "534 546")
+  for key in ["2", "3"] { tab.press(key) }
+  before = tab.screen()
+
+  tab.visit(quick)
+  for key in ["8", "9", "0"] { tab.press(key) }
+  expect question(tab) is none and drafted(tab).is_empty() and waits_at(tab) is not none
+  tab.reload()
+  expect waits_at(tab) == "Site 1 of 5, Amber Dunes"
+
+  choose(tab, "Resume expedition")
+  expect tab.screen() == before and waits_at(tab) is none
+  expect tab.is_visible("Draft sol 3") and drafted(tab).size == 2 and held(tab) == "1 0 1"
+  expect tab.is_visible("As of sol 1") and tab.is_visible("16 of 20")
+  expect tab.is_visible("Sol 2: sent, no report yet")
+
+  send_keys(tab, "6 316 467 812")
+  expect tab.is_visible("Free on sol 5!")
+  expect tab.is_visible("Both wheels are clear, with 11 charge to spare.")
+  expect records(tab) == ["Expedition, Best: 1 site in 5 sols"]
+}
+
+test "between sites, it waits through two missions and plays on to its end, and then isn't kept" {
+  set_time_limit(240s)
+  tab = open_tab(link)
+  set_out(tab, all_five[0].packs)
+  send_keys(tab, all_five[0].keys)
+  tab.visit(quick)
+  send_keys(tab, "365 142 362 253 613 567 467 416 567")
+  expect tab.is_visible("Free on sol 8!") and records(tab)[0] == "Amber Dunes, Best: 8 sols"
+  tab.click("Play again")
+  expect waits_at(tab) == "Site 1 of 5, Amber Dunes"
+
+  choose(tab, "Resume expedition")
+  expect tab.is_visible("Free on sol 5!")
+  for at in 1..all_five.size {
+    tab.click("On to {Site.all[at].title}")
+    set_out(tab, all_five[at].packs)
+    send_keys(tab, all_five[at].keys)
+    if tab.is_visible("Listen for the report") { tab.click("Listen for the report") }
+  }
+
+  expect tab.texts(css(".score")) == ["5 sites in 30 sols"]
+  expect records(tab) == ["Amber Dunes, Best: 8 sols", "Expedition, Best: 5 sites in 30 sols"]
+  tab.visit(quick)
+  expect tab.is_visible("Draft sol 1") and waits_at(tab) is none
+}
+
+test "its own link resumes it, and asks only if the mission is under way" {
+  tab = put_aside_after("534")
+  tab.visit(link)
+  expect question(tab) is none and tab.is_visible("Draft sol 2")
+
+  tab.visit(quick)
+  tab.press("1")
+  tab.visit(link)
+  expect question(tab) == "That abandons the mission that you're on."
+  tab.click("Keep my mission")
+  expect drafted(tab).size == 1 and waits_at(tab) is not none
+
+  tab.visit(link)
+  tab.click("Take it")
+  expect tab.is_visible("Draft sol 2") and held(tab) == "1 0 1" and waits_at(tab) is none
+}
+
+test "a link to another mission asks about the mission alone, and the expedition waits on" {
+  tab = put_aside_after("534")
+  tab.press("1")
+  tab.visit("/?site=pass&seed=21")
+  expect question(tab) == "That abandons the mission that you're on."
+  tab.click("Take it")
+  expect tab.is_visible("Winter Pass") and waits_at(tab) == "Site 1 of 5, Amber Dunes"
+}
+
+test "another expedition's link asks once, and names all that would be lost" {
+  tab = put_aside_after("")
+  expect listed(tab, ".caution") == [expedition_caution]
+  save = tab.stored(:local, save_key)
+  tab.visit("/?expedition=100")
+  expect question(tab) == "That abandons your waiting expedition."
+  tab.click("Keep my mission")
+  expect waits_at(tab) is not none and tab.stored(:local, save_key) == save
+
+  tab.press("1")
+  tab.visit("/?expedition=100")
+  expect question(tab) == "That abandons the mission that you're on and your waiting expedition."
+  tab.click("Take it")
+  expect question(tab) is none and tab.is_visible("Pack for Amber Dunes")
+  expect held(tab) == "0 0 0" and waits_at(tab) is none
+}
+
+test "a link asks again if another tab has begun an expedition while it was asking" {
+  one = open_tab(quick)
+  one.press("1")
+  other = open_tab("/?expedition=100")
+  choose(one, "Expedition")
+  pack(one, "L")
+  choose(one, "Winter Pass")
+  other.click("Take it")
+  expect question(other) == "That abandons your waiting expedition."
+  other.click("Keep my mission")
+  expect waits_at(one) is not none
+}
+
+test "its own link doesn't start it over if another tab has resumed it meanwhile" {
+  one = put_aside_after("534")
+  one.press("1")
+  other = open_tab(link)
+  choose(one, "Resume expedition")
+  send_keys(one, "546")
+  other.click("Take it")
+  expect question(other) is none and other.is_visible("Draft sol 3") and held(one) == "1 0 1"
+}
+
+fn damage(tab: BrowserTab, sound: Str, faulty: Str) {
+  save = tab.stored(:local, save_key) else panic("nothing was saved")
+  expect save.contains(sound)
+  tab.store(:local, save_key, save.replace(sound, faulty))
+  tab.reload()
+}
+
+test "a waiting expedition that can't be read is warned of, and the mission plays on" {
+  tab = put_aside_after("")
+  send_keys(tab, "365")
+  damage(tab, `"spare_cell"]`, `"spare_cell","left_fit"]`)
+  expect tab.texts(css(".toast")) == ["Your waiting expedition couldn't be read. ×"]
+  expect tab.is_visible("Draft sol 2") and waits_at(tab) is none
+}
+
+test "it still waits when the mission can't be read" {
+  tab = put_aside_after("")
+  send_keys(tab, "365")
+  damage(tab, `"dunes","seed":20`, `"moon","seed":20`)
+  expect tab.texts(css(".toast")) == ["Your saved mission couldn't be read, so here's a new one. ×"]
+  expect tab.is_visible("Draft sol 1")
+  choose(tab, "Resume expedition")
+  expect held(tab) == "1 0 1"
+}
+
+test "a save from before an expedition could wait opens as it did, and can be put aside" {
+  tab = open_save(
+    `{"game":{"site":"dunes","seed":7,"sent":[[4,2,3]],"draft":[],"has_listened":false,"is_practice":false,"expedition":{"seed":7,"escapes":[],"packed":["left_fit","spare_cell"],"has_set_out":true}},"records":[["dunes",8]],"best_expedition":{"sites":1,"sols":5},"seen":[]}`
+  )
+  before = tab.screen()
+  bests: List<Text> = ["Amber Dunes, Best: 8 sols", "Expedition, Best: 1 site in 5 sols"]
+  expect tab.count(css(".toast")) == 0 and waits_at(tab) is none
+  expect tab.is_visible("Draft sol 2") and held(tab) == "1 0 1" and records(tab) == bests
+
+  tab.visit(quick)
+  choose(tab, "Resume expedition")
+  expect tab.screen() == before and records(tab) == bests
 }
