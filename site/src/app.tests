@@ -166,6 +166,7 @@ test "the help explains expeditions and each tool" {
   tab.click("How to play")
   for words in [
     "More sites is better, then fewer sols.",
+    "If you start a single mission meanwhile, it waits under “New mission” until you resume it",
     "You pack 2 at first. Each escape earns 1 more, or 2 with at least 10 charge to spare",
     "Ties go to fewer dice, then the lower total, then the pair with the lowest die.",
     "It adds 6 charge",

@@ -1,6 +1,6 @@
 // An expedition waits while single missions are played.
 import test_tabs { BrowserTab, css, open_tab }
-import ./playing { held, open_save, pack, records, save_key, send_keys, set_out }
+import ./playing { has_notice, held, open_save, pack, records, save_key, send_keys, set_out }
 import ./rules/journeys { all_five }
 import ./rules/sites { Site }
 
@@ -240,4 +240,15 @@ test "a save from before an expedition could wait opens as it did, and can be pu
   tab.visit(quick)
   choose(tab, "Resume expedition")
   expect tab.screen() == before and records(tab) == bests
+}
+
+test "a mission that shows the dice in flight makes the expedition practice, and a false start doesn't" {
+  (keys, is_scouted) = each(("123", false), ("123 123", true))
+  tab = put_aside_after("534")
+  tab.visit("/?site=dunes&seed=7")
+  send_keys(tab, keys)
+  choose(tab, "Resume expedition")
+  send_keys(tab, "546 236 316 467 812")
+  expect tab.is_visible("Free on sol 5!") and has_notice(tab) == is_scouted
+  expect records(tab) == if is_scouted { [] } else { ["Expedition, Best: 1 site in 5 sols"] }
 }

@@ -226,6 +226,14 @@ pub fn Career.note_result(edit self) {
 
   claim identical(@game, old @game)
 
+  // A waiting expedition is left as it is, but is practice once its dice have been shown early.
+  claim @waiting_expedition == match old @waiting_expedition {
+    some(aside) => some(if aside.is_spoiled_by(@game) { aside.as_practice() } else { aside })
+    none => none
+  }
+
+  claim if old @waits_rightly() { @waits_rightly() }
+
   @note_dice()
   mission = @game.mission()
   if @game.is_practice or mission.fate() != :free { return }
@@ -242,4 +250,9 @@ fn Career.note_dice(edit self) {
   // A practice expedition may be on a site whose own dice haven't been seen.
   was_seen = @game.is_practice and @game.expedition is none
   if was_seen or not @game.mission().reports.is_empty() { @seen.add(@game.seed) }
+
+  // Only a first try sets a record, so a mission can't scout for an expedition that counts.
+  if @waiting_expedition is some(aside) and aside.is_spoiled_by(@game) {
+    @waiting_expedition = aside.as_practice()
+  }
 }

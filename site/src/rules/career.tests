@@ -261,3 +261,49 @@ test "a save can't make anything wait but the one expedition that's under way" {
 
   expect reread(json.encode(Career { game, waiting_expedition: aside })) == Career { game }
 }
+
+test "a waiting expedition becomes practice just when a mission reports dice that it hasn't heard" {
+  (seed, sols_sent, is_spoiled) = each(
+    // A site that's behind it, and the seeds on either side of its five.
+    (7, 6, false),
+    (6, 2, false),
+    (12, 2, false),
+    // Its own site, where it has heard sol 1.
+    (8, 2, false),
+    (8, 3, true),
+    // Later sites, from their first report.
+    (9, 1, false),
+    (9, 2, true),
+    (11, 2, true),
+  )
+
+  var career = midway()
+  before = copy career.game
+  play_mission(edit career, :pass, seed, sols_sent)
+  career.start(:pass, 20)
+  career.resume()
+  expect career.game == if is_spoiled { before.as_practice() } else { before }
+}
+
+type NearbySeed = Int where 0 <= it <= 5
+type Escapes = Int where 1 <= it <= 3
+
+// This expedition plays seeds 999999, 0, 1, 2 and 3, and escapes from the first four.
+test "after any missions between its sites, an escape counts just if no later site was scouted" (
+  escapes: Escapes,
+  missions: List<(Site, NearbySeed, SolCount)>,
+) {
+  var career = Career(0), is_scouted = false
+  play_expedition(edit career, 999_999, lost_at_last[..escapes])
+  for (site, seed, sols) in missions {
+    play_mission(edit career, site, seed, sols)
+    career = reread(json.encode(career))
+    if sols >= 2 and escapes - 1 <= seed <= 3 { is_scouted = true }
+  }
+
+  career.resume()
+  play_leg(edit career.game, lost_at_last[escapes])
+  career.note_result()
+  expect score_of(career.game)?.sites == escapes + 1
+  expect career.best_expedition?.sites == if is_scouted { Int(escapes) } else { escapes + 1 }
+}

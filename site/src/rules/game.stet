@@ -5,7 +5,7 @@ import random
 import ./cards { Card }
 import ./deck { Hand, hand_size }
 import ./dice { Roll, numbered_roll, roll_count }
-import ./expedition { Expedition }
+import ./expedition { Expedition, seed_at, site_count }
 import ./forecast { is_sure_to_end }
 import ./mission { Mission, battery_limits_the_sols, orders_size }
 import ./replay { Sol, is_heard_of, listening_ends_the_wait, replay }
@@ -276,6 +276,31 @@ pub fn Game.is_under_way(self) -> Bool {
 }
 
 pub fn Game.is_expedition_under_way(self) -> Bool { @expedition is not none and @is_under_way() }
+
+// Whether another game has reported dice that this expedition has yet to hear.
+pub fn Game.is_spoiled_by(self, other: Game) -> Bool {
+  // Those are a later site's, or this site's beyond its last report while the rover is stuck.
+  spec count = other.mission().reports.size
+  spec ahead = (other.seed - @seed + 1_000_000) % 1_000_000
+  spec is_later_site = 0 < ahead < 5 - Int(@site) and count > 0
+  spec is_later_sol = ahead == 0 and @mission().fate() == :stuck and count > @mission().reports.size
+  claim result == (@expedition is not none and (is_later_site or is_later_sol))
+
+  trip = @expedition else return false
+  (heard, shown) = (@mission(), other.mission().reports.size)
+  if other.seed == @seed { return heard.fate() == :stuck and shown > heard.reports.size }
+  for at in trip.escapes.size + 1..site_count {
+    if other.seed == seed_at(trip.seed, at) { return shown > 0 }
+  }
+
+  false
+}
+
+pub fn Game.as_practice(self) -> Game {
+  claim result == Game { ..self, is_practice: true }
+
+  Game { ..self, is_practice: true }
+}
 
 pub fn Game.pack(edit self, tool: Tool) {
   claim self == Game { ..old self, expedition: @expedition }

@@ -44,6 +44,7 @@ pub view Help(on.close) {
       "Your score is the sites that you escaped and the sols that those took. More sites is better, then fewer sols. "
       "Your best is updated at each escape, and the sites' own records aren't touched. "
       "If you've had a report from any of its five sites' dice before, it's practice throughout, and sets no record. "
+      "If you start a single mission meanwhile, it waits under “New mission” until you resume it, but becomes practice if that mission shows you dice that it has yet to hear. "
       "It's saved as you go, and at the end you get a link that deals a friend the same cards and dice."
     </Rule>
     <Rule icon={icons.backpack} title="Pack tools, to spend or save">
