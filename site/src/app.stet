@@ -33,6 +33,9 @@ claim never uses play.send except [draft.send_as_shown]
 claim never uses game.Game.new except [career.Career.new, career.Career.start]
 claim never uses game.Game.new_expedition except [career.Career.start_expedition]
 
+// A game that has started becomes practice only when another's dice are noted.
+claim never uses game.Game.as_practice except [career.Career.note_dice]
+
 type Overlay = help | sites
 
 var overlay: Overlay? = none

@@ -45,6 +45,8 @@ pub type Game {
   claim not is_packing(@expedition) or (@sent.is_empty() and @draft.is_empty())
   // No move makes a game practice, or makes practice count.
   claim every method { @is_practice == old @is_practice }
+  // Nor does one turn a single mission into an expedition, or back.
+  claim every method { (@expedition is none) == (old @expedition is none) }
 
 // A null in a save is a fault, and isn't taken for "not practice".
 pub Game is Json { null_is_none = false }
