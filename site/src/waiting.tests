@@ -252,3 +252,16 @@ test "a mission that shows the dice in flight makes the expedition practice, and
   expect tab.is_visible("Free on sol 5!") and has_notice(tab) == is_scouted
   expect records(tab) == if is_scouted { [] } else { ["Expedition, Best: 1 site in 5 sols"] }
 }
+
+test "it comes back on its latest report, whichever one the mission was showing" {
+  tab = put_aside_after("534 546 236")
+  send_keys(tab, "365 142 362")
+  tab.click("Sol 1")
+  choose(tab, "Resume expedition")
+  expect tab.texts(css(".sols [aria-selected=true]")) == ["Sol 2"]
+}
+
+test "no run of clicks and reloads breaks the page while an expedition waits" {
+  set_time_limit(120s)
+  put_aside_after("534 546").run_random_steps(60)
+}

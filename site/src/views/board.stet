@@ -31,7 +31,7 @@ pub view Board() {
         key={(play.game.site, play.game.seed)}
       />
     </div>
-    <Downlink mission={play.mission}/>
+    <Downlink mission={play.mission} key={(play.game.site, play.game.seed)}/>
     <div class="desk">
       match play.phase {
         :packing => <Packing/>
