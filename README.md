@@ -208,16 +208,29 @@ The proofs are about the values in site/src/rules. None says what the page draws
 **Records and practice:**
 
 - Starting a mission gives the site and seed that were passed in, as practice just when that seed is
-  among those seen. An expedition is practice just when any of its five is. No move changes that, not
-  even going on. The compiler also checks that the page has no other call that starts a game, apart
-  from the one for a fresh start.
+  among those seen. An expedition starts as practice just when any of its five is. No move changes
+  that, not even going on. The compiler also checks that the page has no other call that starts a
+  game, apart from the one for a fresh start.
 - Noting a result sets a record just for an escape that isn't practice. A single mission's is at its
   own site, and keeps the fewer sols. An expedition's keeps the better score, and touches no site's.
   It marks the seed of a first try, or of any expedition's site, as seen just when there's a report,
   and marks no other seed. That the page notes each result is only tested.
 - When a save is read, its mission's seed is seen if it has a report, and so is each escaped site's.
+  The same goes for a waiting expedition.
 - Neither starting a game nor noting a result loses a record, worsens one, or forgets a seed.
   That they outlast saving and reading, and all else that the page does, is only tested.
+
+**A waiting expedition:**
+
+- Starting a mission puts aside an expedition that's under way, exactly as it is, and leaves one
+  that's already waiting alone. It keeps no other game. Resuming puts the waiting one in hand, exactly
+  as it is, and touches no record or seen seed.
+- There's at most one expedition, and only one that's under way waits. That's so of any save that's
+  been read, and after starting, resuming or noting a result. No move makes a mission an expedition.
+- Noting a result makes the waiting expedition practice just when the mission has reported dice that
+  it has yet to hear, and changes nothing else in it.
+- Starting another expedition leaves none waiting. That the page warns first, and that a waiting
+  expedition outlasts saving and reading, are only tested.
 
 The claims about a game are for calls that return, and suppose that dealing and rolling from a seed
 do.
@@ -247,8 +260,12 @@ do.
   a list of faults in the seen seeds.
 - That the page shows practice, and withholds the record, just when it should, after seven kinds of
   earlier mission that are each left in four ways.
-- The ticket's eight cases for expeditions, on the page, with their debriefs, links and records, and
+- The eight cases for expeditions, on the page, with their debriefs, links and records, and
   that an expedition outlasts saving and reading after any generated moves.
+- The seven cases for a waiting expedition, on the page, with the list's warnings and each link's
+  question, and a second tab that acts while a link is asking.
+- That after generated missions on and around its seeds, a resumed expedition's escape counts just
+  when none of them reported from a later site's seed.
 - That the cards, the orders and both wheels' charts fit in 800 pixels at a width of 390, through
   several sols of three games, with a mouse or a touch screen.
 - That a held number key acts once, and that the warning of a lost mission comes just when it's due.
@@ -273,3 +290,4 @@ do.
 The page uses Stet's look, icons, dialog, tabs, toasts, tooltips, shortcuts, list_keys and
 extra/sortable. It leaves extra/data_table, since reports are read one at a time, an expedition's
 results are a list of at most five in a fixed order, and neither has anything to sort or filter.
+The notice of a waiting expedition isn't a toast, which would stay up after it had been resumed.
