@@ -141,7 +141,12 @@ Decided here, where the owner is silent on waiting:
 
 ## What's proved
 
-The proofs are about the values in site/src/rules. None says what the page draws from them.
+The proofs cover the game's rules, in site/src/rules. The page's part is only tested: what it shows
+and hides, its warnings and links, and that it passes each move and result to the rules. So is
+saving: no proof says that a game, a record or a waiting expedition is still there after a reload.
+
+Apart from working out a sol, a move isn't proved to finish without an error. The proofs say what
+holds when it does, and take for granted that dealing and rolling from a seed always finish.
 
 **A sol,** for every roll, every list of cards, tools among them, and every state of the rover:
 
@@ -152,14 +157,14 @@ The proofs are about the values in site/src/rules. None says what the page draws
   for the power that its wheel already has. Which of two equal dice it takes is only tested.
 - A best fit takes the one or two remaining dice that no other choice beats, by the rule and ties
   above. They bring the wheel's power into its band, and never to where it would climb less.
-- Each reason for a skip is given just when it's the first that's true: an earlier card stopped,
-  every die is claimed, no die fits, a stop's condition isn't met, or one of a best fit's three. In
-  any other case the card acts, so only a stop skips a spare cell.
+- A card acts unless there's a reason to skip it, and the report gives the first that's true: an
+  earlier card stopped, every die is claimed, no die fits, a stop's condition isn't met, or one of a
+  best fit's three reasons above. Only a stop skips a spare cell.
 - A wheel's power is the sum of its dice, and it climbs, stays or sinks as above, in its soil's
-  band. A report says that it gripped just when it climbed, and it never sinks unless it spun.
+  band. A report says that it gripped just when it climbed, and that it spun whenever it sank.
 - The battery's charge follows the costs and gains above, and its capacity falls by 2 until it's gone,
   except on a sol when a spare cell is used.
-- Working a sol never panics, and nor does putting one of its steps into words.
+- Working out a sol never crashes, and nor does putting one of its steps into words.
 
 **The delay,** for every game, including any save that can be read:
 
@@ -167,18 +172,17 @@ The proofs are about the values in site/src/rules. None says what the page draws
   the last one ended, and none is run after the mission's end.
 - While the rover is stuck, the reports are exactly one sol behind the orders. The latest orders are
   reported only if you listened, and every roll would have ended the mission.
-- Changing any dice that haven't been reported changes nothing in the mission that the page is
-  given. The compiler also checks that the game's dice are rolled only to work out that mission or
-  to check a saved escape, that no other code calls `random.stream`, and that only the player's own
-  moves send or listen. The seed itself is no secret, so this doesn't stop a player who reads the
-  save, or new code that forges one.
+- Dice that haven't been reported make no difference to the reports, or to what's known of the
+  rover. The compiler also checks that no other code rolls those dice, except to check a saved
+  escape, or plays ahead in a copy of the game. The seed is no secret, so this doesn't stop a player
+  who reads the save, or new code that forges one.
 - A game is over just when a report has said that the rover is free or silent. You wait just when no
   roll leaves it stuck, and listening then ends the game.
 - Only a full draft is sent, as it was drafted, and sending leaves earlier orders alone. Picking,
   moving and clearing cards change nothing but the draft. A moved card lands where it was put, and
   the others keep their order.
 - A game counts as under way just when it's unfinished, and has a pick, an order, a packed
-  tool or an escape to lose. That the page then warns before replacing it is only tested.
+  tool or an escape to lose.
 - No single mission lasts more sols than half its battery, rounded up. On an expedition, each spare
   cell that's used allows one more.
 
@@ -190,7 +194,7 @@ The proofs are about the values in site/src/rules. None says what the page draws
 - A tool can be picked just when it's held and there's room. None is ever dealt, so a single mission
   holds and runs none.
 - No more is packed than was earned, and setting out needs it all. Until then no card can be picked,
-  and afterward the packing can't change. That the page hides the hand is only tested.
+  and afterward the packing can't change.
 - Going on needs a reported escape from one of the first four sites. It leads to the next site and
   seed, with one pick, or two for at least 10 charge.
 - The score counts the sites escaped and their sols, and the site in hand only once its escape has
@@ -201,39 +205,36 @@ The proofs are about the values in site/src/rules. None says what the page draws
 - It's worked out from the mission and the draft alone. Its counts are exactly what trying all 1,296
   rolls for the orders in flight, and all 1,296 for the draft, would give. That covers where the
   rover may be now and the chance of each ending. For the rolls on which the draft is run, it covers
-  the chance that each instruction acts, and how often each wheel gets each power. Adding those up
-  for the charts and the dashed wheels is only tested, as is the range of charge left.
+  the chance that each instruction acts, and how often each wheel gets each power.
+- The figures that are added up from those counts are only tested: each wheel's chance to stay put,
+  climb or dig in, its chart and its likely depths. So is the range of charge left.
 - A chance is rounded to within one point, and is 0% or 100% only if it's exactly that.
 
 **Records and practice:**
 
-- Starting a mission gives the site and seed that were passed in, as practice just when that seed is
-  among those seen. An expedition starts as practice just when any of its five is. No move changes
-  that, not even going on. The compiler also checks that the page has no other call that starts a
-  game, apart from the one for a fresh start.
-- Noting a result sets a record just for an escape that isn't practice. A single mission's is at its
-  own site, and keeps the fewer sols. An expedition's keeps the better score, and touches no site's.
-  It marks the seed of a first try, or of any expedition's site, as seen just when there's a report,
-  and marks no other seed. That the page notes each result is only tested.
-- When a save is read, its mission's seed is seen if it has a report, and so is each escaped site's.
-  The same goes for a waiting expedition.
-- Neither starting a game nor noting a result loses a record, worsens one, or forgets a seed.
-  That they outlast saving and reading, and all else that the page does, is only tested.
+- A mission starts at the site and seed that were asked for, and is practice just when that seed has
+  been seen. An expedition starts as practice just when any of its five seeds has been. The compiler
+  checks that there's no other way to start a game, apart from a fresh start.
+- A game's own moves never change whether it's practice, not even going on to the next site. But a
+  mission can turn a waiting expedition into practice, as below.
+- Only an escape that isn't practice sets a record. A single mission keeps the fewer sols at its own
+  site. An expedition keeps the better score, and touches no site's record.
+- A new seed becomes seen with its first report, and no sooner. Playing marks no seed but the one
+  that's being played.
+- Once a save has been read, every seed that its game or its waiting expedition has had a report
+  from is seen.
+- Starting, resuming or playing a game never loses a record, worsens one, or forgets a seen seed.
 
 **A waiting expedition:**
 
 - Starting a mission puts aside an expedition that's under way, exactly as it is, and leaves one
-  that's already waiting alone. It keeps no other game. Resuming puts the waiting one in hand, exactly
-  as it is, and touches no record or seen seed.
-- There's at most one expedition, and only one that's under way waits. That's so of any save that's
-  been read, and after starting, resuming or noting a result. No move makes a mission an expedition.
-- Noting a result makes the waiting expedition practice just when the mission has reported dice that
-  it has yet to hear, and changes nothing else in it.
-- Starting another expedition leaves none waiting. That the page warns first, and that a waiting
-  expedition outlasts saving and reading, are only tested.
-
-The claims about a game are for calls that return, and suppose that dealing and rolling from a seed
-do.
+  that's already waiting alone. No other game is kept.
+- While it waits, playing a mission can change just one thing in it. It becomes practice just when
+  that mission reports dice that it has yet to hear.
+- Resuming brings it back as it then is, in place of the mission, and touches no record or seen seed.
+- Starting another expedition leaves none waiting.
+- There's at most one expedition, and it waits only if it's under way. That holds for any save that
+  can be read, and after any start, resumption or move.
 
 ## What's checked as it runs
 
