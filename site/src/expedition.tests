@@ -1,6 +1,6 @@
 // The ticket's cases for expeditions, played on the page.
 import test_tabs { BrowserTab, css, open_tab }
-import ./playing { has_notice, held, open_save, pack, records, save_key, send_keys, set_out }
+import ./playing { has_notice, held, open_save, pack, press, records, save_key, send_keys, set_out }
 import ./rules/journeys { Leg, all_five, lost_at_last }
 import ./rules/sites { Site }
 
@@ -12,10 +12,6 @@ fn open_packed(letters: Str, address: Str = link) -> BrowserTab {
   tab = open_tab(address)
   set_out(tab, letters)
   tab
-}
-
-fn press(tab: BrowserTab, keys: Str) {
-  for key in keys.chars { tab.press("{key}") }
 }
 
 fn steps(tab: BrowserTab) -> List<Text> { tab.texts(css(".steps .why")) }

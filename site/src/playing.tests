@@ -33,12 +33,13 @@ pub fn send(tab: BrowserTab, slots: [Int]) {
   tab.click("Send orders")
 }
 
+pub fn press(tab: BrowserTab, keys: Str) {
+  for key in keys.chars { tab.press("{key}") }
+}
+
 // Plays a sol for each group of keys. "534" presses 5, 3, 4 and then S.
 pub fn send_keys(tab: BrowserTab, groups: Str) {
-  for group in groups.split(' ') {
-    for key in group.chars { tab.press("{key}") }
-    tab.press("s")
-  }
+  for group in groups.split(' ') { press(tab, "{group}s") }
 }
 
 // Packs a left fit, a right fit or a spare cell for each L, R or C.

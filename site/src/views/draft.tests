@@ -1,5 +1,5 @@
-import test_tabs { BrowserTab, css }
-import ../playing { open_game, pick }
+import test_tabs { BrowserTab, css, wait }
+import ../playing { open_game, pick, press }
 
 with test_tabs
 
@@ -15,23 +15,34 @@ test "a card that's been moved by the keys, and not put down, is sent where it s
   ]
 }
 
-// The drafted cards from the top of the screen down. A card that's held keeps its old place in the
-// document, so this goes by where each is drawn.
-fn as_shown(tab: BrowserTab) -> List<Text> {
-  titles = css(".instruction .title")
-  (texts, boxes) = (tab.texts(titles), tab.bounding_boxes(titles))
-  [0, 1, 2].sorted_by(row => boxes[row].y.to_int_clamped(0, 9999)).map(row => texts[row])
+// A part of each drafted card, from the top of the screen down. A card that's held keeps its old
+// place in the document, so this goes by where each is drawn.
+fn as_shown(tab: BrowserTab, part: Str = ".title") -> List<Text> {
+  parts = css(".instruction {part}")
+  (texts, boxes) = (tab.texts(parts), tab.bounding_boxes(parts))
+  List
+    .filled_by(texts.size, row => row)
+    .sorted_by(row => boxes[row].y.to_int_clamped(-9999, 9999))
+    .map(row => texts[row])
 }
 
 fn handle(row: Int) -> Text { css(".drafted li:nth-child({row + 1}) [aria-label^=Move]") }
 
-type Gesture = held_by_keys | put_down | canceled | held_by_pointer
+type Gesture = held_by_keys | put_down | canceled | held_by_pointer | held_by_finger
 
 fn move_card(tab: BrowserTab, from: Int, to: Int, gesture: Gesture) {
+  y = F64(56 * to + if to > from { 45 } else { 5 })
   if gesture == :held_by_pointer {
     tab.hover(handle(from))
     tab.pointer_down()
-    tab.point_at(css(".slots"), 18.0, F64(56 * to + if to > from { 45 } else { 5 }))
+    tab.point_at(css(".slots"), 18.0, y)
+    return
+  }
+
+  if gesture == :held_by_finger {
+    tab.finger_down(handle(from), 10.0, 10.0)
+    wait(600ms)
+    tab.finger_move(css(".slots"), 18.0, y)
     return
   }
 
@@ -73,4 +84,79 @@ test "however a card is moved and the orders are sent, they go in the order on t
     if gesture == :held_by_pointer { tab.pointer_up() }
     expect tab.texts(css(".in-flight .title")) == expected
   }
+}
+
+fn let_go(tab: BrowserTab, gesture: Gesture) {
+  match gesture {
+    :held_by_keys => tab.press("space")
+    :held_by_pointer => tab.pointer_up()
+    :held_by_finger => tab.finger_up()
+    :put_down | :canceled => {}
+  }
+}
+
+// These are for the first hand at Amber Dunes on seed 20. `in_hand` has the numbers that the cards
+// have there, from left to right.
+table Figures     | acts: Str      | climbs: Str | charge: Str | in_hand: Str {
+  left_right_stop | "100% 83% 36%" | "52% 13%"   | "18–20"     | "1 2 3"
+  stop_left_right | "72% 28% 26%"  | "19% 0%"    | "18–20"     | "2 3 1"
+  right_stop_left | "94% 55% 45%"  | "9% 52%"    | "18–20"     | "3 1 2"
+  right_stop      | "94% 55%"      | "0% 52%"    | "19–20"     | "1 2"
+  stop_left       | "72% 28%"      | "19% 0%"    | "19–20"     | "2 1"
+}
+
+fn expect_figures(tab: BrowserTab, figures: Figures) {
+  expect as_shown(tab, part: ".acts b").join(" ") == figures.acts
+  expect tab.texts(css(".effects .effect-climbs b")).join(" ") == figures.climbs
+  expect tab.texts(css(".totals dd"))[2] == figures.charge
+  expect tab.texts(css(".playing-card .ordinal")).join(" ") == figures.in_hand
+  numbers = as_shown(tab, part: ".ordinal")
+  expect numbers == List.filled_by(numbers.size, row => "{row + 1}")
+}
+
+const left_card = "Highest die to the left wheel"
+const right_card = "Highest even die to the right wheel"
+const stop_card = "Stop if two match"
+
+fn open_left_right_stop() -> BrowserTab {
+  tab = open_game("dunes", 20)
+  tab.set_reduced_motion(true)
+  press(tab, "137")
+  tab
+}
+
+test "the figures follow a card that's held by the keys, and go back if the move is canceled" {
+  tab = open_left_right_stop()
+  tab.click("Move {stop_card}")
+  for key in ["up", "up"] { tab.press(key) }
+  expect_figures(tab, :stop_left_right)
+  tab.press("escape")
+  expect as_shown(tab) == [left_card, right_card, stop_card]
+  expect_figures(tab, :left_right_stop)
+}
+
+test "the figures follow a card that's dragged, and stay when it's let go" {
+  gesture = each(Gesture.held_by_pointer, Gesture.held_by_finger)
+  tab = open_left_right_stop()
+  move_card(tab, 0, 2, gesture)
+  expect_figures(tab, :right_stop_left)
+  let_go(tab, gesture)
+  expect_figures(tab, :right_stop_left)
+}
+
+test "Backspace puts back the card that shows last, and the others stay as they showed" {
+  tab = open_left_right_stop()
+  tab.click("Move {left_card}")
+  for key in ["down", "down", "backspace"] { tab.press(key) }
+  expect as_shown(tab) == [right_card, stop_card]
+  expect_figures(tab, :right_stop)
+
+  tab.click("Clear")
+  press(tab, "137")
+  tab.click("Move {stop_card}")
+  for key in ["up", "up", "backspace"] { tab.press(key) }
+  expect as_shown(tab) == [stop_card, left_card]
+  expect_figures(tab, :stop_left)
+  tab.reload()
+  expect_figures(tab, :stop_left)
 }
