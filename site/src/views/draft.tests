@@ -1,5 +1,5 @@
-import test_tabs { BrowserTab, css, wait }
-import ../playing { open_game, pick, press }
+import test_tabs { BrowserTab, css, open_tab, wait }
+import ../playing { open_game, pick, press, set_out }
 
 with test_tabs
 
@@ -159,4 +159,63 @@ test "Backspace puts back the card that shows last, and the others stay as they 
   expect_figures(tab, :stop_left)
   tab.reload()
   expect_figures(tab, :stop_left)
+}
+
+// Every number and bar that depends on the orders.
+fn figures(tab: BrowserTab) -> List<Text> {
+  as_shown(tab, part: ".ordinal")
+    + as_shown(tab, part: ".acts")
+    + tab.texts(css(".playing-card, .forecast"))
+    + tab.bounding_boxes(css(".forecast .bar")).map(bar => bar.height.to_fixed(1))
+}
+
+// `plain` has the same game in another browser, where cards are only ever picked.
+fn expect_as_if_picked(tab: BrowserTab, plain: BrowserTab) {
+  for title in as_shown(tab) { plain.click(title) }
+  expect figures(tab) == figures(plain)
+  plain.click("Clear")
+}
+
+// This has tools to pick, and orders in flight.
+fn open_second_sol(browser: Str) -> BrowserTab {
+  tab = open_tab("/?expedition=7", browser: browser)
+  tab.set_reduced_motion(true)
+  set_out(tab, "LC")
+  press(tab, "534s")
+  tab
+}
+
+type Sequel = let_go | cancel | backspace | number_key
+
+test "whatever is done with a held card, the page is as if its order had simply been picked" {
+  set_time_limit(120s)
+  gesture = each(Gesture.held_by_keys, Gesture.held_by_pointer, Gesture.held_by_finger)
+  sequel = each(Sequel.let_go, Sequel.cancel, Sequel.backspace, Sequel.number_key)
+  (tab, plain) = (open_second_sol("tab"), open_second_sol("other"))
+  for (from, to) in [(0, 2), (1, 0), (2, 1)] {
+    press(tab, "816")
+    before = as_shown(tab)
+    move_card(tab, from, to, gesture)
+    held = as_shown(tab)
+    expect held[to] == before[from]
+    expect_as_if_picked(tab, plain)
+
+    match sequel {
+      :let_go => let_go(tab, gesture)
+      :cancel => tab.press("escape")
+      :backspace => tab.press("backspace")
+      :number_key => tab.press("8")
+    }
+
+    match sequel {
+      :let_go => expect as_shown(tab) == held
+      :cancel => expect as_shown(tab) == before
+      :backspace => expect as_shown(tab) == held[..2]
+      :number_key => expect as_shown(tab).sorted() == before[1..].sorted()
+    }
+
+    expect_as_if_picked(tab, plain)
+    if sequel != :let_go and gesture != :held_by_keys { let_go(tab, gesture) }
+    tab.click("Clear")
+  }
 }
