@@ -50,6 +50,8 @@ Decided here, where the brief is silent:
   expedition), a waiting expedition, each record and each seen seed stand or fall alone. A save that
   isn't JSON at all gives a fresh start, with none of them.
 - Orders go in the order on the screen, even if a card is still being held in its new place.
+- Backspace also makes a held card's move final, so Escape won't undo it afterward. A number key
+  doesn't, and the held card keeps its place in the list.
 - Cards and dice come from a seed, which is in the save and in a challenge link.
 - A mission is under way from its first pick until its end. Its own link carries on with it, and any
   other link asks first.
@@ -67,6 +69,10 @@ Decided by the owner:
   is seen if it has a report.
 - Starting a mission, in any way, loses no record.
 - A link replaces a finished game without asking.
+- The forecast is always for the orders that you'd send at that moment. While a card is held by keys,
+  mouse or finger, the forecast, each "acts" figure and the cards' numbers, in the hand too, follow
+  the order on the screen. Canceling the move brings the old ones back.
+- Backspace puts back the card that shows last, and the others stay as they showed.
 - One press of a number key picks or puts back its card once, however long it's held.
 - The page warns when it opens on a saved mission that can't be read, or on a save that isn't JSON.
 
@@ -256,6 +262,8 @@ holds when it does, and take for granted that dealing and rolling from a seed al
 - That the page shows each report, a turn late and with every die accounted for, through a whole
   game at each site.
 - That orders go as they show, for a card that's held, put down or canceled.
+- That while a card is held by keys, mouse or finger, and after it's let go or canceled or a card is
+  put back, every figure and bar is what picking the cards in that order gives.
 - That every tip on the drafting screen can be opened from the keyboard.
 - That a fault in one part of a save loses no other part, for generated records and faults, and for
   a list of faults in the seen seeds.
@@ -284,7 +292,7 @@ holds when it does, and take for granted that dealing and rolling from a seed al
 |-|-|
 | rules/ | The game, with no page in it. Read wheels, cards, fit, program, rover, mission, forecast, replay, game, tools, expedition, score and career, in that order |
 | rules/proofs/ | The lemmas which show that the forecast's shortcuts lose nothing |
-| play.stet | The saved game, and the values that are worked out from it |
+| play.stet | The saved game, the card that's being held, and the values that are worked out from them |
 | app.stet, commands.stet, challenge.stet | The frame, the keys and the links |
 | views/ | The picture, the packing, the hand, the charts and the reports, each with its own style sheet |
 

@@ -11,7 +11,6 @@ import ./play
 import ./rules/career
 import ./rules/game
 import ./views/board { Board }
-import ./views/draft
 import ./views/help { Help }
 import ./views/site_picker { SitePicker }
 
@@ -22,12 +21,10 @@ claim never uses game.roll_on except [game.Game.mission, game.Escape.is_true]
 // Nor does other code draw the same numbers from the seed.
 claim never uses random.stream except [game.roll_on, game.hand_on]
 
-// Nor can a view get at them by playing on in a copy of the game.
+// Nor can a view get at them by playing on in a copy of the game. This also means that every way
+// to send allows for a card that's being held.
 claim never uses game.Game.send except [play.send]
 claim never uses game.Game.listen except [play.listen]
-
-// Every way to send allows for a card that's being held.
-claim never uses play.send except [draft.send_as_shown]
 
 // Every way to start a mission asks whether its dice have been seen.
 claim never uses game.Game.new except [career.Career.new, career.Career.start]
@@ -50,8 +47,8 @@ task open_page {
 fn run(chosen: Action) {
   match chosen {
     :toggle(slot) => play.toggle(slot)
-    :undo => if play.game.draft.last() is some(slot) { play.toggle(slot) }
-    :send => draft.send_as_shown()
+    :undo => play.put_back_last()
+    :send => play.send()
     :choose_site => @overlay = :sites
     :show_help => @overlay = :help
   }

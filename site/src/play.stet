@@ -1,11 +1,13 @@
 // The game that's being played, and all that the views work out from it.
 import storage
+import extra/sortable
 import widgets/toasts
 import ./rules/career { Career, mentions_waiting_expedition, read_game }
 import ./rules/forecast
-import ./rules/game { Seed, Slot }
+import ./rules/game { Game, Seed, Slot, card_at }
 import ./rules/sites { Site }
 import ./rules/tools { Tool }
+import ./views/card_text
 
 const save_key = "orders-before-the-roll"
 
@@ -13,19 +15,35 @@ var first_seed = new_seed()
 
 live career = storage.slot(save_key, Career(@first_seed), from_text: Career.read(_, @first_seed))
 
-pub live game = @career.value.game
+pub live hand = @career.value.game.hand()
+
+// The drafted cards, as a list in which one can be held in a new place before it's put down.
+pub live rows = sortable.board(
+  [@career.value.game.draft],
+  slot => slot,
+  slot => card_text.title(card_at(slot, @hand)),
+  on.move: move(value.id, value.to.index),
+)
+
+// The game as it shows, with any held card in its new place. The saved order stays in this file,
+// so that nothing on the page can go by it.
+pub live game = with_held_move(@career.value.game, @rows.planned)
 pub live waiting_expedition = @career.value.waiting_expedition
 pub live begun_expedition = @career.value.begun_expedition()
 pub live is_mission_under_way = @game.expedition is none and @game.is_under_way()
 pub live records = @career.value.records
 pub live best_expedition = @career.value.best_expedition
 pub live phase = @game.phase()
-pub live hand = @game.hand()
 pub live mission = @game.mission()
 pub live outlook = forecast.outlook(@mission)
 pub live odds = @outlook.forecast(@game.drafted_cards())
 
 fn new_seed() -> Seed { Random.below(1_000_000) }
+
+fn with_held_move(take saved: Game, held: sortable.Move<Slot>?) -> Game {
+  if held is some(it) { saved.move(it.id, it.to.index) }
+  saved
+}
 
 pub fn warn_of_lost_games() {
   save = Storage.get(:local, save_key) else return
@@ -49,11 +67,22 @@ pub fn set_out() {
 
 pub fn toggle(slot: Slot) { @career.change(it => it.game.toggle(slot)) }
 
-pub fn move(slot: Slot, position: Size) { @career.change(it => it.game.move(slot, position)) }
+fn move(slot: Slot, position: Size) { @career.change(it => it.game.move(slot, position)) }
+
+// Saves a held card in the place where it shows.
+pub fn keep_held_move() {
+  if @rows.planned is some(held) { move(held.id, held.to.index) }
+}
+
+pub fn put_back_last() {
+  keep_held_move()
+  if @game.draft.last() is some(slot) { toggle(slot) }
+}
 
 pub fn clear_draft() { @career.change(it => it.game.clear_draft()) }
 
 pub fn send() {
+  keep_held_move()
   sent_before = @game.sent.size
   @career.change(it => {
     it.game.send()

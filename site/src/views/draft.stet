@@ -6,23 +6,6 @@ import ../rules/game { Slot, card_at }
 import ../rules/mission { orders_size }
 import ./card_text
 
-live rows = sortable.board(
-  [play.game.draft],
-  slot => slot,
-  slot => card_text.title(card_at(slot, play.hand)),
-  on.move: play.move(value.id, value.to.index),
-)
-
-// A card that's being held shows in its new place, so that's where it's sent.
-pub fn send_as_shown() {
-  keep_held_move()
-  play.send()
-}
-
-fn keep_held_move() {
-  if @rows.planned is some(move) { play.move(move.id, move.to.index) }
-}
-
 pub view Draft() {
   live missing = orders_size - play.game.draft.size
 
@@ -43,8 +26,8 @@ pub view Draft() {
     <button
       class="primary send"
       disabled={@missing > 0}
-      on.pointerdown={keep_held_move()}
-      on.click={send_as_shown()}
+      on.pointerdown={play.keep_held_move()}
+      on.click={play.send()}
     >
       <Icon name={icons.radio_tower}/>
       if @missing > 0 { "Pick {@missing} more" } else { "Send orders" }
@@ -53,7 +36,7 @@ pub view Draft() {
 }
 
 view Picked() {
-  <sortable.Column board={@rows} index={0} label="Drafted orders" class="drafted">
+  <sortable.Column board={play.rows} index={0} label="Drafted orders" class="drafted">
     view row(slot) { <Instruction slot={slot}/> }
   </sortable.Column>
 }
