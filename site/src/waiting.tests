@@ -180,6 +180,34 @@ test "another expedition's link asks once, and names all that would be lost" {
   expect held(tab) == "0 0 0" and waits_at(tab) is none
 }
 
+test "on a phone, the list's new expedition asks first, and names all that would be lost" {
+  set_time_limit(120s)
+  tab = open_tab(link)
+  tab.resize(390, 800)
+  set_out(tab, "LC")
+  choose(tab, "Expedition")
+  expect tab.is_visible("Start a new expedition?")
+  expect question(tab) == "That abandons the expedition that you're on."
+  tab.click("Keep my expedition")
+
+  tab.visit(quick)
+  choose(tab, "Expedition")
+  expect question(tab) == "That abandons your waiting expedition."
+  tab.click("Keep my expedition")
+  choose(tab, "Resume expedition")
+  expect held(tab) == "1 0 1"
+
+  tab.visit(quick)
+  tab.press("1")
+  choose(tab, "Expedition")
+  expect question(tab) == "That abandons the mission that you're on and your waiting expedition."
+  tab.click("Start it")
+  expect tab.is_visible("Pack for Amber Dunes") and held(tab) == "0 0 0" and waits_at(tab) is none
+
+  choose(tab, "Expedition")
+  expect tab.count(css("dialog")) == 0 and tab.is_visible("Pack for Amber Dunes")
+}
+
 test "a link asks again if another tab has begun an expedition while it was asking" {
   one = open_tab(quick)
   one.press("1")
