@@ -1,6 +1,8 @@
 // An expedition waits while single missions are played.
 import test_tabs { BrowserTab, css, open_tab }
 import ./playing { has_notice, held, open_save, pack, records, save_key, send_keys, set_out }
+import ./rules/career { Career }
+import ./rules/game { Game }
 import ./rules/journeys { all_five }
 import ./rules/sites { Site }
 
@@ -206,6 +208,38 @@ test "on a phone, the list's new expedition asks first, and names all that would
 
   choose(tab, "Expedition")
   expect tab.count(css("dialog")) == 0 and tab.is_visible("Pack for Amber Dunes")
+}
+
+fn saved_expedition(tab: BrowserTab) -> Game? {
+  save = tab.stored(:local, save_key) else panic("nothing was saved")
+  (Career.read(save, 0) else panic("the save can't be read")).begun_expedition()
+}
+
+type Progress = packing | drafting | between_sites
+type Whereabouts = in_hand | waiting | behind_a_mission
+
+test "nothing in the list, and no link, loses an expedition unless a question is accepted" {
+  set_time_limit(120s)
+  tab = open_tab(link)
+  progress = each(Progress.packing, Progress.drafting, Progress.between_sites)
+  if progress == :packing { pack(tab, "L") } else { set_out(tab, "LC") }
+  if progress == :between_sites { send_keys(tab, "534 546 236 316 467 812") }
+  whereabouts = each(Whereabouts.in_hand, Whereabouts.waiting, Whereabouts.behind_a_mission)
+  if whereabouts != :in_hand { tab.visit(quick) }
+  if whereabouts == :behind_a_mission { tab.press("1") }
+
+  save = tab.stored(:local, save_key) else panic("nothing was saved")
+  begun = saved_expedition(tab) else panic("no expedition has begun")
+  for choice in listed(tab, ".site strong") + [link, "/?expedition=8", "/?site=pass&seed=21"] {
+    if choice.starts_with("/") { tab.visit(choice) } else { choose(tab, choice) }
+    if question(tab) is not none {
+      tab.press("escape")
+      expect tab.stored(:local, save_key) == save
+    }
+
+    expect saved_expedition(tab) == begun
+    tab.store(:local, save_key, save)
+  }
 }
 
 test "a link asks again if another tab has begun an expedition while it was asking" {
