@@ -121,15 +121,16 @@ Decided here, where the owner is silent on expeditions:
 
 A waiting expedition, as the owner decided it:
 
-- There's at most one expedition, and one that's under way is never lost without a warning.
+- There's at most one expedition, and no choice loses one that's under way without a question.
 - Starting a single mission, from the list or a link, puts an expedition that's under way aside
   without asking, and the page says that it's waiting. It waits through any missions and reloads.
   No other game is kept.
 - "Resume expedition", which is first under "New mission", or its own link brings it back with the
   same cards, dice, tools and progress. That replaces the single mission, with the usual warning or
   question if that's under way.
-- Starting another expedition abandons the first, in hand or waiting. The list says so, and a link
-  asks once, naming all that would be lost. Declining changes nothing.
+- Starting another expedition abandons the first, in hand or waiting. The list says so. Both a link
+  and the list's "Expedition" ask once, naming all that would be lost. Declining changes nothing.
+  With no expedition under way, the list asks nothing.
 - If a waiting expedition can't be read, only it is lost, and the page warns. It outlasts a mission
   that can't be read.
 
@@ -141,7 +142,8 @@ Decided here, where the owner is silent on waiting:
   only a first try sets a record, and this would let you look at its dice first. The best that it
   had already set stays.
 - The page says that an expedition is waiting for as long as it waits, and no longer.
-- If another tab puts something else at stake while a link is asking, the link asks again.
+- If another tab puts something else at stake while a question is open, it's asked again.
+- The list closes as it asks about a new expedition, so "Keep my expedition" goes back to the game.
 - A saved waiting expedition also can't be read if it isn't an expedition that's under way, or if
   the game in hand is an expedition too.
 
@@ -271,8 +273,11 @@ holds when it does, and take for granted that dealing and rolling from a seed al
   earlier mission that are each left in four ways.
 - The eight cases for expeditions, on the page, with their debriefs, links and records, and
   that an expedition outlasts saving and reading after any generated moves.
-- The seven cases for a waiting expedition, on the page, with the list's warnings and each link's
-  question, and a second tab that acts while a link is asking.
+- The seven cases for a waiting expedition, on the page, with the list's warnings and each question,
+  and a second tab that acts while one is open.
+- That no entry in the list, and no kind of link, loses an expedition unless a question is accepted,
+  at three stages, in hand or waiting. The compiler checks that only the two functions which ask
+  can start an expedition.
 - That after generated missions on and around its seeds, a resumed expedition's escape counts just
   when none of them reported from a later site's seed.
 - That the cards, the orders and both wheels' charts fit in 800 pixels at a width of 390, through
@@ -293,7 +298,7 @@ holds when it does, and take for granted that dealing and rolling from a seed al
 | rules/ | The game, with no page in it. Read wheels, cards, fit, program, rover, mission, forecast, replay, game, tools, expedition, score and career, in that order |
 | rules/proofs/ | The lemmas which show that the forecast's shortcuts lose nothing |
 | play.stet | The saved game, the card that's being held, and the values that are worked out from them |
-| app.stet, commands.stet, challenge.stet | The frame, the keys and the links |
+| app.stet, commands.stet, challenge.stet | The frame, the keys, and the links and questions |
 | views/ | The picture, the packing, the hand, the charts and the reports, each with its own style sheet |
 
 The page uses Stet's look, icons, dialog, tabs, toasts, tooltips, shortcuts, list_keys and

@@ -1,4 +1,5 @@
-// Links that give a friend the same site or expedition, the same cards and the same dice.
+// Links that give a friend the same site or expedition, the same cards and the same dice, and the
+// question that's asked before a link or a new expedition abandons a game.
 import browser
 import router
 import widgets/dialog
@@ -8,6 +9,7 @@ import ./rules/game { Game, Seed }
 import ./rules/sites { Site }
 
 type Link = mission(Site, Seed) | expedition(Seed)
+type Choice = link(Link) | new_expedition
 
 fn link_to(game: Game) -> Link {
   match game.expedition {
@@ -58,13 +60,7 @@ pub fn accept_link() {
     return
   }
 
-  // Another tab may put more at stake while the question is open.
-  var given_up = List<Link>()
-  while abandoned_by(link).any(game => not given_up.has(game)) {
-    given_up = abandoned_by(link)
-    if not await agrees_to_abandon(link, given_up) { return }
-  }
-
+  if not await is_agreed(:link(link)) { return }
   if play.game.is_under_way() and link == link_to(play.game) { return }
   if play.waiting_expedition is some(aside) and link == link_to(aside) { return play.resume() }
   match link {
@@ -73,15 +69,37 @@ pub fn accept_link() {
   }
 }
 
-// The games under way that taking a link would lose, each known by its own link.
-fn abandoned_by(link: Link) -> List<Link> {
-  var games = List<Link>()
-  if play.is_mission_under_way { games.push(link_to(play.game)) }
-  if link is :expedition(_) and play.begun_expedition is some(begun) { games.push(link_to(begun)) }
-  games.filter(game => game != link)
+// Starts an expedition on a new seed, but asks first if one is under way.
+pub action ask_for_expedition() {
+  skip if running
+
+  if play.begun_expedition is none or await is_agreed(:new_expedition) { play.start_expedition() }
 }
 
-fn agrees_to_abandon(link: Link, games: [Link]) -> Bool {
+// Whether the player gives up all that a choice would lose, which may be nothing.
+fn is_agreed(choice: Choice) -> Bool {
+  // Another tab may put more at stake while the question is open.
+  var given_up = List<Link>()
+  while abandoned_by(choice).any(game => not given_up.has(game)) {
+    given_up = abandoned_by(choice)
+    if not await agrees_to_abandon(choice, given_up) { return false }
+  }
+
+  true
+}
+
+// The games under way that a choice would lose, each known by its own link.
+fn abandoned_by(choice: Choice) -> List<Link> {
+  var games = List<Link>()
+  if play.is_mission_under_way { games.push(link_to(play.game)) }
+  if choice is not :link(:mission(_, _)) and play.begun_expedition is some(begun) {
+    games.push(link_to(begun))
+  }
+
+  games.filter(game => choice != :link(game))
+}
+
+fn agrees_to_abandon(choice: Choice, games: [Link]) -> Bool {
   names = games.map(game => match game {
     :mission(_, _) => "the mission that you're on"
     :expedition(_) if play.waiting_expedition is none => "the expedition that you're on"
@@ -89,12 +107,13 @@ fn agrees_to_abandon(link: Link, games: [Link]) -> Bool {
   })
 
   await dialog.confirm(
-    match link {
-      :mission(site, _) => "Take the challenge at {site.title}?"
-      :expedition(_) => "Take the challenge of an expedition?"
+    match choice {
+      :link(:mission(site, _)) => "Take the challenge at {site.title}?"
+      :link(:expedition(_)) => "Take the challenge of an expedition?"
+      :new_expedition => "Start a new expedition?"
     },
     detail: "That abandons {names.join(" and ")}.",
-    accept: "Take it",
-    decline: "Keep my mission",
+    accept: if choice == :new_expedition { "Start it" } else { "Take it" },
+    decline: if choice == :new_expedition { "Keep my expedition" } else { "Keep my mission" },
   )
 }

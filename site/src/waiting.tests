@@ -59,6 +59,7 @@ test "the list warns of just what could be lost, and its new expedition abandons
   expect listed(tab, ".caution") == [mission_caution, expedition_caution]
 
   choose(tab, "Expedition")
+  tab.click("Start it")
   expect tab.is_visible("Pack for Amber Dunes") and held(tab) == "0 0 0" and waits_at(tab) is none
 }
 
@@ -253,6 +254,17 @@ test "a link asks again if another tab has begun an expedition while it was aski
   expect question(other) == "That abandons your waiting expedition."
   other.click("Keep my mission")
   expect waits_at(one) is not none
+}
+
+test "the list asks again if another tab has put more at stake while it was asking" {
+  one = put_aside_after("534")
+  other = open_tab("/")
+  choose(other, "Expedition")
+  one.press("1")
+  other.click("Start it")
+  expect question(other) == "That abandons the mission that you're on and your waiting expedition."
+  other.click("Keep my expedition")
+  expect drafted(one).size == 1 and waits_at(one) is not none
 }
 
 test "its own link doesn't start it over if another tab has resumed it meanwhile" {

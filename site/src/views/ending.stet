@@ -65,7 +65,7 @@ view ExpeditionActions(score: Score) {
     <button class="primary" on.click={play.go_on()}>"On to {site.title}"</button>
   } else {
     opening = if play.game.is_practice { "In practice, my" } else { "My" }
-    <button class="primary" on.click={play.start_expedition()}>"Play again"</button>
+    <button class="primary" on.click={challenge.ask_for_expedition()}>"Play again"</button>
     <ChallengeButton boast="{opening} expedition escaped {score.words()}. Can you beat that?"/>
   }
 }
