@@ -55,6 +55,19 @@ pub fn set_out(tab: BrowserTab, letters: Str) {
 // How many left fits, right fits and spare cells the page says are held.
 pub fn held(tab: BrowserTab) -> Text { tab.texts(css(".held")).join(" ") }
 
+pub fn choose(tab: BrowserTab, entry: Str) {
+  tab.click("New mission")
+  tab.click(entry)
+}
+
+// The texts that a selector finds under "New mission".
+pub fn listed(tab: BrowserTab, selector: Str) -> List<Text> {
+  tab.click("New mission")
+  texts = tab.texts(css(selector))
+  tab.click("Cancel")
+  texts
+}
+
 // Each record in the list of sites, as in "Amber Dunes, Best: 5 sols".
 pub fn records(tab: BrowserTab) -> List<Text> {
   tab.click("New mission")

@@ -1,6 +1,6 @@
 // An expedition waits while single missions are played.
 import test_tabs { BrowserTab, css, open_tab }
-import ./playing { has_notice, held, open_save, pack, records, save_key, send_keys, set_out }
+import ./playing { choose, has_notice, held, listed, open_save, pack, records, save_key, send_keys, set_out }
 import ./rules/career { Career }
 import ./rules/game { Game }
 import ./rules/journeys { all_five }
@@ -12,19 +12,6 @@ const link = "/?expedition=7"
 const quick = "/?site=dunes&seed=20"
 const mission_caution = "A new mission abandons the one that you're on."
 const expedition_caution = "A new expedition abandons the one that you've begun."
-
-fn choose(tab: BrowserTab, entry: Str) {
-  tab.click("New mission")
-  tab.click(entry)
-}
-
-// The texts that a selector finds under "New mission".
-fn listed(tab: BrowserTab, selector: Str) -> List<Text> {
-  tab.click("New mission")
-  texts = tab.texts(css(selector))
-  tab.click("Cancel")
-  texts
-}
 
 // Where the list says that the waiting expedition is. The page has to agree that there is one.
 fn waits_at(tab: BrowserTab) -> Text? {
