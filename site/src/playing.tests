@@ -1,6 +1,8 @@
 // Steps that the page's tests share.
 import json
 import test_tabs { BrowserTab, css, open_blank_tab, open_tab }
+import ./rules/career { Career }
+import ./rules/game { Game }
 import ./rules/journeys { tool_named }
 import ./views/card_text
 
@@ -12,6 +14,12 @@ pub fn open_save(save: Str, address: Str = "/") -> BrowserTab {
   tab.store(:local, save_key, save)
   tab.visit(address)
   tab
+}
+
+// The expedition that's under way in the save, in hand or waiting.
+pub fn saved_expedition(tab: BrowserTab) -> Game? {
+  save = tab.stored(:local, save_key) else panic("nothing was saved")
+  (Career.read(save, 0) else panic("the save can't be read")).begun_expedition()
 }
 
 // Opens the page on a saved game, in which `sent` has already gone.

@@ -1,6 +1,6 @@
 // A mission warns before it can make a waiting expedition practice, and the page says once it has.
-import test_tabs { BrowserTab, open_tab }
-import ./playing { choose, has_notice, listed, pack, records, send_keys, set_out }
+import test_tabs { BrowserTab, css, open_tab }
+import ./playing { choose, has_notice, listed, pack, records, saved_expedition, send_keys, set_out }
 
 with test_tabs
 
@@ -63,4 +63,41 @@ test "an expedition that was practice from its start is said to be, and isn't wa
   tab.visit("/?site=shoal&seed=21")
   expect not tab.is_visible(warning) and tab.is_visible(practice_reminder)
   expect listed(tab, "#about-resume") == ["Site 1 of 5, Amber Dunes, practice"]
+}
+
+fn is_practice(tab: BrowserTab) -> Bool {
+  (saved_expedition(tab) else panic("no expedition waits")).is_practice
+}
+
+// How far the expedition on seed 7 has got, and the first seed that it has dice to come from.
+table Stage | keys: Str                 | first_shared: Int {
+  set_out   | ""                        | 7
+  stuck     | "534 546 236 316 467"     | 7
+  escaped   | "534 546 236 316 467 812" | 8
+}
+
+test "all through any mission, no move makes it practice unless the warning was showing" {
+  set_time_limit(120s)
+  stage = Stage.all[each(0..Stage.all.size)]
+  seed = each(7, 8, 11, 12)
+  tab = open_tab("/?expedition=7")
+  set_out(tab, "LC")
+  if not stage.keys.is_empty() { send_keys(tab, stage.keys) }
+  open_mission(tab, seed)
+  expect not is_practice(tab)
+
+  while tab.count(css(".ending:not(.waiting)")) == 0 {
+    (was_practice, was_warned) = (is_practice(tab), tab.is_visible(warning))
+    if tab.is_visible("Listen for the report") {
+      tab.click("Listen for the report")
+    } else {
+      send_keys(tab, "123")
+    }
+
+    expect was_warned or is_practice(tab) == was_practice
+    expect was_warned == (not was_practice and stage.first_shared <= seed <= 11)
+    expect tab.is_visible(if is_practice(tab) { practice_reminder } else { reminder })
+  }
+
+  expect not tab.is_visible(warning)
 }

@@ -1,8 +1,6 @@
 // An expedition waits while single missions are played.
 import test_tabs { BrowserTab, css, open_tab }
-import ./playing { choose, has_notice, held, listed, open_save, pack, records, save_key, send_keys, set_out }
-import ./rules/career { Career }
-import ./rules/game { Game }
+import ./playing { choose, has_notice, held, listed, open_save, pack, records, save_key, saved_expedition, send_keys, set_out }
 import ./rules/journeys { all_five }
 import ./rules/sites { Site }
 
@@ -196,11 +194,6 @@ test "on a phone, the list's new expedition asks first, and names all that would
 
   choose(tab, "Expedition")
   expect tab.count(css("dialog")) == 0 and tab.is_visible("Pack for Amber Dunes")
-}
-
-fn saved_expedition(tab: BrowserTab) -> Game? {
-  save = tab.stored(:local, save_key) else panic("nothing was saved")
-  (Career.read(save, 0) else panic("the save can't be read")).begun_expedition()
 }
 
 type Progress = packing | drafting | between_sites
