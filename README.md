@@ -133,14 +133,16 @@ A waiting expedition, as the owner decided it:
   With no expedition under way, the list asks nothing.
 - If a waiting expedition can't be read, only it is lost, and the page warns. It outlasts a mission
   that can't be read.
+- It becomes practice if a single mission reports dice that it has yet to hear. Those are any from a
+  later site's seed, or from a sol that it hasn't had reported at a site where it's still stuck. The
+  best that it had already set stays.
+- No choice makes it practice without a warning beforehand. The page says that a mission shares dice
+  with it just while it isn't practice, the mission isn't over, and the mission's seed is that of a
+  later site, or of the site where it's still stuck.
+- Whenever it's practice, for any reason, the reminder and "Resume expedition" say so.
 
 Decided here, where the owner is silent on waiting:
 
-- **For the owner to confirm:** a waiting expedition becomes practice if a single mission reports
-  dice that it has yet to hear. Those are any from a later site's seed, or from a sol that it hasn't
-  had reported at a site where it's still stuck. Its escapes would otherwise count as usual, but
-  only a first try sets a record, and this would let you look at its dice first. The best that it
-  had already set stays.
 - The page says that an expedition is waiting for as long as it waits, and no longer.
 - If another tab puts something else at stake while a question is open, it's asked again.
 - The list closes as it asks about a new expedition, so "Keep my expedition" goes back to the game.
@@ -239,6 +241,8 @@ holds when it does, and take for granted that dealing and rolling from a seed al
   that's already waiting alone. No other game is kept.
 - While it waits, playing a mission can change just one thing in it. It becomes practice just when
   that mission reports dice that it has yet to hear.
+- Sending or listening makes it practice only if the rules said beforehand that it was at risk. That
+  the page then shows the warning, and shows it at no other time, is only tested.
 - Resuming brings it back as it then is, in place of the mission, and touches no record or seen seed.
 - Starting another expedition leaves none waiting.
 - There's at most one expedition, and it waits only if it's under way. That holds for any save that
@@ -280,6 +284,8 @@ holds when it does, and take for granted that dealing and rolling from a seed al
   can start an expedition.
 - That after generated missions on and around its seeds, a resumed expedition's escape counts just
   when none of them reported from a later site's seed.
+- That the warning of shared dice and the word of practice show just when they should, at every move
+  of missions on four seeds, with the expedition at three stages.
 - That the cards, the orders and both wheels' charts fit in 800 pixels at a width of 390, through
   several sols of three games, with a mouse or a touch screen.
 - That a held number key acts once, and that the warning of a lost mission comes just when it's due.

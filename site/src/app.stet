@@ -31,7 +31,10 @@ claim never uses game.Game.new except [career.Career.new, career.Career.start]
 claim never uses game.Game.new_expedition except [career.Career.start_expedition]
 
 // Only a new expedition can lose one that's begun, and both ways to start one ask first.
-claim never uses career.Career.start_expedition except [challenge.accept_link, challenge.ask_for_expedition]
+claim never uses career.Career.start_expedition except [
+  challenge.accept_link,
+  challenge.ask_for_expedition,
+]
 
 // A game that has started becomes practice only when another's dice are noted.
 claim never uses game.Game.as_practice except [career.Career.note_dice]

@@ -30,6 +30,7 @@ pub live rows = sortable.board(
 pub live game = with_held_move(@career.value.game, @rows.planned)
 pub live waiting_expedition = @career.value.waiting_expedition
 pub live begun_expedition = @career.value.begun_expedition()
+pub live is_expedition_at_risk = @career.value.is_expedition_at_risk()
 pub live is_mission_under_way = @game.expedition is none and @game.is_under_way()
 pub live records = @career.value.records
 pub live best_expedition = @career.value.best_expedition
@@ -84,20 +85,12 @@ pub fn clear_draft() { @career.change(it => it.game.clear_draft()) }
 pub fn send() {
   keep_held_move()
   sent_before = @game.sent.size
-  @career.change(it => {
-    it.game.send()
-    it.note_result()
-  })
-
+  @career.change(it => it.send())
   if @game.sent.size > sent_before { show_board() }
 }
 
 pub fn listen() {
-  @career.change(it => {
-    it.game.listen()
-    it.note_result()
-  })
-
+  @career.change(it => it.listen())
   show_board()
 }
 

@@ -1,6 +1,9 @@
 // An expedition waits while single missions are played.
 import test_tabs { BrowserTab, css, open_tab }
-import ./playing { choose, has_notice, held, listed, open_save, pack, records, save_key, saved_expedition, send_keys, set_out }
+import ./playing {
+  choose, has_notice, held, listed, open_save, pack, records, save_key, saved_expedition, send_keys,
+  set_out,
+}
 import ./rules/journeys { all_five }
 import ./rules/sites { Site }
 

@@ -40,7 +40,7 @@ pub fn Career.read(text: Str, new_seed: Seed) -> Career? {
     every escape in trip.escapes { kept.seen.has(escape.seed) }
   }
 
-  claim if result is some(kept) { kept.waits_rightly() }
+  claim if result is some(kept) { kept.waits_rightly() and kept.has_noted_scouting() }
   claim if result is some(kept) and kept.waiting_expedition is some(aside) {
     (aside.mission().reports.is_empty() or kept.seen.has(aside.seed))
       and aside.expedition is some(trip)
@@ -116,6 +116,18 @@ pub fn Career.begun_expedition(self) -> Game? {
   if @game.is_expedition_under_way() { @game } else { @waiting_expedition }
 }
 
+// Whether playing on can make the waiting expedition practice.
+pub fn Career.is_expedition_at_risk(self) -> Bool {
+  aside = @waiting_expedition else return false
+  not aside.is_practice and aside.has_dice_to_hear(@game.seed) and @game.phase() != :over
+}
+
+// If the mission's reports so far make the waiting expedition practice, they already have.
+spec fn Career.has_noted_scouting(self) -> Bool {
+  aside = @waiting_expedition else return true
+  aside.is_practice or not aside.is_spoiled_by(@game)
+}
+
 // All that waits is an expedition under way, and then there isn't a second one in hand. This can't
 // be a claim on the type, since other files make moves in `game`.
 fn Career.waits_rightly(self) -> Bool {
@@ -145,6 +157,7 @@ pub fn Career.start(edit self, site: Site, seed: Seed) {
   // No mission costs the player an expedition, or leaves them with two.
   claim @begun_expedition() == old @begun_expedition()
   claim if old @waits_rightly() { @waits_rightly() }
+  claim @has_noted_scouting()
 
   @waiting_expedition = @begun_expedition()
   @game = Game(site, seed, is_practice: @seen.has(seed))
@@ -177,6 +190,26 @@ pub fn Career.start_expedition(edit self, seed: Seed) {
   @waiting_expedition = none
   seeds = List.filled_by(site_count, at => seed_at(seed, at))
   @game = Game.new_expedition(seed, is_practice: seeds.any(it => @seen.has(it)))
+}
+
+// Sending and listening are the moves that can bring a report. Neither makes a waiting expedition
+// practice, unless that was said to be at risk beforehand.
+pub fn Career.send(edit self) {
+  claim if old @has_noted_scouting() and not old @is_expedition_at_risk() {
+    @waiting_expedition == old @waiting_expedition
+  }
+
+  @game.send()
+  @note_result()
+}
+
+pub fn Career.listen(edit self) {
+  claim if old @has_noted_scouting() and not old @is_expedition_at_risk() {
+    @waiting_expedition == old @waiting_expedition
+  }
+
+  @game.listen()
+  @note_result()
 }
 
 // Notes that the game's dice have been seen, and keeps its result if it's a first try and the
@@ -233,6 +266,7 @@ pub fn Career.note_result(edit self) {
   }
 
   claim if old @waits_rightly() { @waits_rightly() }
+  claim @has_noted_scouting()
 
   @note_dice()
   mission = @game.mission()

@@ -279,6 +279,23 @@ pub fn Game.is_under_way(self) -> Bool {
 
 pub fn Game.is_expedition_under_way(self) -> Bool { @expedition is not none and @is_under_way() }
 
+// Whether this expedition has yet to hear some of a seed's dice.
+pub fn Game.has_dice_to_hear(self, seed: Seed) -> Bool {
+  // That's a later site's seed, or this site's while the rover is stuck.
+  spec ahead = (seed - @seed + 1_000_000) % 1_000_000
+  claim result
+    == (@expedition is not none
+      and (0 < ahead < 5 - Int(@site) or (ahead == 0 and @mission().fate() == :stuck)))
+
+  trip = @expedition else return false
+  if seed == @seed { return @mission().fate() == :stuck }
+  for at in trip.escapes.size + 1..site_count {
+    if seed == seed_at(trip.seed, at) { return true }
+  }
+
+  false
+}
+
 // Whether another game has reported dice that this expedition has yet to hear.
 pub fn Game.is_spoiled_by(self, other: Game) -> Bool {
   // Those are a later site's, or this site's beyond its last report while the rover is stuck.
@@ -288,14 +305,8 @@ pub fn Game.is_spoiled_by(self, other: Game) -> Bool {
   spec is_later_sol = ahead == 0 and @mission().fate() == :stuck and count > @mission().reports.size
   claim result == (@expedition is not none and (is_later_site or is_later_sol))
 
-  trip = @expedition else return false
-  (heard, shown) = (@mission(), other.mission().reports.size)
-  if other.seed == @seed { return heard.fate() == :stuck and shown > heard.reports.size }
-  for at in trip.escapes.size + 1..site_count {
-    if other.seed == seed_at(trip.seed, at) { return shown > 0 }
-  }
-
-  false
+  heard = if other.seed == @seed { @mission().reports.size } else { 0 }
+  @has_dice_to_hear(other.seed) and other.mission().reports.size > heard
 }
 
 pub fn Game.as_practice(self) -> Game {

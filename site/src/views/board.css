@@ -1,8 +1,8 @@
 .board { display: grid; gap: 12px; grid-template: auto 1fr / minmax(0, 1fr) 330px; outline: none; scroll-margin-top: 8px }
 .board > :global(aside) { grid-area: 1 / 2 / 3 }
-.practice, .reminder { margin: 0 0 12px; padding-block: 6px }
+.practice, .reminder, .risk { margin: 0 0 12px; padding-block: 6px }
 .reminder { color: var(--dim) }
-.practice { border-color: var(--amber); color: var(--amber) }
+.practice, .risk { border-color: var(--amber); color: var(--amber) }
 .desk { display: grid; gap: 12px; grid-template-columns: minmax(0, 1fr) }
 .console { display: grid; gap: 12px; grid-template-columns: 310px minmax(0, 1fr) }
 

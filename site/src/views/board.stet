@@ -15,8 +15,16 @@ pub view Board() {
   <main id="board" class="board" tabindex="-1">
     <div>
       <div role="status">
-        if play.waiting_expedition is not none {
-          <p class="panel reminder">"Your expedition is waiting under New mission."</p>
+        if play.waiting_expedition is some(aside) {
+          <p class="panel reminder">
+            "Your expedition is waiting under New mission."
+            if aside.is_practice { " It's practice, and sets no record." }
+          </p>
+        }
+        if play.is_expedition_at_risk {
+          <p class="panel risk">
+            "This mission shares dice with your waiting expedition. Playing on can make that practice."
+          </p>
         }
       </div>
       if play.game.is_practice {

@@ -25,7 +25,9 @@ pub view SitePicker(on.choose: Site, on.expedition, on.resume, on.close) {
     }
     <ul>
       if play.waiting_expedition is some(aside) {
-        <li><ResumeButton site={aside.site} on.click={on.resume()}/></li>
+        <li>
+          <ResumeButton site={aside.site} is_practice={aside.is_practice} on.click={on.resume()}/>
+        </li>
       }
       for site in Site.all {
         <li><SiteButton site={site} on.click={on.choose(site)}/></li>
@@ -36,12 +38,15 @@ pub view SitePicker(on.choose: Site, on.expedition, on.resume, on.close) {
   </dialog.Dialog>
 }
 
-view ResumeButton(site: Site, ...button) {
+view ResumeButton(site: Site, is_practice: Bool, ...button) {
   <button class="plain site" aria-label="Resume expedition" aria-describedby="about-resume" ...>
     <span class="postcard site-{site.name}"></span>
     <span class="about">
       <strong>"Resume expedition"</strong>
-      <span id="about-resume">"Site {Int(site) + 1} of {site_count}, {site.title}"</span>
+      <span id="about-resume">
+        "Site {Int(site) + 1} of {site_count}, {site.title}"
+        if is_practice { ", practice" }
+      </span>
     </span>
   </button>
 }
