@@ -74,6 +74,9 @@ Decided by the owner:
   the order on the screen. Canceling the move brings the old ones back.
 - Backspace puts back the card that shows last, and the others stay as they showed.
 - One press of a number key picks or puts back its card once, however long it's held.
+- "How to play" explains "acts", and gives in the tips' own words each way that a dealt card chooses
+  dice, each stop, and the small print on the deeper wheel and the battery, once each. Tips needn't
+  open on a touch.
 - The page warns when it opens on a saved mission that can't be read, or on a save that isn't JSON.
 
 Expeditions, as the owner decided them:
@@ -270,7 +273,8 @@ holds when it does, and take for granted that dealing and rolling from a seed al
 - That orders go as they show, for a card that's held, put down or canceled.
 - That while a card is held by keys, mouse or finger, and after it's let go or canceled or a card is
   put back, every figure and bar is what picking the cards in that order gives.
-- That every tip on the drafting screen can be opened from the keyboard.
+- That every tip on the drafting screen can be opened from the keyboard, and that "How to play" has
+  each sentence of every dealt card's tip just once.
 - That a fault in one part of a save loses no other part, for generated records and faults, and for
   a list of faults in the seen seeds.
 - That the page shows practice, and withholds the record, just when it should, after seven kinds of

@@ -61,6 +61,23 @@ pub fn small_print(card: Card) -> Text {
   }
 }
 
+// The small print of all the cards that are dealt, with each part given once, under its name.
+pub fn glossary() -> List<(Text, Text)> {
+  var entries = List<(Text, Text)>()
+  for pick in Pick.all { entries.push((pick_name(pick), pick_rule(pick))) }
+  for target in Target.all {
+    rule = target_rule(target).trim()
+    if not rule.is_empty() { entries.push(("To the {target_name(target)}", rule)) }
+  }
+
+  for condition in Condition.all {
+    stop = Card.stop_if(condition)
+    entries.push((title(stop), small_print(stop)))
+  }
+
+  entries
+}
+
 table pick_rule(pick: Pick) -> Str {
   :highest      => "Claims the highest die that remains."
   :lowest       => "Claims the lowest die that remains."

@@ -6,6 +6,7 @@ import ../commands
 import ../rules/expedition { bonus_charge, first_picks }
 import ../rules/rover { cell_charge, cost_per_die, fade_per_sol, heater_cost, rest_bonus }
 import ../rules/wheels { Soil, Wheel, bedrock }
+import ./card_text
 import ./report_text
 
 pub view Help(on.close) {
@@ -38,6 +39,15 @@ pub view Help(on.close) {
       "A die sent to the battery adds its pips, and a stop that's set off adds {rest_bonus}. "
       "But the most that the battery can hold fades by {fade_per_sol} every sol."
     </Rule>
+    <Rule icon={icons.layers} title="Read the cards">
+      "Beside each card in your orders, “acts” is the chance that an instruction acts and isn't skipped."
+    </Rule>
+    <dl class="glossary">
+      for (name, rule) in card_text.glossary() key name {
+        <dt>{name}</dt>
+        <dd>{rule}</dd>
+      }
+    </dl>
     <Rule icon={icons.route} title="Go on an expedition">
       "“New mission” also offers an expedition: all five sites in order, each with its usual depths and battery. "
       "A silent rover or the fifth escape ends it. "
