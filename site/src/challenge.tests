@@ -1,5 +1,5 @@
 import test_tabs { BrowserTab, css, open_tab }
-import ./playing { has_notice, held, open_escape, pack, pick, send, send_keys }
+import ./playing { has_notice, held, open_escape, pack, pick, send, send_keys, set_out }
 
 with test_tabs
 
@@ -57,6 +57,25 @@ test "a damaged link says so, and leaves the game alone" {
   tab = open_escape(2)
   tab.visit(each("/?site=moon&seed=7", "/?site=pass&seed=-1", "/?site=pass", "/?seed=1e99"))
   expect tab.has_text(css(".toast"), "link is damaged") and tab.is_visible("Draft sol 3")
+}
+
+const damaged_notice: List<Text> = ["That challenge link is damaged, so it couldn't be opened. ×"]
+
+test "a damaged link says that it couldn't be opened, and not that it gave a game" {
+  tab = open_tab("/?site=dunes&seed=20")
+  send_keys(tab, "365 142")
+  tab.visit("/?site=moon&seed=7")
+  expect tab.texts(css(".toast")) == damaged_notice and tab.is_visible("Draft sol 3")
+
+  tab.visit("/?expedition=7")
+  tab.click("Take it")
+  set_out(tab, "LC")
+  tab.visit("/?expedition=x")
+  expect tab.texts(css(".toast")) == damaged_notice and held(tab) == "1 0 1"
+
+  empty = open_tab("/?expedition=x", browser: "phone")
+  expect empty.texts(css(".toast")) == damaged_notice
+  expect empty.is_visible("Draft sol 1") and site_shown(empty) == "Amber Dunes"
 }
 
 fn copied_address(tab: BrowserTab) -> Text {
