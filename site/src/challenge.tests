@@ -1,5 +1,5 @@
 import test_tabs { BrowserTab, css, open_tab }
-import ./playing { has_notice, held, open_escape, pack, pick, send, send_keys, set_out }
+import ./playing { has_notice, held, open_escape, pack, pick, save_key, send, send_keys, set_out }
 
 with test_tabs
 
@@ -76,6 +76,41 @@ test "a damaged link says that it couldn't be opened, and not that it gave a gam
   empty = open_tab("/?expedition=x", browser: "phone")
   expect empty.texts(css(".toast")) == damaged_notice
   expect empty.is_visible("Draft sol 1") and site_shown(empty) == "Amber Dunes"
+}
+
+// Each part of a link, left out, sound or damaged.
+fn part(name: Str, sound: Str) -> List<Text> { ["", "&{name}={sound}", "&{name}=x"] }
+
+type Situation = empty_browser | on_a_mission | on_an_expedition | with_one_waiting
+
+test "whatever is wrong with a link, and whatever is in hand, it says the same and changes nothing" {
+  set_time_limit(120s)
+  situation = Situation.all[each(0..Situation.all.size)]
+  tab = open_tab("/")
+  if situation is :on_an_expedition | :with_one_waiting {
+    tab.visit("/?expedition=3")
+    pack(tab, "L")
+  }
+
+  if situation is :on_a_mission | :with_one_waiting {
+    tab.visit("/?site=dunes&seed=20")
+    pick(tab, [0])
+  }
+
+  var queries: List<Text> = ["&expedition", "&site=%E0%A4&seed=7", "&site=pass&seed=7.5"]
+  for site in part("site", "pass") {
+    for seed in part("seed", "7") {
+      for expedition in part("expedition", "7") { queries.push(site + seed + expedition) }
+    }
+  }
+
+  save = tab.stored(:local, save_key)
+  for query in queries {
+    if query is "" | "&site=pass&seed=7" | "&expedition=7" { continue }
+    tab.visit("/?from=friend{query}")
+    expect tab.texts(css(".toast")) == damaged_notice and tab.count(css("dialog")) == 0
+    expect tab.stored(:local, save_key) == save
+  }
 }
 
 fn copied_address(tab: BrowserTab) -> Text {
