@@ -68,7 +68,8 @@ Decided by the owner:
 - A save from before there was practice keeps its records. Its mission isn't practice, and its seed
   is seen if it has a report.
 - Starting a mission, in any way, loses no record.
-- A link replaces a finished game without asking.
+- A link replaces a finished game without asking. A damaged link says that it couldn't be opened,
+  and changes nothing.
 - The forecast is always for the orders that you'd send at that moment. While a card is held by keys,
   mouse or finger, the forecast, each "acts" figure and the cards' numbers, in the hand too, follow
   the order on the screen. Canceling the move brings the old ones back.
@@ -293,6 +294,7 @@ holds when it does, and take for granted that dealing and rolling from a seed al
 - That the cards, the orders and both wheels' charts fit in 800 pixels at a width of 390, through
   several sols of three games, with a mouse or a touch screen.
 - That a held number key acts once, and that the warning of a lost mission comes just when it's due.
+- That each kind of damaged link says so and leaves the save alone, whatever game is in hand.
 - That each way of starting a mission on the page keeps the records.
 - That a new mission is at the site asked for, on a newly drawn seed, and that a challenge link from
   each site gives a friend the same site, cards and dice.

@@ -56,7 +56,7 @@ pub fn accept_link() {
   // The link is used only once, so that a reload doesn't start its game over.
   router.replace("./")
   link = linked else {
-    toasts.show("That challenge link is damaged, so here's a game of your own.", kind: :warning)
+    toasts.show("That challenge link is damaged, so it couldn't be opened.", kind: :warning)
     return
   }
 
