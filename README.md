@@ -153,6 +153,14 @@ Decided here, where the owner is silent on waiting:
 - A saved waiting expedition also can't be read if it isn't an expedition that's under way, or if
   the game in hand is an expedition too.
 
+Limits that the owner accepts:
+
+- A single mission can show an expedition's cards early, even before packing. Only dice make it
+  practice.
+- A save that isn't JSON loses everything, and the warning speaks only of the saved mission.
+- An older version of the page may drop a waiting expedition.
+- A record that's been edited into the save is believed.
+
 ## What's proved
 
 The proofs cover the game's rules, in site/src/rules. The page's part is only tested: what it shows
