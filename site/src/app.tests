@@ -15,9 +15,9 @@ fn drafted(tab: BrowserTab) -> List<Text> { tab.texts(css(".instruction .title")
 test "cards join the orders in the order that they're picked, up to three" {
   tab = open_game("dunes", 7)
   expect tab.count(css(".playing-card")) == 7 and tab.is_disabled("Pick 3 more")
-  pick(tab, [6, 0])
+  pick(tab, "71")
   expect tab.is_disabled("Pick 1 more")
-  pick(tab, [5])
+  pick(tab, "6")
   tab.press_in("Highest odd die to the left wheel", "enter")
   expect drafted(tab) == [
     "Stop if a wheel grips",
@@ -30,7 +30,7 @@ test "cards join the orders in the order that they're picked, up to three" {
 
 test "a card goes back from the hand, from the orders, or with the rest" {
   tab = open_game("dunes", 7)
-  pick(tab, [6, 0, 5, 6])
+  pick(tab, "7167")
   tab.click("Put back Two lowest dice to the left wheel")
   expect drafted(tab) == ["Matching pair to the battery"]
   tab.click("Clear")
@@ -39,7 +39,7 @@ test "a card goes back from the hand, from the orders, or with the rest" {
 
 test "orders can be dragged into another order" {
   tab = open_game("dunes", 7)
-  pick(tab, [6, 0, 5])
+  pick(tab, "716")
   tab.drag(css(".drafted li:nth-child(3) .title"), css(".drafted li:nth-child(1) .title"))
   expect drafted(tab) == [
     "Matching pair to the battery",
@@ -51,11 +51,11 @@ test "orders can be dragged into another order" {
 test "the picture changes a turn after the orders go" {
   tab = open_game("dunes", 7)
   expect tab.count(css(".ghost-wheel")) == 0
-  send(tab, [4, 2, 3])
+  send(tab, "534")
   expect tab.texts(css(".marker .depth")) == ["Depth 5", "Depth 4"]
   expect tab.is_visible("As it got stuck") and tab.count(css(".ghost-wheel")) > 0
 
-  send(tab, [4, 3, 5])
+  send(tab, "546")
   expect tab.texts(css(".marker .depth")) == ["Depth 4", "Depth 3"]
   expect tab.is_visible("As of sol 1") and tab.is_visible("16 of 20")
   expect tab.is_visible("You've heard up to sol 1. Sol 2's report arrives after you send these.")
@@ -71,15 +71,15 @@ test "the rover is drawn at the depths that were reported" {
 
 test "a double click sends one set of orders" {
   tab = open_game("dunes", 7)
-  pick(tab, [4, 2, 3])
+  pick(tab, "534")
   tab.double_click("Send orders")
   expect tab.is_visible("Draft sol 2")
 }
 
 test "a reload keeps the game and a half-made draft" {
   tab = open_tab("/")
-  send(tab, [0, 1, 2])
-  pick(tab, [3, 6])
+  send(tab, "123")
+  pick(tab, "47")
   before = tab.screen()
   tab.reload()
   expect tab.screen() == before and drafted(tab).size == 2
@@ -88,14 +88,14 @@ test "a reload keeps the game and a half-made draft" {
 test "two tabs take turns at the same game" {
   one = open_game("dunes", 7)
   other = open_tab("/")
-  pick(one, [4, 2])
-  send(other, [3])
+  pick(one, "53")
+  send(other, "4")
   expect one.is_visible("Draft sol 2") and drafted(one).is_empty()
 }
 
 test "the same draft sent from two tabs goes once" {
   one = open_game("dunes", 7)
-  pick(one, [4, 2, 3])
+  pick(one, "534")
   other = open_tab("/")
   one.press("s")
   other.press("s")
@@ -103,16 +103,16 @@ test "the same draft sent from two tabs goes once" {
 }
 
 test "a save that can't be read gives a new game" {
-  tab = open_game("dunes", 7, sent: "[[1,1,9]]")
+  tab = open_game("dunes", 7, sent: "220")  // That repeats a card, and has a tool.
   expect tab.is_visible("Draft sol 1")
-  send(tab, [0, 1, 2])
+  send(tab, "123")
   expect tab.is_visible("Draft sol 2")
 }
 
 test "the game can be played when nothing can be saved" {
   tab = open_tab("/")
   tab.set_storage_full(true)
-  send(tab, [0, 1, 2])
+  send(tab, "123")
   expect tab.is_visible("Draft sol 2")
 }
 
@@ -130,7 +130,7 @@ test "every tip that a mouse can open can be opened with Tab and the arrows" {
   tab = open_escape(4)
   tab.set_reduced_motion(true)
   tab.set_frame_rate(10)
-  pick(tab, [3, 4, 6])
+  pick(tab, "457")
   tab.reload()
 
   // Tips can have the same words, so each is known by its place.
@@ -180,16 +180,16 @@ test "the help explains expeditions and each tool" {
 
 test "a screen reader is told each report" {
   tab = open_game("dunes", 7)
-  send(tab, [4, 2, 3])
-  send(tab, [4, 3, 5])
+  send(tab, "534")
+  send(tab, "546")
   expect tab.texts(css("#news"))
     == ["Report for sol 1, left wheel: Climbed, 5 → 4; right wheel: Climbed, 4 → 3; charge: 16."]
 }
 
 test "the page fits a phone, and a turn brings the news into view" {
-  tab = open_game("dunes", 7, sent: "[[4,2,3]]")
+  tab = open_escape(1)
   tab.resize(360, 700)
-  pick(tab, [4, 3, 5])
+  pick(tab, "546")
   expect not tab.overflows_horizontally(css("html"))
   tab.click("Send orders")
   wait(1s)
@@ -198,6 +198,6 @@ test "the page fits a phone, and a turn brings the news into view" {
 
 test "no run of clicks and reloads breaks the page" {
   set_time_limit(120s)
-  tab = open_game("dunes", 7, sent: "[[4,2,3],[4,3,5],[1,2,5]]")
+  tab = open_escape(3)
   tab.run_random_steps(150)
 }

@@ -11,8 +11,8 @@ test "a friend who opens the link gets the same cards and dice" {
   expect message.ends_with("/?site=dunes&seed=7")
 
   friend = open_tab("/?site=dunes&seed=7", browser: "phone")
-  send(friend, [4, 2, 3])
-  send(friend, [4, 3, 5])
+  send(friend, "534")
+  send(friend, "546")
   expect friend.texts(css(".steps .why"))[0] == "Claimed 6 for the left wheel."
   expect friend.address() == "/"
   friend.reload()
@@ -38,7 +38,7 @@ test "opening the link of the game in hand carries on with it" {
 
 test "opening a link again keeps the cards picked for sol 1" {
   tab = open_tab("/?site=dunes&seed=7")
-  pick(tab, [6, 0])
+  pick(tab, "71")
   tab.visit("/?site=dunes&seed=7")
   expect tab.texts(css(".instruction .title"))
     == ["Stop if a wheel grips", "Two lowest dice to the left wheel"]
@@ -46,7 +46,7 @@ test "opening a link again keeps the cards picked for sol 1" {
 
 test "another link asks before it replaces the cards picked for sol 1" {
   tab = open_escape(0)
-  pick(tab, [6])
+  pick(tab, "7")
   tab.visit("/?site=pass&seed=1")
   expect tab.count(css("dialog")) == 1
   tab.click("Keep my mission")
@@ -94,7 +94,7 @@ test "whatever is wrong with a link, and whatever is in hand, it says the same a
 
   if situation is :on_a_mission | :with_one_waiting {
     tab.visit("/?site=dunes&seed=20")
-    pick(tab, [0])
+    pick(tab, "1")
   }
 
   var queries: List<Text> = ["&expedition", "&site=%E0%A4&seed=7", "&site=pass&seed=7.5"]

@@ -1,7 +1,9 @@
 // The ticket's cases for expeditions, played on the page.
 import test_tabs { BrowserTab, css, open_tab }
 import ./playing { has_notice, held, open_save, pack, press, records, save_key, send_keys, set_out }
-import ./rules/journeys { Leg, all_five, lost_at_last }
+import ./rules/playthroughs {
+  Leg, all_five, escape_keys, first_leg, losing_keys, lost_at_last, sols_after,
+}
 import ./rules/sites { Site }
 
 with test_tabs
@@ -96,10 +98,9 @@ test "a tool that two tabs send is spent once" {
 
 fn actions(tab: BrowserTab) -> List<Text> { tab.texts(css(".ending button")) }
 
-// This escapes with the spare cell unspent, and the left fit sent but never run.
 fn escape_first_site() -> BrowserTab {
   tab = open_packed("LC")
-  send_keys(tab, "534 546 236 316 467 812")
+  send_keys(tab, first_leg.keys)
   tab
 }
 
@@ -205,7 +206,7 @@ test "a silent rover ends it, and a better expedition raises its record" {
 
 test "losing the first site sets no record, and Play again is a new expedition" {
   tab = open_tab(link)
-  lost = Leg { ..all_five[0], keys: "123 123 123 123 123" }
+  lost = Leg { ..all_five[0], keys: losing_keys }
   play_legs(tab, [lost])
   expect tab.texts(css(".logbook span")) == ["Silent on sol 5"] and records(tab).is_empty()
   expect challenge(tab).starts_with("My expedition escaped 0 sites in 0 sols.")
@@ -264,14 +265,14 @@ test "a save from before there were expeditions plays on, with no tools" {
     expect tab.has_text(css(".toast"), "link is damaged") and tab.is_visible("Draft sol 3")
   }
 
-  send_keys(tab, "236 316 467 123")
+  send_keys(tab, sols_after(escape_keys, 2))
   expect records(tab) == ["Amber Dunes, Best: 5 sols"]
 }
 
 test "every report of a mission that spare cells have drawn out stays in reach" {
   set_time_limit(120s)
   tab = open_packed("CC")
-  send_keys(tab, "534 546 236 316 467 123")
+  send_keys(tab, escape_keys)
   tab.click("On to Pebble Shoal")
   set_out(tab, "CC")
   while tab.count(css(".playing-card")) > 0 { send_keys(tab, "0671") }

@@ -1,6 +1,7 @@
 import json
 import test_tabs { BrowserTab, css, open_blank_tab }
-import ./playing { open_save, pick }
+import ./playing { game_json, open_save, pick }
+import ./rules/playthroughs { escape_keys }
 import ./rules/sites { Site }
 
 with test_tabs
@@ -50,7 +51,7 @@ test "a fault in one part of a save loses no other part" (
   if not is_already_open { tab.visit("/") }
 
   // A pick writes the save again, so this sees what lasts.
-  pick(tab, [0])
+  pick(tab, "1")
   tab.reload()
   expect tab.texts(css("#hand-title"))
     == [if game_fault is none { "Draft sol 2" } else { "Draft sol 1" }]
@@ -78,7 +79,7 @@ test "a saved mission that can't be read is warned of until it's been replaced" 
   )
   expect warnings(tab) == [lost_warning] and tab.is_visible("Draft sol 1")
   expect playing.records(tab) == ["Amber Dunes, Best: 5 sols"]
-  pick(tab, [0])
+  pick(tab, "1")
   tab.reload()
   expect warnings(tab).is_empty()
 }
@@ -131,7 +132,7 @@ test "the mission and the waiting expedition each have their own warning, even b
   expect warnings(tab).has(lost_warning) == not is_mission_sound
   expect warnings(tab).has(lost_expedition_warning) == not is_expedition_sound
 
-  pick(tab, [0])
+  pick(tab, "1")
   tab.reload()
   expect warnings(tab).is_empty()
 }
@@ -139,7 +140,7 @@ test "the mission and the waiting expedition each have their own warning, even b
 type Start = again | onward | chosen(Site) | linked(Site)
 
 test "no way of starting a mission loses a record" {
-  won = `{"site":"dunes","seed":7,"sent":[[4,2,3],[4,3,5],[1,2,5],[2,0,5],[3,5,6],[0,1,2]],"draft":[],"has_listened":false}`
+  won = game_json("dunes", 7, escape_keys)
   tab = open_save("\{\"game\":{won},\"records\":[[\"dunes\",5],[\"pass\",8]]}")
   way = each(
     Start.again,

@@ -3,7 +3,7 @@ import json
 import test_tabs { BrowserTab, css, open_blank_tab, open_tab }
 import ./rules/career { Career }
 import ./rules/game { Game }
-import ./rules/journeys { tool_named }
+import ./rules/playthroughs { escape_keys, first_sols, groups, slots, tool_named }
 import ./views/card_text
 
 pub const save_key = "orders-before-the-roll"
@@ -22,32 +22,46 @@ pub fn saved_expedition(tab: BrowserTab) -> Game? {
   (Career.read(save, 0) else panic("the save can't be read")).begun_expedition()
 }
 
-// Opens the page on a saved game, in which `sent` has already gone.
-pub fn open_game(site: Str, seed: Int, sent: Str = "[]", has_listened: Bool = false) -> BrowserTab {
-  tab = open_tab("/")
-  game = "\{\"site\":\"{site}\",\"seed\":{seed},\"sent\":{sent},\"draft\":[],\"has_listened\":{has_listened}}"
-  tab.store(:local, save_key, "\{\"game\":{game}}")
-  tab.reload()
-  tab
+// A single mission as it's saved, once the orders in `sent` have gone.
+pub fn game_json(site: Str, seed: Int, sent: Str, has_listened: Bool = false) -> Text {
+  json.fill(
+    `{"site":?,"seed":?,"sent":?,"draft":[],"has_listened":?}`,
+    site,
+    seed,
+    groups(sent).map(group => slots(group)),
+    has_listened,
+  )
 }
 
-// Clicks cards by their places in the hand, counting from 0.
-pub fn pick(tab: BrowserTab, slots: [Int]) {
-  for slot in slots { tab.click(css(".playing-card:nth-child({slot + 1})")) }
+pub fn open_game(site: Str, seed: Int, sent: Str = "", has_listened: Bool = false) -> BrowserTab {
+  open_save("\{\"game\":{game_json(site, seed, sent, has_listened: has_listened)}}")
 }
 
-pub fn send(tab: BrowserTab, slots: [Int]) {
-  pick(tab, slots)
-  tab.click("Send orders")
+// Opens the escape on seed 7, once this many of its orders have been sent.
+pub fn open_escape(sols_sent: Size) -> BrowserTab {
+  open_game("dunes", 7, sent: first_sols(escape_keys, sols_sent))
+}
+
+// Clicks the cards that these number keys would pick.
+pub fn pick(tab: BrowserTab, group: Str) {
+  for slot in slots(group) { tab.click(css(".playing-card:nth-child({slot + 1})")) }
+}
+
+// Plays a sol for each group, with the mouse.
+pub fn send(tab: BrowserTab, keys: Str) {
+  for group in groups(keys) {
+    pick(tab, group)
+    tab.click("Send orders")
+  }
+}
+
+// Plays a sol for each group, with the keyboard. "534" presses 5, 3, 4 and then S.
+pub fn send_keys(tab: BrowserTab, keys: Str) {
+  for group in groups(keys) { press(tab, "{group}s") }
 }
 
 pub fn press(tab: BrowserTab, keys: Str) {
   for key in keys.chars { tab.press("{key}") }
-}
-
-// Plays a sol for each group of keys. "534" presses 5, 3, 4 and then S.
-pub fn send_keys(tab: BrowserTab, groups: Str) {
-  for group in groups.split(' ') { press(tab, "{group}s") }
 }
 
 // Packs a left fit, a right fit or a spare cell for each L, R or C.
@@ -86,13 +100,4 @@ pub fn records(tab: BrowserTab) -> List<Text> {
 
 pub fn has_notice(tab: BrowserTab) -> Bool {
   tab.is_visible("Practice: you've seen these dice, so this mission sets no record.")
-}
-
-// With seed 7 at Amber Dunes, the first five rolls are 1 3 2 6, 5 1 3 4, 3 6 3 4, 2 6 6 4 and
-// 4 3 5 4. These orders were worked through by hand, and free the rover on sol 5.
-const escape: List<List<Int>> = [[4, 2, 3], [4, 3, 5], [1, 2, 5], [2, 0, 5], [3, 5, 6], [0, 1, 2]]
-
-// Opens that game once this many of its orders have been sent.
-pub fn open_escape(sols_sent: Size) -> BrowserTab {
-  open_game("dunes", 7, sent: json.encode(escape[..sols_sent].list()))
 }

@@ -1,19 +1,20 @@
 // Only a first try at a seed's dice sets a record.
 import test_tabs { BrowserTab, css, open_tab }
 import ./playing { has_notice, open_save, records, save_key, send_keys }
+import ./rules/playthroughs {
+  escape_keys, first_sols, groups, last_sol_escape_keys, losing_keys, sols_after,
+}
 
 with test_tabs
 
 const link = "/?site=dunes&seed=7"
-const winning_keys = "534 546 236 316 467 123"
-const losing_keys = "123 123 123 123 123"
 
 // A save from before there was practice, with sol 1 reported.
 const earlier_save = `{"game":{"site":"dunes","seed":7,"sent":[[4,2,3],[4,3,5]],"draft":[],"has_listened":false},"records":[["dunes",8]]}`
 
 test "a link that was lost is practice when it's opened again" {
   tab = open_tab(link)
-  for group in losing_keys.split(' ') {
+  for group in groups(losing_keys) {
     expect not has_notice(tab)
     send_keys(tab, group)
   }
@@ -25,7 +26,7 @@ test "a link that was lost is practice when it's opened again" {
   tab.visit(link)
   expect tab.count(css("dialog")) == 0 and has_notice(tab)
   tab.reload()
-  send_keys(tab, winning_keys)
+  send_keys(tab, escape_keys)
   expect tab.is_visible("Free on sol 5!") and has_notice(tab)
   expect records(tab).is_empty()
   tab.click("Challenge a friend")
@@ -50,7 +51,7 @@ test "one report makes a seed practice at every site, even after another mission
 test "the mission in an earlier save isn't practice" {
   tab = open_save(earlier_save)
   expect not has_notice(tab) and tab.count(css(".toast")) == 0
-  send_keys(tab, "236 316 467 123")
+  send_keys(tab, sols_after(escape_keys, 2))
   expect records(tab) == ["Amber Dunes, Best: 5 sols"]
 }
 
@@ -59,20 +60,20 @@ test "the dice that were reported in an earlier save can't improve its record" {
   tab.click("New mission")
   tab.click("Pebble Shoal")
   tab.visit(link)
-  send_keys(tab, winning_keys)
+  send_keys(tab, escape_keys)
   expect records(tab) == ["Amber Dunes, Best: 8 sols"]
   expect tab.is_visible("Free on sol 5!") and has_notice(tab)
 }
 
 // How far an earlier mission got. `shows_dice` says whether it had a report from the link's seed.
-table Earlier | address: Str          | keys: Str    | shows_dice: Bool | freed_on: Int? {
-  picked      | link                  | "12"         | false            | none
-  sent_once   | link                  | "123"        | false            | none
-  reported    | link                  | "123 123"    | true             | none
-  lost        | link                  | losing_keys  | true             | none
-  won         | link                  | winning_keys | true             | 5
-  other_site  | "/?site=pass&seed=7"  | "123 123"    | true             | none
-  other_seed  | "/?site=dunes&seed=8" | "123 123"    | false            | none
+table Earlier | address: Str          | keys: Str   | shows_dice: Bool | freed_on: Int? {
+  picked      | link                  | "12"        | false            | none
+  sent_once   | link                  | "123"       | false            | none
+  reported    | link                  | "123 123"   | true             | none
+  lost        | link                  | losing_keys | true             | none
+  won         | link                  | escape_keys | true             | 5
+  other_site  | "/?site=pass&seed=7"  | "123 123"   | true             | none
+  other_seed  | "/?site=dunes&seed=8" | "123 123"   | false            | none
 }
 
 type Departure = new_mission | other_link | faulty_game | faulty_record
@@ -112,7 +113,7 @@ test "whatever came before, an escape counts just when none of its dice had been
   leave(tab, departure)
 
   tab.visit(link)
-  for group in winning_keys.split(' ') {
+  for group in groups(escape_keys) {
     expect has_notice(tab) == earlier.shows_dice
     send_keys(tab, group)
   }
@@ -127,9 +128,9 @@ test "practice stays practice through its own link, and an escape that's listene
   send_keys(tab, "123 123")
   tab.visit("/?site=dunes&seed=13")
   tab.click("Take it")
-  send_keys(tab, "347 576 154 674 416")
+  send_keys(tab, first_sols(last_sol_escape_keys, 5))
   tab.visit("/?site=dunes&seed=13")
-  send_keys(tab, "154 645 436 341 431")
+  send_keys(tab, sols_after(last_sol_escape_keys, 5))
   expect has_notice(tab)
   tab.click("Listen for the report")
   expect tab.is_visible("Free on sol 10!") and has_notice(tab) and records(tab).is_empty()
@@ -159,7 +160,7 @@ test "a first try outlasts a false start and its own link, and its record outlas
       send_keys(tab, "534 546")
       tab.visit(link)
       tab.reload()
-      send_keys(tab, "236 316 467 123")
+      send_keys(tab, sols_after(escape_keys, 2))
     },
   )
 

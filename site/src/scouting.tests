@@ -1,6 +1,7 @@
 // A mission warns before it can make a waiting expedition practice, and the page says once it has.
 import test_tabs { BrowserTab, css, open_tab }
 import ./playing { choose, has_notice, listed, pack, records, saved_expedition, send_keys, set_out }
+import ./rules/playthroughs { first_leg, first_sols, sols_after }
 
 with test_tabs
 
@@ -40,7 +41,7 @@ test "a mission warns that it shares dice, and then says that the expedition is 
   expect not tab.is_visible(warning) and tab.is_visible(practice_reminder)
   expect listed(tab, "#about-resume") == ["Site 1 of 5, Amber Dunes, practice"]
   choose(tab, "Resume expedition")
-  send_keys(tab, "236 316 467 812")
+  send_keys(tab, sols_after(first_leg.keys, 2))
   expect tab.is_visible("Free on sol 5!") and has_notice(tab) and records(tab).is_empty()
 }
 
@@ -49,7 +50,7 @@ test "the seeds that warn are those of later sites, and of the site where it's s
   expect [6, 7, 12, 20, 11].filter(seed => warns_on(tab, seed)) == [7, 11]
   send_keys(tab, "123")
   choose(tab, "Resume expedition")
-  send_keys(tab, "236 316 467 812")
+  send_keys(tab, sols_after(first_leg.keys, 2))
   expect records(tab) == ["Expedition, Best: 1 site in 5 sols"]
   expect not warns_on(tab, 7) and warns_on(tab, 8)
 }
@@ -70,10 +71,10 @@ fn is_practice(tab: BrowserTab) -> Bool {
 }
 
 // How far the expedition on seed 7 has got, and the first seed that it has dice to come from.
-table Stage | keys: Str                 | first_shared: Int {
-  set_out   | ""                        | 7
-  stuck     | "534 546 236 316 467"     | 7
-  escaped   | "534 546 236 316 467 812" | 8
+table Stage | sols_sent: Size | first_shared: Int {
+  set_out   | 0               | 7
+  stuck     | 5               | 7
+  escaped   | 6               | 8
 }
 
 test "all through any mission, no move makes it practice unless the warning was showing" {
@@ -82,7 +83,7 @@ test "all through any mission, no move makes it practice unless the warning was 
   seed = each(7, 8, 11, 12)
   tab = open_tab("/?expedition=7")
   set_out(tab, "LC")
-  if not stage.keys.is_empty() { send_keys(tab, stage.keys) }
+  send_keys(tab, first_sols(first_leg.keys, stage.sols_sent))
   open_mission(tab, seed)
   expect not is_practice(tab)
 

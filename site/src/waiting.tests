@@ -4,7 +4,7 @@ import ./playing {
   choose, has_notice, held, listed, open_save, pack, records, save_key, saved_expedition, send_keys,
   set_out,
 }
-import ./rules/journeys { all_five }
+import ./rules/playthroughs { all_five, first_leg, sols_after }
 import ./rules/sites { Site }
 
 with test_tabs
@@ -54,7 +54,7 @@ test "the list warns of just what could be lost, and its new expedition abandons
 test "the list names the site that the expedition has gone on to" {
   tab = open_tab(link)
   set_out(tab, "LC")
-  send_keys(tab, "534 546 236 316 467 812")
+  send_keys(tab, first_leg.keys)
   tab.click("On to Pebble Shoal")
   before = tab.screen()
   for site in ["Winter Pass", "Old Lakebed"] { choose(tab, site) }
@@ -72,7 +72,7 @@ fn question(tab: BrowserTab) -> Text? { tab.texts(css("dialog p")).first() }
 fn put_aside_after(keys: Str) -> BrowserTab {
   tab = open_tab(link)
   set_out(tab, "LC")
-  if not keys.is_empty() { send_keys(tab, keys) }
+  send_keys(tab, keys)
   tab.visit(quick)
   tab
 }
@@ -96,7 +96,8 @@ test "in the middle of a site, it comes back with its draft, tools, report and o
   expect tab.is_visible("As of sol 1") and tab.is_visible("16 of 20")
   expect tab.is_visible("Sol 2: sent, no report yet")
 
-  send_keys(tab, "6 316 467 812")
+  send_keys(tab, "6")
+  send_keys(tab, sols_after(first_leg.keys, 3))
   expect tab.is_visible("Free on sol 5!")
   expect tab.is_visible("Both wheels are clear, with 11 charge to spare.")
   expect records(tab) == ["Expedition, Best: 1 site in 5 sols"]
@@ -207,7 +208,7 @@ test "nothing in the list, and no link, loses an expedition unless a question is
   tab = open_tab(link)
   progress = each(Progress.packing, Progress.drafting, Progress.between_sites)
   if progress == :packing { pack(tab, "L") } else { set_out(tab, "LC") }
-  if progress == :between_sites { send_keys(tab, "534 546 236 316 467 812") }
+  if progress == :between_sites { send_keys(tab, first_leg.keys) }
   whereabouts = each(Whereabouts.in_hand, Whereabouts.waiting, Whereabouts.behind_a_mission)
   if whereabouts != :in_hand { tab.visit(quick) }
   if whereabouts == :behind_a_mission { tab.press("1") }
@@ -305,7 +306,7 @@ test "a mission that shows the dice in flight makes the expedition practice, and
   tab.visit("/?site=dunes&seed=7")
   send_keys(tab, keys)
   choose(tab, "Resume expedition")
-  send_keys(tab, "546 236 316 467 812")
+  send_keys(tab, sols_after(first_leg.keys, 1))
   expect tab.is_visible("Free on sol 5!") and has_notice(tab) == is_scouted
   expect records(tab) == if is_scouted { [] } else { ["Expedition, Best: 1 site in 5 sols"] }
 }

@@ -1,22 +1,10 @@
-import ./journeys { Leg, all_five, lost_at_last, play_leg }
-
-// With seed 7 at Amber Dunes, these orders free the rover on sol 5.
-const escape_orders: List<List<Int>> = [
-  [4, 2, 3],
-  [4, 3, 5],
-  [1, 2, 5],
-  [2, 0, 5],
-  [3, 5, 6],
-  [0, 1, 2],
-]
+import ./playthroughs {
+  Leg, all_five, escape_keys, groups, losing_keys, lost_at_last, play_leg, play_sols, slots,
+}
 
 fn escaped(is_practice: Bool = false) -> Game {
   var game = Game(:dunes, 7, is_practice: is_practice)
-  for slots in escape_orders {
-    for slot in slots { game.toggle(slot) }
-    game.send()
-  }
-
+  play_sols(edit game, escape_keys)
   game
 }
 
@@ -77,8 +65,8 @@ type Step = wander(Site, CommonSeed, SolCount) | escape | reload | damage_game |
 
 fn play_mission(edit career: Career, site: Site, seed: Seed, sols: SolCount) {
   career.start(site, seed)
-  for slots in escape_orders[..sols] {
-    for slot in slots { career.game.toggle(slot) }
+  for group in groups(escape_keys)[..sols] {
+    for slot in slots(group) { career.game.toggle(slot) }
     career.game.send()
     career.note_result()
   }
@@ -144,7 +132,7 @@ test "more sites is the better expedition, and then fewer sols" {
 
 test "a site that's lost adds nothing to the score" {
   var career = Career(0)
-  play_expedition(edit career, 7, [Leg { ..all_five[0], keys: "123 123 123 123 123" }])
+  play_expedition(edit career, 7, [Leg { ..all_five[0], keys: losing_keys }])
   expect career.game.mission().fate() == :silent and career.best_expedition is none
   play_expedition(edit career, 999_999, lost_at_last)
   expect score_of(career.game) == Score { sites: 4, sols: 25 }

@@ -1,7 +1,9 @@
 import ./cards { Card }
 import ./career { read_game }
 import ./game { Game, Slot }
-import ./journeys { Leg, all_five, lost_at_last, lost_at_last_seed, play_leg }
+import ./playthroughs {
+  Leg, all_five, first_leg, losing_keys, lost_at_last, lost_at_last_seed, play_leg,
+}
 
 fn set_out_with(tools: [Tool]) -> Game {
   var game = Game.new_expedition(7)
@@ -79,15 +81,14 @@ test "the five sites come in order on seeds that follow, and the last ends it, w
 
 test "only an escape leads on" {
   var game = Game.new_expedition(7)
-  play_leg(edit game, Leg { ..all_five[0], keys: each("123 123", "123 123 123 123 123") })
+  play_leg(edit game, Leg { ..all_five[0], keys: each("123 123", losing_keys) })
   game.go_on()
   expect game.site == :dunes and game.is_under_way() == (game.sent.size == 2)
 }
 
-// This has escaped Amber Dunes with its spare cell unspent, and its left fit sent but never run.
 fn at_second_site() -> Game {
   var game = Game.new_expedition(7)
-  play_leg(edit game, Leg { ..all_five[0], packs: "LC", keys: "534 546 236 316 467 812" })
+  play_leg(edit game, first_leg)
   game.go_on()
   game
 }

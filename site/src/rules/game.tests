@@ -1,4 +1,5 @@
 import ./dice { Face }
+import ./playthroughs { first_sols, losing_keys, play_sols, sols_after }
 import ./rover { fade_per_sol }
 
 fn drafted(site: Site, seed: Seed, slots: [Slot]) -> Game {
@@ -91,19 +92,14 @@ test "every game ends before its battery has faded away" (site: Site, seed: Seed
   expect json.try_decode<Game>(json.encode(game)) == game
 }
 
-fn played(site: Site, seed: Seed, drafts: [List<Slot>]) -> Game {
+fn played(site: Site, seed: Seed, keys: Str) -> Game {
   var game = Game(site, seed)
-  for slots in drafts {
-    for slot in slots { game.toggle(slot) }
-    game.send()
-  }
-
+  play_sols(edit game, keys)
   game
 }
 
 test "one roll in 1,296 that leaves the rover stuck is enough to need more orders" {
-  game =
-    played(:pass, 61, [[6, 4, 5], [1, 4, 5], [6, 1, 0], [2, 6, 5], [6, 2, 5], [0, 3, 5], [0, 4, 6]])
+  game = played(:pass, 61, "756 256 721 376 736 146 157")
   expect forecast.outlook(game.mission()).chance_of(:stuck).ways == 1
   expect game.phase() == :drafting
 
@@ -113,16 +109,12 @@ test "one roll in 1,296 that leaves the rover stuck is enough to need more order
 }
 
 test "a save that says it listened too soon is played on as if it hadn't" {
-  honest = played(:dunes, 7, List.filled(each(0, 1, 4), [0, 1, 2]))
+  honest = played(:dunes, 7, first_sols(losing_keys, each(0, 1, 4)))
   var game = json.decode<Game>(json.encode(honest).replace("false", "true"))
   expect game.has_listened and game.phase() == :drafting and game.mission() == honest.mission()
 
   // Sol 5's orders are sure to end this game, and their report still has to be asked for.
-  while game.sent.size < 5 {
-    for slot in [0, 1, 2] { game.toggle(slot) }
-    game.send()
-  }
-
+  play_sols(edit game, sols_after(losing_keys, game.sent.size))
   expect game.phase() == :waiting and game.mission().reports.size == 4
 }
 

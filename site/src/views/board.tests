@@ -1,32 +1,26 @@
 // The dice in flight mustn't show anywhere on the page, on any sol.
-import json
 import test_tabs { BrowserTab, css, open_blank_tab }
-import ../playing { open_game, pick, set_out }
+import ../playing { open_game, pick, press, set_out }
+import ../rules/playthroughs { escape_keys, first_sols, groups, sols_after }
 
 with test_tabs
 
-// The last of `drafts` hasn't been sent.
-data Playthrough { seed: Int, drafts: List<List<Int>> }
+// The last group of `keys` hasn't been sent.
+data Playthrough { seed: Int, keys: Text }
 
 // A search of the seeds found these. Each pair plays the same cards and has had the same reports,
 // but rolled differently for the sol in flight, which is sol 1 for the first and sol 4 for the
 // last.
 const twins: List<(Playthrough, Playthrough)> = [
+  (Playthrough { seed: 3, keys: "157 237" }, Playthrough { seed: 8, keys: "157 247" }),
+  (Playthrough { seed: 109, keys: "136 145 123" }, Playthrough { seed: 157, keys: "246 245 214" }),
   (
-    Playthrough { seed: 3, drafts: [[0, 4, 6], [1, 2, 6]] },
-    Playthrough { seed: 8, drafts: [[0, 4, 6], [1, 3, 6]] },
+    Playthrough { seed: 27664, keys: "134 123 346 245" },
+    Playthrough { seed: 32748, keys: "143 214 346 145" },
   ),
   (
-    Playthrough { seed: 109, drafts: [[0, 2, 5], [0, 3, 4], [0, 1, 2]] },
-    Playthrough { seed: 157, drafts: [[1, 3, 5], [1, 3, 4], [1, 0, 3]] },
-  ),
-  (
-    Playthrough { seed: 27664, drafts: [[0, 2, 3], [0, 1, 2], [2, 3, 5], [1, 3, 4]] },
-    Playthrough { seed: 32748, drafts: [[0, 3, 2], [1, 0, 3], [2, 3, 5], [0, 3, 4]] },
-  ),
-  (
-    Playthrough { seed: 312915, drafts: [[0, 1, 3], [1, 4, 5], [1, 2, 5], [1, 3, 5], [0, 2, 3]] },
-    Playthrough { seed: 840527, drafts: [[1, 0, 3], [0, 4, 5], [1, 2, 5], [1, 2, 5], [0, 3, 2]] },
+    Playthrough { seed: 312915, keys: "124 256 236 246 134" },
+    Playthrough { seed: 840527, keys: "214 156 236 236 143" },
   ),
 ]
 
@@ -51,9 +45,9 @@ fn shown(tab: BrowserTab) -> List<Text> {
 
 // What shows with the last draft picked, and then the results that sending it brings.
 fn before_and_after(site: Str, game: Playthrough) -> (List<Text>, List<Text>) {
-  sols = game.drafts.size - 1
-  tab = open_game(site, game.seed, sent: json.encode(game.drafts[..sols].list()))
-  pick(tab, game.drafts[sols])
+  sols = groups(game.keys).size - 1
+  tab = open_game(site, game.seed, sent: first_sols(game.keys, sols))
+  pick(tab, sols_after(game.keys, sols))
   expect tab.is_visible("Sol {sols}: sent, no report yet")
   before = shown(tab)
   tab.click("Send orders")
@@ -85,7 +79,7 @@ fn drafting_height(tab: BrowserTab) -> F64 {
 test "on a phone, every card, each wheel's chances and Send orders fit on one screen" {
   set_time_limit(240s)
   (address, cards, keys) = each(
-    ("/?expedition=7", 10, "534 546 236 316 467"),
+    ("/?expedition=7", 10, first_sols(escape_keys, 5)),
     ("/?expedition=8", 10, "135 138 130 135"),
     ("/?site=crater&seed=7", 7, "135 135 135 135"),
   )
@@ -96,9 +90,9 @@ test "on a phone, every card, each wheel's chances and Send orders fit on one sc
   tab.set_reduced_motion(true)
   tab.resize(390, 800)
   if cards == 10 { set_out(tab, "LC") }
-  for group in keys.split(' ') {
+  for group in groups(keys) {
     expect tab.count(css(".playing-card")) == cards and drafting_height(tab) <= 800.0
-    for key in group.chars { tab.press("{key}") }
+    press(tab, group)
     expect tab.is_visible("Send orders") and drafting_height(tab) <= 800.0
     expect not tab.overflows_horizontally(css("html"))
     tab.press("s")

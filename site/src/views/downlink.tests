@@ -2,6 +2,7 @@ import random
 import test_tabs { BrowserTab, css, role }
 import ../playing { open_escape, open_game, pick, send }
 import ../rules/game { Game }
+import ../rules/playthroughs { play_sols }
 import ../rules/rover { Report }
 import ../rules/sites { Site }
 import ../rules/wheels { Side }
@@ -11,7 +12,7 @@ with test_tabs
 
 test "orders wait in flight, with no dice to see, until the next ones go" {
   tab = open_escape(0)
-  send(tab, [4, 2, 3])
+  send(tab, "534")
   expect tab.is_visible("Sol 1: sent, no report yet") and tab.is_visible("Nothing heard yet")
   expect tab.texts(css(".in-flight .title")) == [
     "Highest safe die to the deeper wheel",
@@ -20,7 +21,7 @@ test "orders wait in flight, with no dice to see, until the next ones go" {
   ]
   expect tab.count(css(".rolled")) == 0
 
-  send(tab, [4, 3, 5])
+  send(tab, "546")
   expect tab.is_visible("Sol 2: sent, no report yet") and tab.count(css(".rolled")) == 4
 }
 
@@ -53,7 +54,7 @@ test "an old report can be read again, and a new one comes to the front" {
   tab = open_escape(5)
   tab.click(role(:tab, "Sol 2"))
   expect tab.texts(css(".owner")) == ["#1 left", "#2 right", "#2 right", "#3 battery"]
-  send(tab, [0, 1, 2])
+  send(tab, "123")
   expect tab.texts(css(".owner")) == ["#2 battery", "unused", "#1 right", "unused"]
   expect tab.is_visible("Sol 6: sent, but never run")
 }
@@ -86,14 +87,13 @@ test "through a whole game, each report comes a turn late and accounts for every
   var game = Game(site, seed), rng = random.new(seed)
   while game.phase() == :drafting {
     expect tab.count(css(".sols [role=tab]")) == max(game.sent.size - 1, 0)
-    slots = rng.sample([0, 1, 2, 3, 4, 5, 6], 3)
-    pick(tab, slots)
+    keys = rng.sample(["1", "2", "3", "4", "5", "6", "7"], 3).join("")
+    pick(tab, keys)
     drafted = tab.texts(css(".instruction .title"))
     tab.click("Send orders")
     expect tab.texts(css(".in-flight .title")) == drafted
 
-    for slot in slots { game.toggle(slot) }
-    game.send()
+    play_sols(edit game, keys)
     report = game.mission().reports.last() else continue
     check_report(tab, report)
 

@@ -1,5 +1,6 @@
 import test_tabs { BrowserTab, css }
 import ../playing { open_escape, open_game, pick, send }
+import ../rules/playthroughs { escape_keys, last_sol_escape_keys, losing_keys }
 
 with test_tabs
 
@@ -9,10 +10,7 @@ fn line(tab: BrowserTab, name: Str) -> Text? {
 
 test "a whole game can be won, and the debrief charts it" {
   tab = open_escape(0)
-  for slots in [[4, 2, 3], [4, 3, 5], [1, 2, 5], [2, 0, 5], [3, 5, 6], [0, 1, 2]] {
-    send(tab, slots)
-  }
-
+  send(tab, escape_keys)
   expect tab.texts(css(".ending h2")) == ["Free on sol 5!"]
   expect tab.is_visible("Both wheels are clear, with 11 charge to spare.")
   expect tab.is_visible("The dice were kind: your orders climbed 9, and would average 6.1.")
@@ -31,11 +29,8 @@ test "a whole game can be won, and the debrief charts it" {
   expect tab.is_visible("Draft sol 1") and tab.is_visible("Nothing heard yet")
 }
 
-// These orders never charge the battery, and leave it too low to last through sol 5.
-const doomed = "[[0,1,2],[0,1,2],[0,1,2],[0,1,2],[0,1,2]]"
-
 test "once no orders can matter, the last report is simply waited for" {
-  tab = open_game("dunes", 7, sent: doomed)
+  tab = open_game("dunes", 7, sent: losing_keys)
   expect tab.is_visible("It's out of your hands") and tab.count(css(".playing-card")) == 0
   expect tab.has_text(css(".ending p"), "freed the rover is 0%.")
   tab.click("Listen for the report")
@@ -47,14 +42,13 @@ test "once no orders can matter, the last report is simply waited for" {
 
 test "a double click on the last Send doesn't skip the debrief" {
   tab = open_escape(5)
-  pick(tab, [0, 1, 2])
+  pick(tab, "123")
   tab.double_click("Send orders")
   expect tab.is_visible("Free on sol 5!")
 }
 
 test "an escape that's heard by listening counts like any other" {
-  sent = "[[2,3,6],[4,6,5],[0,4,3],[5,6,3],[3,0,5],[0,4,3],[5,3,4],[3,2,5],[2,3,0],[3,2,0]]"
-  tab = open_game("dunes", 13, sent: sent)
+  tab = open_game("dunes", 13, sent: last_sol_escape_keys)
   expect tab.has_text(css(".ending p"), "freed the rover is 25%.")
   tab.click("Listen for the report")
   expect tab.is_visible("Free on sol 10!")
@@ -66,16 +60,11 @@ test "a save can't end a mission that's still open, or get its report early" {
   fresh = open_game("dunes", 7, has_listened: true)
   expect fresh.is_visible("Draft sol 1") and fresh.count(css(".ending")) == 0
 
-  tab = open_game("dunes", 7, sent: "[[4,2,3]]", has_listened: true)
+  tab = open_game("dunes", 7, sent: "534", has_listened: true)
   expect tab.is_visible("Draft sol 2") and tab.is_visible("Nothing heard yet")
 }
 
 test "orders that would average just under nothing aren't said to average -0.0" {
-  tab = open_game(
-    "lakebed",
-    298,
-    sent: "[[1,0,4],[4,2,3],[6,2,1],[6,1,4],[1,0,2],[2,4,6],[2,5,4]]",
-    has_listened: true,
-  )
+  tab = open_game("lakebed", 298, sent: "215 534 732 725 213 357 365", has_listened: true)
   expect tab.texts(css(".ending header p"))[1].ends_with("and would average 0.0.")
 }

@@ -17,7 +17,7 @@ fn bar(tab: BrowserTab, power: Int, effect: Str) -> Text? {
 test "the forecast follows the draft, card by card" {
   tab = open_escape(0)
   expect effects(tab, "right") == ["100% stays put", "0% climbs", "0% digs in"]
-  pick(tab, [2])
+  pick(tab, "3")
   expect effects(tab, "right") == ["48% stays put", "52% climbs", "0% digs in"]
   expect effects(tab, "left") == ["100% stays put", "0% climbs", "0% digs in"]
   expect tab.texts(css(".totals dd")) == ["0%", "0%", "19–20"]
@@ -26,7 +26,7 @@ test "the forecast follows the draft, card by card" {
   expect tab.attribute(css("#odds-right .column:nth-of-type(2)"), "data-tip") == "Power 1: 14%"
 
   // The stop is set off by a 5, and the last card acts only if it isn't.
-  pick(tab, [6, 0])
+  pick(tab, "71")
   expect tab.texts(css(".acts b")) == ["94%", "52%", "48%"]
 }
 
@@ -43,7 +43,7 @@ test "a band is drawn under the columns at which its wheel grips" {
 test "the forecast allows for orders in flight, without knowing how they went" {
   // Sol 1's roll has no 5, so the right wheel hasn't moved, but Earth can't know that yet.
   tab = open_escape(0)
-  send(tab, [2, 5, 6])
+  send(tab, "367")
   expect tab.texts(css("#odds-right .band text")) == ["Depth 3", "52%", "Depth 4", "48%"]
   expect tab.texts(css("#odds-left .band text")) == ["Depth 5"]
   expect tab.count(css(".ghost-wheel.tone-right")) == 2
@@ -52,7 +52,7 @@ test "the forecast allows for orders in flight, without knowing how they went" {
 
 test "the chances of each ending count both the sol in flight and the draft" {
   tab = open_escape(4)
-  pick(tab, [3, 4, 6])
+  pick(tab, "457")
   expect tab.texts(css(".totals dd")) == ["49%", "16%", "0–10"]
 }
 
@@ -68,15 +68,15 @@ test "the forecast says when the rover may be free already" {
 
 test "the forecast says when the battery may be dead already" {
   // There's 6 charge left. The orders in flight spend it all if there's a pair, as 936 rolls have.
-  tab = open_game("dunes", 34, sent: "[[1,0,4],[6,4,3],[2,4,1],[1,3,2]]")
+  tab = open_game("dunes", 34, sent: "215 754 352 243")
   expect tab.has_text(css(".footnote"), "Sol 4 may already have drained the battery (72%).")
 }
 
 test "a power that has two possible effects is drawn as a stack" {
   // The two lowest dice most often add up to 4, which grips at depth 3 but not at depth 4.
   tab = open_escape(0)
-  send(tab, [2, 5, 6])
-  pick(tab, [3])
+  send(tab, "367")
+  pick(tab, "4")
   expect effects(tab, "right") == ["42% stays put", "55% climbs", "3% digs in"]
   expect (bar(tab, 4, "stays"), bar(tab, 4, "climbs")) == ("25.1", "26.9")
   expect tab.attribute(css("#odds-right .column:nth-of-type(5) .effect-stays"), "y") == "28.9"
@@ -86,7 +86,7 @@ test "a power that has two possible effects is drawn as a stack" {
 test "the last column holds every power from 14 up" {
   // These cards give 14 in 16 rolls and 15 in 5. The tallest column, at 7, has 164.
   tab = open_escape(0)
-  pick(tab, [0, 1])
+  pick(tab, "12")
   expect tab.attribute(css("#odds-left .column:nth-of-type(15) .effect-sinks"), "height") == "6.7"
 }
 
@@ -97,9 +97,9 @@ test "each wheel's band is for its own soil" {
 }
 
 test "charge left and the chances to act are said to suppose that the rover is still stuck" {
-  sent = "[[6,4,5],[5,2,1],[0,6,4],[6,1,2],[3,0,1],[0,6,5],[3,2,6],[1,0,6]]"
+  sent = "756 632 175 723 412 176 437 217"
   tab = open_game("lakebed", 48, sent: sent)
-  pick(tab, [6, 4, 5])
+  pick(tab, "756")
   expect tab.texts(css(".totals dd")) == ["0%", "97%", "2–4"]
   expect tab.texts(css(".acts b"))[0] == "72%"
   expect tab.texts(css(".footnote")) == [
@@ -132,7 +132,7 @@ test "the footnote owns up to every figure that leaves out some of the rolls" (
 
 test "the chance of each power can be read with the keyboard" {
   tab = open_escape(0)
-  pick(tab, [2])
+  pick(tab, "3")
   tab.focus(css("#odds-right .column:nth-of-type(1)"))
   tab.press("right")
   wait(1s)

@@ -26,7 +26,7 @@ test "a mission that's under way is warned of, and outlasts a change of mind" {
 
 test "an escape sets a record for its site, and leads on to the next" {
   tab = open_escape(5)
-  send(tab, [0, 1, 2])
+  send(tab, "123")
   tab.click("On to Pebble Shoal")
   expect tab.is_visible("24 of 24")
   tab.reload()
@@ -41,7 +41,7 @@ test "a saved game that can't be read doesn't take the records with it" {
   save = "\{\"game\":{game},\"records\":[[\"dunes\",5],[\"pass\",8]]}"
   tab.store(:local, "orders-before-the-roll", save)
   tab.reload()
-  send(tab, [0, 1, 2])
+  send(tab, "123")
   tab.reload()
   tab.click("New mission")
   expect tab.texts(css(".record")) == ["Best: 5 sols", "Best: 8 sols"]
