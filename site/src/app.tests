@@ -1,5 +1,5 @@
-import test_tabs { BrowserTab, css, open_tab, role, wait }
-import ./playing { open_escape, open_game, pick, send }
+import test_tabs { css, open_tab, role, wait }
+import ./playing { drafted, open_escape, open_game, pick, send }
 
 with test_tabs
 
@@ -9,8 +9,6 @@ test "the first screen shows the rover as it got stuck" {
   expect tab.texts(css(".battery strong")) == ["22 of 22"]
   expect tab.count(css(".cell.charged")) == 22
 }
-
-fn drafted(tab: BrowserTab) -> List<Text> { tab.texts(css(".instruction .title")) }
 
 test "cards join the orders in the order that they're picked, up to three" {
   tab = open_game("dunes", 7)
@@ -180,8 +178,7 @@ test "the help explains expeditions and each tool" {
 
 test "a screen reader is told each report" {
   tab = open_game("dunes", 7)
-  send(tab, "534")
-  send(tab, "546")
+  send(tab, "534 546")
   expect tab.texts(css("#news"))
     == ["Report for sol 1, left wheel: Climbed, 5 → 4; right wheel: Climbed, 4 → 3; charge: 16."]
 }

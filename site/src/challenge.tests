@@ -1,18 +1,19 @@
 import test_tabs { BrowserTab, css, open_tab }
-import ./playing { has_notice, held, open_escape, pack, pick, save_key, send, send_keys, set_out }
+import ./playing {
+  choose, copy_challenge, drafted, has_notice, held, listen_if_offered, open_escape, pack, pick,
+  save_key, send, send_keys, set_out,
+}
 
 with test_tabs
 
 test "a friend who opens the link gets the same cards and dice" {
   tab = open_escape(6)
-  tab.click("Challenge a friend")
-  message = "{tab.copied() else ""}"
+  message = copy_challenge(tab)
   expect message.starts_with("I freed the rover at Amber Dunes in 5 sols.")
   expect message.ends_with("/?site=dunes&seed=7")
 
   friend = open_tab("/?site=dunes&seed=7", browser: "phone")
-  send(friend, "534")
-  send(friend, "546")
+  send(friend, "534 546")
   expect friend.texts(css(".steps .why"))[0] == "Claimed 6 for the left wheel."
   expect friend.address() == "/"
   friend.reload()
@@ -40,8 +41,7 @@ test "opening a link again keeps the cards picked for sol 1" {
   tab = open_tab("/?site=dunes&seed=7")
   pick(tab, "71")
   tab.visit("/?site=dunes&seed=7")
-  expect tab.texts(css(".instruction .title"))
-    == ["Stop if a wheel grips", "Two lowest dice to the left wheel"]
+  expect drafted(tab) == ["Stop if a wheel grips", "Two lowest dice to the left wheel"]
 }
 
 test "another link asks before it replaces the cards picked for sol 1" {
@@ -50,7 +50,7 @@ test "another link asks before it replaces the cards picked for sol 1" {
   tab.visit("/?site=pass&seed=1")
   expect tab.count(css("dialog")) == 1
   tab.click("Keep my mission")
-  expect tab.texts(css(".instruction .title")) == ["Stop if a wheel grips"]
+  expect drafted(tab) == ["Stop if a wheel grips"]
 }
 
 test "a damaged link says so, and leaves the game alone" {
@@ -114,8 +114,7 @@ test "whatever is wrong with a link, and whatever is in hand, it says the same a
 }
 
 fn copied_address(tab: BrowserTab) -> Text {
-  tab.click("Challenge a friend")
-  message = tab.copied() else panic("nothing was copied")
+  message = copy_challenge(tab)
   query = message.cut_text("/?").1 else panic("the message has no link")
   "/?{query}"
 }
@@ -130,7 +129,7 @@ fn play_out(tab: BrowserTab) -> List<Text> {
     send_keys(tab, "123")
   }
 
-  if tab.is_visible("Listen for the report") { tab.click("Listen for the report") }
+  listen_if_offered(tab)
   shown + tab.texts(css(".reports"))
 }
 
@@ -151,8 +150,7 @@ test "at every site a new mission has fresh dice, and its link gives a friend th
   set_time_limit(120s)
   site = Site.all[each(0..Site.all.size)]
   tab = open_tab("/?site=dunes&seed=7")
-  tab.click("New mission")
-  tab.click(site.title)
+  choose(tab, site.title)
   shown = play_out(tab)
   link = copied_address(tab)
   expect site_shown(tab) == site.title and not link.ends_with("&seed=7")

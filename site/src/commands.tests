@@ -1,8 +1,7 @@
 import test_tabs { BrowserTab, css, open_tab }
+import ./playing { drafted }
 
 with test_tabs
-
-fn drafted(tab: BrowserTab) -> List<Text> { tab.texts(css(".instruction .title")) }
 
 test "holding 1 picks its card once" {
   tab = open_tab("/?site=dunes&seed=7")

@@ -1,6 +1,9 @@
 // The ticket's cases for expeditions, played on the page.
 import test_tabs { BrowserTab, css, open_tab }
-import ./playing { has_notice, held, open_save, pack, press, records, save_key, send_keys, set_out }
+import ./playing {
+  actions, copy_challenge, damage, expedition_link, has_notice, held, listen_if_offered,
+  open_expedition, open_save, pack, press, records, send_keys, set_out,
+}
 import ./rules/playthroughs {
   Leg, all_five, escape_keys, first_leg, losing_keys, lost_at_last, sols_after,
 }
@@ -8,21 +11,13 @@ import ./rules/sites { Site }
 
 with test_tabs
 
-const link = "/?expedition=7"
-
-fn open_packed(letters: Str, address: Str = link) -> BrowserTab {
-  tab = open_tab(address)
-  set_out(tab, letters)
-  tab
-}
-
 fn steps(tab: BrowserTab) -> List<Text> { tab.texts(css(".steps .why")) }
 
 // What became of the left wheel, the right wheel and the battery.
 fn results(tab: BrowserTab) -> List<Text> { tab.texts(css(".results .headline")) }
 
 test "the fits are forecast like other cards, spent as they're sent, and reported a turn later" {
-  tab = open_packed("LR")
+  tab = open_expedition("LR")
   press(tab, "897")
   expect tab.texts(css(".acts b")) == ["96%", "76%", "98%"] and held(tab) == "1 1 0"
   expect tab.texts(css(".effects .effect-climbs b")) == ["96%", "76%"]
@@ -42,39 +37,35 @@ test "the fits are forecast like other cards, spent as they're sent, and reporte
 }
 
 test "the fit that goes first has the first choice" {
-  tab = open_packed("LR")
-  send_keys(tab, "987 123")
+  tab = open_expedition("LR", sent: "987 123")
   expect steps(tab)[0] == "Claimed 1 and 6 for the right wheel."
   expect steps(tab)[1].starts_with("Skipped: no choice landed")
   expect results(tab)[..2] == ["Stayed at 5", "Climbed, 4 → 2"]
 }
 
 test "a fit adds to what an earlier card gave its wheel" {
-  tab = open_packed("LR")
-  send_keys(tab, "589 123")
+  tab = open_expedition("LR", sent: "589 123")
   expect steps(tab)[..2] == ["Claimed 6 for the left wheel.", "Claimed 2 for the left wheel."]
   expect results(tab) == ["Climbed, 5 → 3", "Stayed at 4", "22 → 18"]
 }
 
 test "a tie goes to one die, and then to the pair with the lowest" {
   (seed, claimed) = each((7, "5"), (8, "1 and 4"))
-  tab = open_packed("RR", address: "/?expedition={seed}")
-  send_keys(tab, "912 912 123")
+  tab = open_expedition("RR", sent: "912 912 123", seed: seed)
   expect steps(tab)[0] == "Claimed {claimed} for the right wheel."
   expect seed == 8 or results(tab)[1] == "Climbed clear"
 }
 
 test "a spare cell holds off the fade unless a stop skips it, and is spent either way" {
   (keys, battery) = each(("057", "22 of 22"), ("570", "20 of 20"))
-  tab = open_packed("CC")
-  send_keys(tab, keys)
+  tab = open_expedition("CC", sent: keys)
   expect held(tab) == "0 0 1"
   send_keys(tab, "123")
   expect tab.texts(css(".battery strong")) == [battery] and held(tab) == "0 0 1"
 }
 
 test "a tool is picked by a click or a held key, once however many are held, and can be moved" {
-  tab = open_packed("CC")
+  tab = open_expedition("CC")
   for _ in 0..2 { tab.click("Spare cell") }
   expect tab.count(css(".instruction")) == 0
   press(tab, "57")
@@ -88,7 +79,7 @@ test "a tool is picked by a click or a held key, once however many are held, and
 }
 
 test "a tool that two tabs send is spent once" {
-  one = open_packed("CC")
+  one = open_expedition("CC")
   press(one, "057")
   other = open_tab("/")
   one.press("s")
@@ -96,23 +87,15 @@ test "a tool that two tabs send is spent once" {
   expect held(one) == "0 0 1" and held(other) == "0 0 1"
 }
 
-fn actions(tab: BrowserTab) -> List<Text> { tab.texts(css(".ending button")) }
-
-fn escape_first_site() -> BrowserTab {
-  tab = open_packed("LC")
-  send_keys(tab, first_leg.keys)
-  tab
-}
-
 test "an escape sets the record at once, and what's unspent carries on to the next site" {
-  tab = escape_first_site()
+  tab = open_expedition("LC", sent: first_leg.keys)
   expect tab.is_visible("Free on sol 5!") and actions(tab) == ["On to Pebble Shoal"]
   expect tab.is_visible("Both wheels are clear, with 11 charge to spare.")
   expect tab.is_visible("That earns 2 tools, and makes 1 site in 5 sols.")
   expect records(tab) == ["Expedition, Best: 1 site in 5 sols"]
 
   tab.reload()
-  tab.visit(link)
+  tab.visit(expedition_link)
   tab.click("On to Pebble Shoal")
   expect held(tab) == "0 0 1" and tab.count(css(".playing-card")) == 0
   set_out(tab, "RR")
@@ -126,7 +109,7 @@ test "an escape sets the record at once, and what's unspent carries on to the ne
 }
 
 test "between sites, another expedition's link asks first, and a mission's puts it aside" {
-  tab = escape_first_site()
+  tab = open_expedition("LC", sent: first_leg.keys)
   if each(false, true) { tab.click("On to Pebble Shoal") }
   before = tab.screen()
   if each(false, true) {
@@ -137,7 +120,7 @@ test "between sites, another expedition's link asks first, and a mission's puts 
     expect tab.count(css("dialog")) == 0 and tab.is_visible("Draft sol 1")
   }
 
-  tab.visit(link)
+  tab.visit(expedition_link)
   expect tab.screen() == before
 }
 
@@ -153,19 +136,14 @@ fn play_legs(tab: BrowserTab, legs: [Leg], is_practice: Bool = false) {
     set_out(tab, leg.packs)
     expect has_notice(tab) == is_practice
     send_keys(tab, leg.keys)
-    if tab.is_visible("Listen for the report") { tab.click("Listen for the report") }
+    listen_if_offered(tab)
     expect has_notice(tab) == is_practice
   }
 }
 
-fn challenge(tab: BrowserTab) -> Text {
-  tab.click("Challenge a friend")
-  tab.copied() else panic("nothing was copied")
-}
-
 test "the fifth escape ends it, with every result, and a worse expedition leaves its record" {
   set_time_limit(240s)
-  tab = open_tab(link)
+  tab = open_tab(expedition_link)
   play_legs(tab, all_five)
   tab.reload()
   expect tab.texts(css(".logbook strong")) == Site.all.map(site => copy site.title)
@@ -174,10 +152,10 @@ test "the fifth escape ends it, with every result, and a worse expedition leaves
   expect tab.texts(css(".score")) == ["5 sites in 30 sols"]
   expect actions(tab) == ["Play again", "Challenge a friend"]
   expect records(tab) == ["Expedition, Best: 5 sites in 30 sols"]
-  expect challenge(tab).starts_with(
+  expect copy_challenge(tab).starts_with(
     "My expedition escaped 5 sites in 30 sols. Can you beat that? Same cards, same dice: http"
   )
-  expect challenge(tab).ends_with(link)
+  expect copy_challenge(tab).ends_with(expedition_link)
 
   tab.visit("/?expedition=999999")
   play_legs(tab, lost_at_last)
@@ -197,19 +175,19 @@ test "a silent rover ends it, and a better expedition raises its record" {
   ]
   expect tab.texts(css(".score")) == ["4 sites in 25 sols"]
   expect records(tab) == ["Expedition, Best: 4 sites in 25 sols"]
-  expect challenge(tab).ends_with("/?expedition=999999")
+  expect copy_challenge(tab).ends_with("/?expedition=999999")
 
-  tab.visit(link)
+  tab.visit(expedition_link)
   play_legs(tab, all_five)
   expect records(tab) == ["Expedition, Best: 5 sites in 30 sols"]
 }
 
 test "losing the first site sets no record, and Play again is a new expedition" {
-  tab = open_tab(link)
+  tab = open_tab(expedition_link)
   lost = Leg { ..all_five[0], keys: losing_keys }
   play_legs(tab, [lost])
   expect tab.texts(css(".logbook span")) == ["Silent on sol 5"] and records(tab).is_empty()
-  expect challenge(tab).starts_with("My expedition escaped 0 sites in 0 sols.")
+  expect copy_challenge(tab).starts_with("My expedition escaped 0 sites in 0 sols.")
   tab.click("Play again")
   expect tab.is_visible("Pack for Amber Dunes") and held(tab) == "0 0 0" and not has_notice(tab)
 }
@@ -217,7 +195,7 @@ test "losing the first site sets no record, and Play again is a new expedition" 
 fn open_after_seeing(seed: Int) -> BrowserTab {
   tab = open_tab("/?site=pass&seed={seed}")
   send_keys(tab, "123 123")
-  tab.visit(link)
+  tab.visit(expedition_link)
   tab.click("Take it")
   tab
 }
@@ -227,7 +205,7 @@ test "an expedition whose last seed has been seen is practice throughout" {
   tab = open_after_seeing(11)
   play_legs(tab, all_five, is_practice: true)
   expect records(tab).is_empty()
-  expect challenge(tab)
+  expect copy_challenge(tab)
     .starts_with("In practice, my expedition escaped 5 sites in 30 sols. Can you")
 }
 
@@ -238,7 +216,7 @@ test "the seed after an expedition's last doesn't make it practice" {
 }
 
 test "a saved expedition that cheats is warned of, and its record is kept" {
-  tab = escape_first_site()
+  tab = open_expedition("LC", sent: first_leg.keys)
   tab.click("On to Pebble Shoal")
   pack(tab, "RR")
   (sound, faulty) = each(
@@ -247,9 +225,7 @@ test "a saved expedition that cheats is warned of, and its record is kept" {
     (",[3,5,6],[7,0,1]", ""),
   )
 
-  save = tab.stored(:local, save_key) else panic("nothing was saved")
-  tab.store(:local, save_key, save.replace(sound, faulty))
-  tab.reload()
+  damage(tab, sound, faulty)
   expect tab.has_text(css(".toast"), "Your saved mission couldn't be read")
   expect tab.is_visible("Draft sol 1") and records(tab) == ["Expedition, Best: 1 site in 5 sols"]
 }
@@ -271,12 +247,11 @@ test "a save from before there were expeditions plays on, with no tools" {
 
 test "every report of a mission that spare cells have drawn out stays in reach" {
   set_time_limit(120s)
-  tab = open_packed("CC")
-  send_keys(tab, escape_keys)
+  tab = open_expedition("CC", sent: escape_keys)
   tab.click("On to Pebble Shoal")
   set_out(tab, "CC")
   while tab.count(css(".playing-card")) > 0 { send_keys(tab, "0671") }
-  if tab.is_visible("Listen for the report") { tab.click("Listen for the report") }
+  listen_if_offered(tab)
   expect tab.is_visible("The rover fell silent on sol 16")
   for width in [390, 1280] {
     tab.resize(width, 800)
@@ -287,7 +262,7 @@ test "every report of a mission that spare cells have drawn out stays in reach" 
 
 test "no run of clicks and reloads breaks an expedition" {
   set_time_limit(120s)
-  tab = escape_first_site()
+  tab = open_expedition("LC", sent: first_leg.keys)
   tab.click("On to Pebble Shoal")
   set_out(tab, "LR")
   tab.run_random_steps(60)

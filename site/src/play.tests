@@ -1,6 +1,6 @@
 import json
 import test_tabs { BrowserTab, css, open_blank_tab }
-import ./playing { game_json, open_save, pick }
+import ./playing { choose, game_json, open_save, pick, records }
 import ./rules/playthroughs { escape_keys }
 import ./rules/sites { Site }
 
@@ -78,7 +78,7 @@ test "a saved mission that can't be read is warned of until it's been replaced" 
     `{"game":{"site":"shoal","seed":7,"sent":[[1,1,9]],"draft":[],"has_listened":false},"records":[["dunes",5]]}`
   )
   expect warnings(tab) == [lost_warning] and tab.is_visible("Draft sol 1")
-  expect playing.records(tab) == ["Amber Dunes, Best: 5 sols"]
+  expect records(tab) == ["Amber Dunes, Best: 5 sols"]
   pick(tab, "1")
   tab.reload()
   expect warnings(tab).is_empty()
@@ -153,14 +153,11 @@ test "no way of starting a mission loses a record" {
   match way {
     :again => tab.click("Play again")
     :onward => tab.click("On to Pebble Shoal")
-    :chosen(site) => {
-      tab.click("New mission")
-      tab.click(site.title)
-    }
+    :chosen(site) => choose(tab, site.title)
     :linked(site) => tab.visit("/?site={site.name}&seed=7")
   }
 
   tab.reload()
   expect tab.is_visible("Draft sol 1")
-  expect playing.records(tab) == ["Amber Dunes, Best: 5 sols", "Winter Pass, Best: 8 sols"]
+  expect records(tab) == ["Amber Dunes, Best: 5 sols", "Winter Pass, Best: 8 sols"]
 }

@@ -8,18 +8,16 @@ import ./views/card_text
 
 pub const save_key = "orders-before-the-roll"
 
+// The expedition that most tests play, and a mission that shares none of its dice.
+pub const expedition_link = "/?expedition=7"
+pub const mission_link = "/?site=dunes&seed=20"
+
 // Opens the page in a browser that has this text as its save.
 pub fn open_save(save: Str, address: Str = "/") -> BrowserTab {
   tab = open_blank_tab()
   tab.store(:local, save_key, save)
   tab.visit(address)
   tab
-}
-
-// The expedition that's under way in the save, in hand or waiting.
-pub fn saved_expedition(tab: BrowserTab) -> Game? {
-  save = tab.stored(:local, save_key) else panic("nothing was saved")
-  (Career.read(save, 0) else panic("the save can't be read")).begun_expedition()
 }
 
 // A single mission as it's saved, once the orders in `sent` have gone.
@@ -40,6 +38,32 @@ pub fn open_game(site: Str, seed: Int, sent: Str = "", has_listened: Bool = fals
 // Opens the escape on seed 7, once this many of its orders have been sent.
 pub fn open_escape(sols_sent: Size) -> BrowserTab {
   open_game("dunes", 7, sent: first_sols(escape_keys, sols_sent))
+}
+
+// Opens an expedition's link, sets out with these tools, and sends these orders.
+pub fn open_expedition(
+  tools: Str,
+  sent: Str = "",
+  seed: Int = 7,
+  browser: Str = "tab",
+) -> BrowserTab {
+  tab = open_tab("/?expedition={seed}", browser: browser)
+  set_out(tab, tools)
+  send_keys(tab, sent)
+  tab
+}
+
+// Leaves an expedition waiting behind a new mission, once it has sent these orders.
+pub fn put_aside_after(sent: Str) -> BrowserTab {
+  tab = open_expedition("LC", sent: sent)
+  tab.visit(mission_link)
+  tab
+}
+
+// Opens a link, and agrees to abandon a game if that's asked.
+pub fn take_link(tab: BrowserTab, address: Str) {
+  tab.visit(address)
+  if tab.is_visible("Take it") { tab.click("Take it") }
 }
 
 // Clicks the cards that these number keys would pick.
@@ -64,6 +88,10 @@ pub fn press(tab: BrowserTab, keys: Str) {
   for key in keys.chars { tab.press("{key}") }
 }
 
+pub fn listen_if_offered(tab: BrowserTab) {
+  if tab.is_visible("Listen for the report") { tab.click("Listen for the report") }
+}
+
 // Packs a left fit, a right fit or a spare cell for each L, R or C.
 pub fn pack(tab: BrowserTab, letters: Str) {
   for letter in letters.chars { tab.click("Pack {card_text.title(tool_named(letter).card)}") }
@@ -74,13 +102,38 @@ pub fn set_out(tab: BrowserTab, letters: Str) {
   tab.click("Set out")
 }
 
-// How many left fits, right fits and spare cells the page says are held.
-pub fn held(tab: BrowserTab) -> Text { tab.texts(css(".held")).join(" ") }
-
 pub fn choose(tab: BrowserTab, entry: Str) {
   tab.click("New mission")
   tab.click(entry)
 }
+
+// Presses "Challenge a friend", and returns the message that it copies.
+pub fn copy_challenge(tab: BrowserTab) -> Text {
+  tab.click("Challenge a friend")
+  tab.copied() else panic("nothing was copied")
+}
+
+pub fn saved_text(tab: BrowserTab) -> Text {
+  tab.stored(:local, save_key) else panic("nothing was saved")
+}
+
+// The expedition that's under way in the save, in hand or waiting.
+pub fn saved_expedition(tab: BrowserTab) -> Game? {
+  (Career.read(saved_text(tab), 0) else panic("the save can't be read")).begun_expedition()
+}
+
+// Edits the save, and opens the page on it again.
+pub fn damage(tab: BrowserTab, sound: Str, faulty: Str) {
+  save = saved_text(tab)
+  expect save.contains(sound)
+  tab.store(:local, save_key, save.replace(sound, faulty))
+  tab.reload()
+}
+
+pub fn drafted(tab: BrowserTab) -> List<Text> { tab.texts(css(".instruction .title")) }
+
+// How many left fits, right fits and spare cells the page says are held.
+pub fn held(tab: BrowserTab) -> Text { tab.texts(css(".held")).join(" ") }
 
 // The texts that a selector finds under "New mission".
 pub fn listed(tab: BrowserTab, selector: Str) -> List<Text> {
@@ -97,6 +150,20 @@ pub fn records(tab: BrowserTab) -> List<Text> {
   tab.click("Cancel")
   List.filled_by(bests.size, at => "{sites[at]}, {bests[at]}")
 }
+
+// Where the list says that the waiting expedition is. The page has to agree that there is one.
+pub fn waits_at(tab: BrowserTab) -> Text? {
+  is_said = tab.is_visible("Your expedition is waiting under New mission.")
+  expect listed(tab, ".site strong").find("Resume expedition")
+    == if is_said { some(0) } else { none }
+  listed(tab, "#about-resume").first()
+}
+
+// What the open question says would be lost.
+pub fn question(tab: BrowserTab) -> Text? { tab.texts(css("dialog p")).first() }
+
+// The buttons of the debrief.
+pub fn actions(tab: BrowserTab) -> List<Text> { tab.texts(css(".ending button")) }
 
 pub fn has_notice(tab: BrowserTab) -> Bool {
   tab.is_visible("Practice: you've seen these dice, so this mission sets no record.")

@@ -1,6 +1,8 @@
 // Only a first try at a seed's dice sets a record.
 import test_tabs { BrowserTab, css, open_tab }
-import ./playing { has_notice, open_save, records, save_key, send_keys }
+import ./playing {
+  choose, copy_challenge, damage, has_notice, open_save, records, saved_text, send_keys, take_link,
+}
 import ./rules/playthroughs {
   escape_keys, first_sols, groups, last_sol_escape_keys, losing_keys, sols_after,
 }
@@ -29,8 +31,7 @@ test "a link that was lost is practice when it's opened again" {
   send_keys(tab, escape_keys)
   expect tab.is_visible("Free on sol 5!") and has_notice(tab)
   expect records(tab).is_empty()
-  tab.click("Challenge a friend")
-  message = tab.copied() else panic("nothing was copied")
+  message = copy_challenge(tab)
   expect message.starts_with(
     "In practice, I freed the rover at Amber Dunes in 5 sols. Can you beat that?"
   )
@@ -57,8 +58,7 @@ test "the mission in an earlier save isn't practice" {
 
 test "the dice that were reported in an earlier save can't improve its record" {
   tab = open_save(earlier_save)
-  tab.click("New mission")
-  tab.click("Pebble Shoal")
+  choose(tab, "Pebble Shoal")
   tab.visit(link)
   send_keys(tab, escape_keys)
   expect records(tab) == ["Amber Dunes, Best: 8 sols"]
@@ -80,27 +80,15 @@ type Departure = new_mission | other_link | faulty_game | faulty_record
 
 fn leave(tab: BrowserTab, departure: Departure) {
   match departure {
-    :new_mission => {
-      tab.click("New mission")
-      tab.click("Pebble Shoal")
-    }
-    :other_link => {
-      tab.visit("/?site=pass&seed=1")
-      if tab.is_visible("Take it") { tab.click("Take it") }
-    }
+    :new_mission => choose(tab, "Pebble Shoal")
+    :other_link => take_link(tab, "/?site=pass&seed=1")
     :faulty_game => damage(tab, `"sent":`, `"lost":`)
     :faulty_record => {
-      damage(tab, `"records":[`, `"records":[null,`)
+      comma = if saved_text(tab).contains(`"records":[]`) { "" } else { "," }
+      damage(tab, `"records":[`, `"records":[null` + comma)
       leave(tab, :new_mission)
     }
   }
-}
-
-fn damage(tab: BrowserTab, sound: Str, faulty: Str) {
-  save = tab.stored(:local, save_key) else panic("nothing was saved")
-  expect save.contains(sound)
-  tab.store(:local, save_key, save.replace(sound, faulty).replace(",]", "]"))
-  tab.reload()
 }
 
 test "whatever came before, an escape counts just when none of its dice had been reported" {

@@ -1,6 +1,9 @@
 // A mission warns before it can make a waiting expedition practice, and the page says once it has.
 import test_tabs { BrowserTab, css, open_tab }
-import ./playing { choose, has_notice, listed, pack, records, saved_expedition, send_keys, set_out }
+import ./playing {
+  choose, has_notice, listed, listen_if_offered, open_expedition, pack, records, saved_expedition,
+  send_keys, take_link,
+}
 import ./rules/playthroughs { first_leg, first_sols, sols_after }
 
 with test_tabs
@@ -11,26 +14,13 @@ const warning =
 const reminder = "Your expedition is waiting under New mission."
 const practice_reminder = "{reminder} It's practice, and sets no record."
 
-// This has had sol 1's report, and sol 2 is in flight.
-fn open_expedition() -> BrowserTab {
-  tab = open_tab("/?expedition=7")
-  set_out(tab, "LC")
-  send_keys(tab, "534 546")
-  tab
-}
-
-fn open_mission(tab: BrowserTab, seed: Int) {
-  tab.visit("/?site=pass&seed={seed}")
-  if tab.is_visible("Take it") { tab.click("Take it") }
-}
-
 fn warns_on(tab: BrowserTab, seed: Int) -> Bool {
-  open_mission(tab, seed)
+  take_link(tab, "/?site=pass&seed={seed}")
   tab.is_visible(warning)
 }
 
 test "a mission warns that it shares dice, and then says that the expedition is practice" {
-  tab = open_expedition()
+  tab = open_expedition("LC", sent: first_sols(first_leg.keys, 2))
   expect warns_on(tab, 8)
   send_keys(tab, "123")
   expect tab.is_visible(warning)
@@ -46,7 +36,7 @@ test "a mission warns that it shares dice, and then says that the expedition is 
 }
 
 test "the seeds that warn are those of later sites, and of the site where it's still stuck" {
-  tab = open_expedition()
+  tab = open_expedition("LC", sent: first_sols(first_leg.keys, 2))
   expect [6, 7, 12, 20, 11].filter(seed => warns_on(tab, seed)) == [7, 11]
   send_keys(tab, "123")
   choose(tab, "Resume expedition")
@@ -81,20 +71,13 @@ test "all through any mission, no move makes it practice unless the warning was 
   set_time_limit(120s)
   stage = Stage.all[each(0..Stage.all.size)]
   seed = each(7, 8, 11, 12)
-  tab = open_tab("/?expedition=7")
-  set_out(tab, "LC")
-  send_keys(tab, first_sols(first_leg.keys, stage.sols_sent))
-  open_mission(tab, seed)
+  tab = open_expedition("LC", sent: first_sols(first_leg.keys, stage.sols_sent))
+  take_link(tab, "/?site=pass&seed={seed}")
   expect not is_practice(tab)
 
   while tab.count(css(".ending:not(.waiting)")) == 0 {
     (was_practice, was_warned) = (is_practice(tab), tab.is_visible(warning))
-    if tab.is_visible("Listen for the report") {
-      tab.click("Listen for the report")
-    } else {
-      send_keys(tab, "123")
-    }
-
+    if tab.count(css(".playing-card")) > 0 { send_keys(tab, "123") } else { listen_if_offered(tab) }
     expect was_warned or is_practice(tab) == was_practice
     expect was_warned == (not was_practice and stage.first_shared <= seed <= 11)
     expect tab.is_visible(if is_practice(tab) { practice_reminder } else { reminder })

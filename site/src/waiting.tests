@@ -1,29 +1,20 @@
 // An expedition waits while single missions are played.
-import test_tabs { BrowserTab, css, open_tab }
+import test_tabs { css, open_tab }
 import ./playing {
-  choose, has_notice, held, listed, open_save, pack, records, save_key, saved_expedition, send_keys,
-  set_out,
+  choose, damage, drafted, expedition_link, has_notice, held, listed, listen_if_offered,
+  mission_link, open_expedition, open_save, pack, put_aside_after, question, records, save_key,
+  saved_expedition, saved_text, send_keys, set_out, waits_at,
 }
-import ./rules/playthroughs { all_five, first_leg, sols_after }
+import ./rules/playthroughs { all_five, first_leg, first_sols, sols_after }
 import ./rules/sites { Site }
 
 with test_tabs
 
-const link = "/?expedition=7"
-const quick = "/?site=dunes&seed=20"
 const mission_caution = "A new mission abandons the one that you're on."
 const expedition_caution = "A new expedition abandons the one that you've begun."
 
-// Where the list says that the waiting expedition is. The page has to agree that there is one.
-fn waits_at(tab: BrowserTab) -> Text? {
-  is_said = tab.is_visible("Your expedition is waiting under New mission.")
-  expect listed(tab, ".site strong").find("Resume expedition")
-    == if is_said { some(0) } else { none }
-  listed(tab, "#about-resume").first()
-}
-
 test "an expedition waits while it's being packed, but not with nothing packed" {
-  tab = open_tab(link)
+  tab = open_tab(expedition_link)
   pack(tab, "L")
   choose(tab, "Winter Pass")
   expect tab.is_visible("Draft sol 1") and waits_at(tab) == "Site 1 of 5, Amber Dunes"
@@ -38,8 +29,7 @@ test "an expedition waits while it's being packed, but not with nothing packed" 
 }
 
 test "the list warns of just what could be lost, and its new expedition abandons the first" {
-  tab = open_tab(link)
-  set_out(tab, "LC")
+  tab = open_expedition("LC")
   expect listed(tab, ".caution") == [expedition_caution]
   choose(tab, "Winter Pass")
   expect listed(tab, ".caution") == [expedition_caution]
@@ -52,9 +42,7 @@ test "the list warns of just what could be lost, and its new expedition abandons
 }
 
 test "the list names the site that the expedition has gone on to" {
-  tab = open_tab(link)
-  set_out(tab, "LC")
-  send_keys(tab, first_leg.keys)
+  tab = open_expedition("LC", sent: first_leg.keys)
   tab.click("On to Pebble Shoal")
   before = tab.screen()
   for site in ["Winter Pass", "Old Lakebed"] { choose(tab, site) }
@@ -63,28 +51,12 @@ test "the list names the site that the expedition has gone on to" {
   expect tab.screen() == before
 }
 
-fn drafted(tab: BrowserTab) -> List<Text> { tab.texts(css(".instruction .title")) }
-
-// What the open question says would be lost.
-fn question(tab: BrowserTab) -> Text? { tab.texts(css("dialog p")).first() }
-
-// Packs a left fit and a spare cell, sends these orders, and opens the quick mission.
-fn put_aside_after(keys: Str) -> BrowserTab {
-  tab = open_tab(link)
-  set_out(tab, "LC")
-  send_keys(tab, keys)
-  tab.visit(quick)
-  tab
-}
-
 test "in the middle of a site, it comes back with its draft, tools, report and orders in flight" {
-  tab = open_tab(link)
-  set_out(tab, "LC")
-  send_keys(tab, "534 546")
+  tab = open_expedition("LC", sent: first_sols(first_leg.keys, 2))
   for key in ["2", "3"] { tab.press(key) }
   before = tab.screen()
 
-  tab.visit(quick)
+  tab.visit(mission_link)
   for key in ["8", "9", "0"] { tab.press(key) }
   expect question(tab) is none and drafted(tab).is_empty() and waits_at(tab) is not none
   tab.reload()
@@ -105,10 +77,8 @@ test "in the middle of a site, it comes back with its draft, tools, report and o
 
 test "between sites, it waits through two missions and plays on to its end, and then isn't kept" {
   set_time_limit(240s)
-  tab = open_tab(link)
-  set_out(tab, all_five[0].packs)
-  send_keys(tab, all_five[0].keys)
-  tab.visit(quick)
+  tab = open_expedition(all_five[0].packs, sent: all_five[0].keys)
+  tab.visit(mission_link)
   send_keys(tab, "365 142 362 253 613 567 467 416 567")
   expect tab.is_visible("Free on sol 8!") and records(tab)[0] == "Amber Dunes, Best: 8 sols"
   tab.click("Play again")
@@ -120,28 +90,28 @@ test "between sites, it waits through two missions and plays on to its end, and 
     tab.click("On to {Site.all[at].title}")
     set_out(tab, all_five[at].packs)
     send_keys(tab, all_five[at].keys)
-    if tab.is_visible("Listen for the report") { tab.click("Listen for the report") }
+    listen_if_offered(tab)
   }
 
   expect tab.texts(css(".score")) == ["5 sites in 30 sols"]
   expect records(tab) == ["Amber Dunes, Best: 8 sols", "Expedition, Best: 5 sites in 30 sols"]
-  tab.visit(quick)
+  tab.visit(mission_link)
   expect tab.is_visible("Draft sol 1") and waits_at(tab) is none
 }
 
 test "its own link resumes it, and asks only if the mission is under way" {
   tab = put_aside_after("534")
-  tab.visit(link)
+  tab.visit(expedition_link)
   expect question(tab) is none and tab.is_visible("Draft sol 2")
 
-  tab.visit(quick)
+  tab.visit(mission_link)
   tab.press("1")
-  tab.visit(link)
+  tab.visit(expedition_link)
   expect question(tab) == "That abandons the mission that you're on."
   tab.click("Keep my mission")
   expect drafted(tab).size == 1 and waits_at(tab) is not none
 
-  tab.visit(link)
+  tab.visit(expedition_link)
   tab.click("Take it")
   expect tab.is_visible("Draft sol 2") and held(tab) == "1 0 1" and waits_at(tab) is none
 }
@@ -174,7 +144,7 @@ test "another expedition's link asks once, and names all that would be lost" {
 
 test "on a phone, the list's new expedition asks first, and names all that would be lost" {
   set_time_limit(120s)
-  tab = open_tab(link)
+  tab = open_tab(expedition_link)
   tab.resize(390, 800)
   set_out(tab, "LC")
   choose(tab, "Expedition")
@@ -182,14 +152,14 @@ test "on a phone, the list's new expedition asks first, and names all that would
   expect question(tab) == "That abandons the expedition that you're on."
   tab.click("Keep my expedition")
 
-  tab.visit(quick)
+  tab.visit(mission_link)
   choose(tab, "Expedition")
   expect question(tab) == "That abandons your waiting expedition."
   tab.click("Keep my expedition")
   choose(tab, "Resume expedition")
   expect held(tab) == "1 0 1"
 
-  tab.visit(quick)
+  tab.visit(mission_link)
   tab.press("1")
   choose(tab, "Expedition")
   expect question(tab) == "That abandons the mission that you're on and your waiting expedition."
@@ -205,17 +175,18 @@ type Whereabouts = in_hand | waiting | behind_a_mission
 
 test "nothing in the list, and no link, loses an expedition unless a question is accepted" {
   set_time_limit(120s)
-  tab = open_tab(link)
+  tab = open_tab(expedition_link)
   progress = each(Progress.packing, Progress.drafting, Progress.between_sites)
   if progress == :packing { pack(tab, "L") } else { set_out(tab, "LC") }
   if progress == :between_sites { send_keys(tab, first_leg.keys) }
   whereabouts = each(Whereabouts.in_hand, Whereabouts.waiting, Whereabouts.behind_a_mission)
-  if whereabouts != :in_hand { tab.visit(quick) }
+  if whereabouts != :in_hand { tab.visit(mission_link) }
   if whereabouts == :behind_a_mission { tab.press("1") }
 
-  save = tab.stored(:local, save_key) else panic("nothing was saved")
+  save = saved_text(tab)
   begun = saved_expedition(tab) else panic("no expedition has begun")
-  for choice in listed(tab, ".site strong") + [link, "/?expedition=8", "/?site=pass&seed=21"] {
+  for choice in listed(tab, ".site strong")
+      + [expedition_link, "/?expedition=8", "/?site=pass&seed=21"] {
     if choice.starts_with("/") { tab.visit(choice) } else { choose(tab, choice) }
     if question(tab) is not none {
       tab.press("escape")
@@ -228,7 +199,7 @@ test "nothing in the list, and no link, loses an expedition unless a question is
 }
 
 test "a link asks again if another tab has begun an expedition while it was asking" {
-  one = open_tab(quick)
+  one = open_tab(mission_link)
   one.press("1")
   other = open_tab("/?expedition=100")
   choose(one, "Expedition")
@@ -254,18 +225,11 @@ test "the list asks again if another tab has put more at stake while it was aski
 test "its own link doesn't start it over if another tab has resumed it meanwhile" {
   one = put_aside_after("534")
   one.press("1")
-  other = open_tab(link)
+  other = open_tab(expedition_link)
   choose(one, "Resume expedition")
   send_keys(one, "546")
   other.click("Take it")
   expect question(other) is none and other.is_visible("Draft sol 3") and held(one) == "1 0 1"
-}
-
-fn damage(tab: BrowserTab, sound: Str, faulty: Str) {
-  save = tab.stored(:local, save_key) else panic("nothing was saved")
-  expect save.contains(sound)
-  tab.store(:local, save_key, save.replace(sound, faulty))
-  tab.reload()
 }
 
 test "a waiting expedition that can't be read is warned of, and the mission plays on" {
@@ -295,7 +259,7 @@ test "a save from before an expedition could wait opens as it did, and can be pu
   expect tab.count(css(".toast")) == 0 and waits_at(tab) is none
   expect tab.is_visible("Draft sol 2") and held(tab) == "1 0 1" and records(tab) == bests
 
-  tab.visit(quick)
+  tab.visit(mission_link)
   choose(tab, "Resume expedition")
   expect tab.screen() == before and records(tab) == bests
 }

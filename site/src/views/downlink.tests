@@ -1,6 +1,6 @@
 import random
 import test_tabs { BrowserTab, css, role }
-import ../playing { open_escape, open_game, pick, send }
+import ../playing { drafted, open_escape, open_game, pick, send }
 import ../rules/game { Game }
 import ../rules/playthroughs { play_sols }
 import ../rules/rover { Report }
@@ -89,9 +89,9 @@ test "through a whole game, each report comes a turn late and accounts for every
     expect tab.count(css(".sols [role=tab]")) == max(game.sent.size - 1, 0)
     keys = rng.sample(["1", "2", "3", "4", "5", "6", "7"], 3).join("")
     pick(tab, keys)
-    drafted = tab.texts(css(".instruction .title"))
+    orders = drafted(tab)
     tab.click("Send orders")
-    expect tab.texts(css(".in-flight .title")) == drafted
+    expect tab.texts(css(".in-flight .title")) == orders
 
     play_sols(edit game, keys)
     report = game.mission().reports.last() else continue

@@ -1,5 +1,5 @@
-import test_tabs { BrowserTab, css, open_tab, wait }
-import ../playing { open_game, pick, press, set_out }
+import test_tabs { BrowserTab, css, wait }
+import ../playing { drafted, open_expedition, open_game, pick, press }
 
 with test_tabs
 
@@ -72,7 +72,7 @@ test "however a card is moved and the orders are sent, they go in the order on t
   tab.set_reduced_motion(true)
   for (from, to) in [(0, 1), (2, 0), (1, 2)] {
     for key in ["6", "7", "1"] { tab.press(key) }
-    var expected = tab.texts(css(".instruction .title"))
+    var expected = drafted(tab)
     if gesture != :canceled {
       card = expected.remove(from)
       expected.insert(to, card)
@@ -176,22 +176,17 @@ fn expect_as_if_picked(tab: BrowserTab, plain: BrowserTab) {
   plain.click("Clear")
 }
 
-// This has tools to pick, and orders in flight.
-fn open_second_sol(browser: Str) -> BrowserTab {
-  tab = open_tab("/?expedition=7", browser: browser)
-  tab.set_reduced_motion(true)
-  set_out(tab, "LC")
-  press(tab, "534s")
-  tab
-}
-
 type Sequel = let_go | cancel | backspace | number_key
 
 test "whatever is done with a held card, the page is as if its order had simply been picked" {
   set_time_limit(120s)
   gesture = each(Gesture.held_by_keys, Gesture.held_by_pointer, Gesture.held_by_finger)
   sequel = each(Sequel.let_go, Sequel.cancel, Sequel.backspace, Sequel.number_key)
-  (tab, plain) = (open_second_sol("tab"), open_second_sol("other"))
+
+  // These have tools to pick, and orders in flight.
+  tab = open_expedition("LC", sent: "534")
+  plain = open_expedition("LC", sent: "534", browser: "other")
+  for either in [tab, plain] { either.set_reduced_motion(true) }
   for (from, to) in [(0, 2), (1, 0), (2, 1)] {
     press(tab, "816")
     before = as_shown(tab)

@@ -1,12 +1,11 @@
 import test_tabs { css, open_tab }
-import ../playing { held, pack }
+import ../playing { choose, held, pack }
 
 with test_tabs
 
 test "an expedition begins by packing for Amber Dunes, with no hand in sight" {
   tab = open_tab("/?site=pass&seed=7")
-  tab.click("New mission")
-  tab.click("Expedition")
+  choose(tab, "Expedition")
   expect tab.is_visible("Pack for Amber Dunes") and held(tab) == "0 0 0"
   expect tab.is_visible(
     "Site 1 of 5: left wheel 5 deep in sand, right wheel 4 deep in sand, battery 22."

@@ -1,5 +1,5 @@
-import test_tabs { css, open_tab }
-import ../playing { open_escape, send }
+import test_tabs { css }
+import ../playing { open_escape, open_save, send }
 
 with test_tabs
 
@@ -36,11 +36,8 @@ test "an escape sets a record for its site, and leads on to the next" {
 }
 
 test "a saved game that can't be read doesn't take the records with it" {
-  tab = open_tab("/")
   game = `{"site":"dunes","seed":7,"sent":[[1,1,9]],"draft":[],"has_listened":false}`
-  save = "\{\"game\":{game},\"records\":[[\"dunes\",5],[\"pass\",8]]}"
-  tab.store(:local, "orders-before-the-roll", save)
-  tab.reload()
+  tab = open_save("\{\"game\":{game},\"records\":[[\"dunes\",5],[\"pass\",8]]}")
   send(tab, "123")
   tab.reload()
   tab.click("New mission")
