@@ -214,7 +214,7 @@ pub fn Career.listen(edit self) {
 
 // Notes that the game's dice have been seen, and keeps its result if it's a first try and the
 // quickest escape from its site, or the best expedition, so far.
-pub fn Career.note_result(edit self) {
+fn Career.note_result(edit self) {
   // Practice sets and improves no record.
   claim if old @game.is_practice {
     identical(@records, old @records) and @best_expedition == old @best_expedition

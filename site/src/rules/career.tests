@@ -1,5 +1,30 @@
 import ./playthroughs {
-  Leg, all_five, escape_keys, groups, losing_keys, lost_at_last, play_leg, play_sols, slots,
+  Leg, all_five, begin_leg, escape_keys, first_sols, groups, losing_keys, lost_at_last, play_sols,
+  slots,
+}
+
+// These make their moves through the career, as the page does.
+fn send_sols(edit career: Career, keys: Str) {
+  for group in groups(keys) {
+    for slot in slots(group) { career.game.toggle(slot) }
+    career.send()
+  }
+}
+
+fn play_mission(edit career: Career, site: Site, seed: Seed, sols: Size) {
+  career.start(site, seed)
+  send_sols(edit career, first_sols(escape_keys, sols))
+}
+
+fn play_on(edit career: Career, leg: Leg) {
+  begin_leg(edit career.game, leg)
+  send_sols(edit career, leg.keys)
+  career.listen()
+}
+
+fn play_expedition(edit career: Career, seed: Seed, legs: [Leg]) {
+  career.start_expedition(seed)
+  for leg in legs { play_on(edit career, leg) }
 }
 
 fn escaped(is_practice: Bool = false) -> Game {
@@ -8,23 +33,24 @@ fn escaped(is_practice: Bool = false) -> Game {
   game
 }
 
-fn record_after(game: Game, earlier: Int?) -> Int? {
-  var career = Career { game }
+fn record_after(keys: Str, earlier: Int?, is_practice: Bool = false) -> Int? {
+  var career = Career { game: Game(:dunes, 7, is_practice: is_practice) }
   if earlier is some(sols) { career.records[:dunes] = sols }
-  career.note_result()
+  send_sols(edit career, keys)
+  career.listen()
   career.records.get(:dunes)
 }
 
 test "only a quicker escape replaces a record" {
-  expect record_after(escaped(), none) == 5
-  expect record_after(escaped(), 6) == 5
-  expect record_after(escaped(), 4) == 4
-  expect record_after(Game(:dunes, 7), none) is none
+  expect record_after(escape_keys, none) == 5
+  expect record_after(escape_keys, 6) == 5
+  expect record_after(escape_keys, 4) == 4
+  expect record_after("", none) is none
 }
 
 test "an escape in practice sets and improves no record" {
-  expect record_after(escaped(is_practice: true), none) is none
-  expect record_after(escaped(is_practice: true), 6) == 6
+  expect record_after(escape_keys, none, is_practice: true) is none
+  expect record_after(escape_keys, 6, is_practice: true) == 6
 }
 
 fn read_parts(game: Str, seen: Str, new_seed: Seed = 0) -> Career {
@@ -63,15 +89,6 @@ type SolCount = Int where 0 <= it <= 6
 
 type Step = wander(Site, CommonSeed, SolCount) | escape | reload | damage_game | damage_records
 
-fn play_mission(edit career: Career, site: Site, seed: Seed, sols: SolCount) {
-  career.start(site, seed)
-  for group in groups(escape_keys)[..sols] {
-    for slot in slots(group) { career.game.toggle(slot) }
-    career.game.send()
-    career.note_result()
-  }
-}
-
 fn reread(save: Str) -> Career { Career.read(save, 0) else panic("the save wasn't read") }
 
 test "practice and records agree with a plain list of the seeds that were reported" (
@@ -106,14 +123,6 @@ test "practice and records agree with a plain list of the seeds that were report
     for place in Site.all {
       expect career.records.get(place) == escapes.filter(it => it.0 == place).map(it => it.1).min()
     }
-  }
-}
-
-fn play_expedition(edit career: Career, seed: Seed, legs: [Leg]) {
-  career.start_expedition(seed)
-  for leg in legs {
-    play_leg(edit career.game, leg)
-    career.note_result()
   }
 }
 
@@ -290,8 +299,7 @@ test "after any missions between its sites, an escape counts just if no later si
   }
 
   career.resume()
-  play_leg(edit career.game, lost_at_last[escapes])
-  career.note_result()
+  play_on(edit career, lost_at_last[escapes])
   expect score_of(career.game)?.sites == escapes + 1
   expect career.best_expedition?.sites == if is_scouted { Int(escapes) } else { escapes + 1 }
 }

@@ -86,11 +86,15 @@ pub fn play_sols(edit game: Game, keys: Str) {
   }
 }
 
-// Goes on if a site has been escaped, and then packs and plays the next.
-pub fn play_leg(edit game: Game, leg: Leg) {
+// Goes on if a site has been escaped, and then packs for the next and sets out.
+pub fn begin_leg(edit game: Game, leg: Leg) {
   game.go_on()
   for letter in leg.packs.chars { game.pack(tool_named(letter)) }
   game.set_out()
+}
+
+pub fn play_leg(edit game: Game, leg: Leg) {
+  begin_leg(edit game, leg)
   play_sols(edit game, leg.keys)
   game.listen()
 }
