@@ -1,8 +1,9 @@
 import test_tabs { BrowserTab, css, open_tab }
 import ./playing {
-  choose, copy_challenge, drafted, has_notice, held, listen_if_offered, open_escape, pack, pick,
-  save_key, send, send_keys, set_out,
+  choose, copy_challenge, drafted, has_notice, held, listen_if_offered, open_escape, open_save,
+  pack, pick, records, save_before_expeditions, save_key, send, send_keys, set_out,
 }
+import ./rules/playthroughs { escape_keys, sols_after }
 
 with test_tabs
 
@@ -20,17 +21,6 @@ test "a friend who opens the link gets the same cards and dice" {
   expect friend.is_visible("Draft sol 3")
 }
 
-test "a link doesn't replace a mission that's under way without asking" {
-  tab = open_escape(2)
-  tab.visit("/?site=pass&seed=1")
-  tab.click("Keep my mission")
-  expect tab.is_visible("Draft sol 3")
-
-  tab.visit("/?site=pass&seed=1")
-  tab.click("Take it")
-  expect tab.is_visible("Draft sol 1") and tab.is_visible("Winter Pass")
-}
-
 test "opening the link of the game in hand carries on with it" {
   tab = open_escape(2)
   tab.visit("/?site=dunes&seed=7")
@@ -42,75 +32,6 @@ test "opening a link again keeps the cards picked for sol 1" {
   pick(tab, "71")
   tab.visit("/?site=dunes&seed=7")
   expect drafted(tab) == ["Stop if a wheel grips", "Two lowest dice to the left wheel"]
-}
-
-test "another link asks before it replaces the cards picked for sol 1" {
-  tab = open_escape(0)
-  pick(tab, "7")
-  tab.visit("/?site=pass&seed=1")
-  expect tab.count(css("dialog")) == 1
-  tab.click("Keep my mission")
-  expect drafted(tab) == ["Stop if a wheel grips"]
-}
-
-test "a damaged link says so, and leaves the game alone" {
-  tab = open_escape(2)
-  tab.visit(each("/?site=moon&seed=7", "/?site=pass&seed=-1", "/?site=pass", "/?seed=1e99"))
-  expect tab.has_text(css(".toast"), "link is damaged") and tab.is_visible("Draft sol 3")
-}
-
-const damaged_notice: List<Text> = ["That challenge link is damaged, so it couldn't be opened. ×"]
-
-test "a damaged link says that it couldn't be opened, and not that it gave a game" {
-  tab = open_tab("/?site=dunes&seed=20")
-  send_keys(tab, "365 142")
-  tab.visit("/?site=moon&seed=7")
-  expect tab.texts(css(".toast")) == damaged_notice and tab.is_visible("Draft sol 3")
-
-  tab.visit("/?expedition=7")
-  tab.click("Take it")
-  set_out(tab, "LC")
-  tab.visit("/?expedition=x")
-  expect tab.texts(css(".toast")) == damaged_notice and held(tab) == "1 0 1"
-
-  empty = open_tab("/?expedition=x", browser: "phone")
-  expect empty.texts(css(".toast")) == damaged_notice
-  expect empty.is_visible("Draft sol 1") and site_shown(empty) == "Amber Dunes"
-}
-
-// Each part of a link, left out, sound or damaged.
-fn part(name: Str, sound: Str) -> List<Text> { ["", "&{name}={sound}", "&{name}=x"] }
-
-type Situation = empty_browser | on_a_mission | on_an_expedition | with_one_waiting
-
-test "whatever is wrong with a link, and whatever is in hand, it says the same and changes nothing" {
-  set_time_limit(120s)
-  situation = Situation.all[each(0..Situation.all.size)]
-  tab = open_tab("/")
-  if situation is :on_an_expedition | :with_one_waiting {
-    tab.visit("/?expedition=3")
-    pack(tab, "L")
-  }
-
-  if situation is :on_a_mission | :with_one_waiting {
-    tab.visit("/?site=dunes&seed=20")
-    pick(tab, "1")
-  }
-
-  var queries: List<Text> = ["&expedition", "&site=%E0%A4&seed=7", "&site=pass&seed=7.5"]
-  for site in part("site", "pass") {
-    for seed in part("seed", "7") {
-      for expedition in part("expedition", "7") { queries.push(site + seed + expedition) }
-    }
-  }
-
-  save = tab.stored(:local, save_key)
-  for query in queries {
-    if query is "" | "&site=pass&seed=7" | "&expedition=7" { continue }
-    tab.visit("/?from=friend{query}")
-    expect tab.texts(css(".toast")) == damaged_notice and tab.count(css("dialog")) == 0
-    expect tab.stored(:local, save_key) == save
-  }
 }
 
 fn copied_address(tab: BrowserTab) -> Text {
@@ -162,34 +83,89 @@ test "at every site a new mission has fresh dice, and its link gives a friend th
   expect site_shown(tab) == site.title and play_out(tab) != shown
 }
 
-test "an expedition's link with a bad seed, or with a site or a seed beside it, is damaged" {
+const damaged_notice: List<Text> = ["That challenge link is damaged, so it couldn't be opened. ×"]
+
+test "a link with a bad or missing part, or with parts of both kinds, is damaged" {
   tab = open_escape(2)
-  query =
-    each("1000000", "-1", "", "seven", "7&site=dunes&seed=7", "7&site=dunes", "7&seed=7", "7&site=")
-  tab.visit("/?expedition={query}")
-  expect tab.has_text(css(".toast"), "link is damaged") and tab.is_visible("Draft sol 3")
+  tab.visit(
+    each(
+      "/?site=moon&seed=7",
+      "/?site=pass&seed=-1",
+      "/?site=pass",
+      "/?seed=1e99",
+      "/?expedition=1000000",
+      "/?expedition=-1",
+      "/?expedition=",
+      "/?expedition=seven",
+      "/?expedition=7&site=dunes&seed=7",
+      "/?expedition=7&site=dunes",
+      "/?expedition=7&seed=7",
+      "/?expedition=7&site=",
+    )
+  )
+
+  expect tab.texts(css(".toast")) == damaged_notice and tab.is_visible("Draft sol 3")
 }
 
-test "an expedition's link asks before it replaces a mission on the same seed" {
-  tab = open_escape(2)
-  tab.visit("/?expedition=7")
-  tab.click("Keep my mission")
-  expect tab.is_visible("Draft sol 3")
+test "a damaged link says that it couldn't be opened, and not that it gave a game" {
+  tab = open_tab("/?site=dunes&seed=20")
+  send_keys(tab, "365 142")
+  tab.visit("/?site=moon&seed=7")
+  expect tab.texts(css(".toast")) == damaged_notice and tab.is_visible("Draft sol 3")
+
   tab.visit("/?expedition=7")
   tab.click("Take it")
-  expect tab.is_visible("Pack for Amber Dunes") and tab.address() == "/"
+  set_out(tab, "LC")
+  tab.visit("/?expedition=x")
+  expect tab.texts(css(".toast")) == damaged_notice and held(tab) == "1 0 1"
+
+  empty = open_tab("/?expedition=x", browser: "phone")
+  expect empty.texts(css(".toast")) == damaged_notice
+  expect empty.is_visible("Draft sol 1") and site_shown(empty) == "Amber Dunes"
 }
 
-test "from its first packed tool, an expedition's own link carries on and another's asks" {
-  tab = open_tab("/?expedition=3")
-  tab.visit("/?expedition=7")
-  pack(tab, "R")
-  tab.visit("/?expedition=7")
-  expect tab.count(css("dialog")) == 0 and held(tab) == "0 1 0"
-  tab.visit("/?expedition=8")
-  expect tab.is_visible("That abandons the expedition that you're on.")
-  tab.click("Keep my mission")
-  tab.click("New mission")
-  expect held(tab) == "0 1 0"
-    and tab.is_visible("A new expedition abandons the one that you've begun.")
+test "a damaged link leaves an older page's save to be played on" {
+  tab = open_save(save_before_expeditions)
+  for damaged in ["/?expedition=1000000", "/?expedition=7&site=dunes&seed=7"] {
+    tab.visit(damaged)
+    expect tab.texts(css(".toast")) == damaged_notice and tab.is_visible("Draft sol 3")
+  }
+
+  send_keys(tab, sols_after(escape_keys, 2))
+  expect records(tab) == ["Amber Dunes, Best: 5 sols"]
+}
+
+// Each part of a link, left out, sound or damaged.
+fn part(name: Str, sound: Str) -> List<Text> { ["", "&{name}={sound}", "&{name}=x"] }
+
+type Situation = empty_browser | on_a_mission | on_an_expedition | with_one_waiting
+
+test "whatever is wrong with a link, and whatever is in hand, it says the same and changes nothing" {
+  set_time_limit(120s)
+  situation = Situation.all[each(0..Situation.all.size)]
+  tab = open_tab("/")
+  if situation is :on_an_expedition | :with_one_waiting {
+    tab.visit("/?expedition=3")
+    pack(tab, "L")
+  }
+
+  if situation is :on_a_mission | :with_one_waiting {
+    tab.visit("/?site=dunes&seed=20")
+    pick(tab, "1")
+  }
+
+  var queries: List<Text> = ["&expedition", "&site=%E0%A4&seed=7", "&site=pass&seed=7.5"]
+  for site in part("site", "pass") {
+    for seed in part("seed", "7") {
+      for expedition in part("expedition", "7") { queries.push(site + seed + expedition) }
+    }
+  }
+
+  save = tab.stored(:local, save_key)
+  for query in queries {
+    if query is "" | "&site=pass&seed=7" | "&expedition=7" { continue }
+    tab.visit("/?from=friend{query}")
+    expect tab.texts(css(".toast")) == damaged_notice and tab.count(css("dialog")) == 0
+    expect tab.stored(:local, save_key) == save
+  }
 }

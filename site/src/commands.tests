@@ -1,5 +1,5 @@
 import test_tabs { BrowserTab, css, open_tab }
-import ./playing { drafted }
+import ./playing { drafted, open_game }
 
 with test_tabs
 
@@ -42,4 +42,13 @@ test "Backspace goes on putting cards back while it's held" {
   for key in ["1", "2", "3"] { tab.press(key) }
   hold(tab, "backspace", 1)
   expect drafted(tab) == ["Two lowest dice to the left wheel"]
+}
+
+test "a turn can be played from the keyboard" {
+  tab = open_game("dunes", 7)
+  for key in ["5", "1", "backspace", "3", "s"] { tab.press(key) }
+  expect drafted(tab)
+    == ["Highest safe die to the deeper wheel", "Highest odd die to the right wheel"]
+  for key in ["4", "s", "s"] { tab.press(key) }
+  expect tab.is_visible("Draft sol 2") and tab.is_focused(css("#board"))
 }

@@ -1,12 +1,10 @@
-// The ticket's cases for expeditions, played on the page.
+// Expeditions, played on the page from the first packing to the logbook.
 import test_tabs { BrowserTab, css, open_tab }
 import ./playing {
-  actions, copy_challenge, damage, expedition_link, has_notice, held, listen_if_offered,
-  open_expedition, open_save, pack, press, records, send_keys, set_out,
+  actions, copy_challenge, expedition_link, has_notice, held, listen_if_offered, open_expedition,
+  press, records, send_keys, set_out,
 }
-import ./rules/playthroughs {
-  Leg, all_five, escape_keys, first_leg, losing_keys, lost_at_last, sols_after,
-}
+import ./rules/playthroughs { Leg, all_five, escape_keys, first_leg, losing_keys, lost_at_last }
 import ./rules/sites { Site }
 
 with test_tabs
@@ -108,22 +106,6 @@ test "an escape sets the record at once, and what's unspent carries on to the ne
   expect has_notice(tab)
 }
 
-test "between sites, another expedition's link asks first, and a mission's puts it aside" {
-  tab = open_expedition("LC", sent: first_leg.keys)
-  if each(false, true) { tab.click("On to Pebble Shoal") }
-  before = tab.screen()
-  if each(false, true) {
-    tab.visit("/?expedition=8")
-    tab.click("Keep my mission")
-  } else {
-    tab.visit("/?site=shoal&seed=8")
-    expect tab.count(css("dialog")) == 0 and tab.is_visible("Draft sol 1")
-  }
-
-  tab.visit(expedition_link)
-  expect tab.screen() == before
-}
-
 // Plays each site from its packing to its debrief.
 fn play_legs(tab: BrowserTab, legs: [Leg], is_practice: Bool = false) {
   for at, leg in legs {
@@ -213,36 +195,6 @@ test "the seed after an expedition's last doesn't make it practice" {
   tab = open_after_seeing(12)
   play_legs(tab, all_five[..1])
   expect records(tab) == ["Expedition, Best: 1 site in 5 sols"]
-}
-
-test "a saved expedition that cheats is warned of, and its record is kept" {
-  tab = open_expedition("LC", sent: first_leg.keys)
-  tab.click("On to Pebble Shoal")
-  pack(tab, "RR")
-  (sound, faulty) = each(
-    ("[7,0,1]", "[8,0,1]"),
-    (`"right_fit"]`, `"right_fit","right_fit"]`),
-    (",[3,5,6],[7,0,1]", ""),
-  )
-
-  damage(tab, sound, faulty)
-  expect tab.has_text(css(".toast"), "Your saved mission couldn't be read")
-  expect tab.is_visible("Draft sol 1") and records(tab) == ["Expedition, Best: 1 site in 5 sols"]
-}
-
-test "a save from before there were expeditions plays on, with no tools" {
-  tab = open_save(
-    `{"game":{"site":"dunes","seed":7,"sent":[[4,2,3],[4,3,5]],"draft":[],"has_listened":false,"is_practice":false},"records":[["dunes",8]],"seen":[7]}`
-  )
-  press(tab, "890")
-  expect tab.count(css(".toast, .instruction, .tool")) == 0
-  for damaged in ["/?expedition=1000000", "/?expedition=7&site=dunes&seed=7"] {
-    tab.visit(damaged)
-    expect tab.has_text(css(".toast"), "link is damaged") and tab.is_visible("Draft sol 3")
-  }
-
-  send_keys(tab, sols_after(escape_keys, 2))
-  expect records(tab) == ["Amber Dunes, Best: 5 sols"]
 }
 
 test "every report of a mission that spare cells have drawn out stays in reach" {

@@ -12,6 +12,13 @@ pub const save_key = "orders-before-the-roll"
 pub const expedition_link = "/?expedition=7"
 pub const mission_link = "/?site=dunes&seed=20"
 
+// What the list under "New mission" warns of.
+pub const mission_caution = "A new mission abandons the one that you're on."
+pub const expedition_caution = "A new expedition abandons the one that you've begun."
+
+// An older page wrote this, two sols into the escape on seed 7.
+pub const save_before_expeditions = `{"game":{"site":"dunes","seed":7,"sent":[[4,2,3],[4,3,5]],"draft":[],"has_listened":false,"is_practice":false},"records":[["dunes",8]],"seen":[7]}`
+
 // Opens the page in a browser that has this text as its save.
 pub fn open_save(save: Str, address: Str = "/") -> BrowserTab {
   tab = open_blank_tab()

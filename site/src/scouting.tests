@@ -1,8 +1,8 @@
 // A mission warns before it can make a waiting expedition practice, and the page says once it has.
 import test_tabs { BrowserTab, css, open_tab }
 import ./playing {
-  choose, has_notice, listed, listen_if_offered, open_expedition, pack, records, saved_expedition,
-  send_keys, take_link,
+  choose, has_notice, listed, listen_if_offered, open_expedition, pack, put_aside_after, records,
+  saved_expedition, send_keys, take_link,
 }
 import ./rules/playthroughs { first_leg, first_sols, sols_after }
 
@@ -84,4 +84,15 @@ test "all through any mission, no move makes it practice unless the warning was 
   }
 
   expect not tab.is_visible(warning)
+}
+
+test "a mission that shows the dice in flight makes the expedition practice, and a false start doesn't" {
+  (keys, is_scouted) = each(("123", false), ("123 123", true))
+  tab = put_aside_after("534")
+  tab.visit("/?site=dunes&seed=7")
+  send_keys(tab, keys)
+  choose(tab, "Resume expedition")
+  send_keys(tab, sols_after(first_leg.keys, 1))
+  expect tab.is_visible("Free on sol 5!") and has_notice(tab) == is_scouted
+  expect records(tab) == if is_scouted { [] } else { ["Expedition, Best: 1 site in 5 sols"] }
 }

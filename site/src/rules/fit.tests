@@ -43,8 +43,8 @@ test "each reason for a skip" {
     == "no_dice_left"
 }
 
-// This works from the ticket's words, on faces alone. It lists the choices in the order that breaks
-// ties, and takes the first that reaches the middle, or else the first in the band.
+// This works from the rule in README.md, on faces alone. It lists the choices in the order that
+// breaks ties, and takes the first that reaches the middle, or else the first in the band.
 fn plain_fit(wheel: Wheel, power: Int, faces: [Int]) -> Text {
   if wheel.depth == 0 { return "wheel_clear" }
   var choices = faces.sorted().map(face => (face, "{face}"))

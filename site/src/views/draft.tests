@@ -3,6 +3,49 @@ import ../playing { drafted, open_expedition, open_game, pick, press }
 
 with test_tabs
 
+test "cards join the orders in the order that they're picked, up to three" {
+  tab = open_game("dunes", 7)
+  expect tab.count(css(".playing-card")) == 7 and tab.is_disabled("Pick 3 more")
+  pick(tab, "71")
+  expect tab.is_disabled("Pick 1 more")
+  pick(tab, "6")
+  tab.press_in("Highest odd die to the left wheel", "enter")
+  expect drafted(tab) == [
+    "Stop if a wheel grips",
+    "Two lowest dice to the left wheel",
+    "Matching pair to the battery",
+  ]
+  expect tab.texts(css(".playing-card .ordinal")) == ["2", "3", "1"]
+  expect not tab.is_disabled("Send orders")
+}
+
+test "a card goes back from the hand, from the orders, or with the rest" {
+  tab = open_game("dunes", 7)
+  pick(tab, "7167")
+  tab.click("Put back Two lowest dice to the left wheel")
+  expect drafted(tab) == ["Matching pair to the battery"]
+  tab.click("Clear")
+  expect drafted(tab).is_empty() and tab.count(css(".vacant")) == 3
+}
+
+test "orders can be dragged into another order" {
+  tab = open_game("dunes", 7)
+  pick(tab, "716")
+  tab.drag(css(".drafted li:nth-child(3) .title"), css(".drafted li:nth-child(1) .title"))
+  expect drafted(tab) == [
+    "Matching pair to the battery",
+    "Stop if a wheel grips",
+    "Two lowest dice to the left wheel",
+  ]
+}
+
+test "a double click sends one set of orders" {
+  tab = open_game("dunes", 7)
+  pick(tab, "534")
+  tab.double_click("Send orders")
+  expect tab.is_visible("Draft sol 2")
+}
+
 test "a card that's been moved by the keys, and not put down, is sent where it shows" {
   tab = open_game("dunes", 7)
   pick(tab, "716")
