@@ -4,7 +4,9 @@ import ./playing {
   actions, copy_challenge, expedition_link, has_notice, held, listen_if_offered, open_expedition,
   press, records, send_keys, set_out,
 }
-import ./rules/playthroughs { Leg, all_five, escape_keys, first_leg, losing_keys, lost_at_last }
+import ./rules/playthroughs {
+  Leg, all_five, escape_keys, first_leg, losing_keys, lost_at_last, slow_escape_keys,
+}
 import ./rules/sites { Site }
 
 with test_tabs
@@ -104,6 +106,18 @@ test "an escape sets the record at once, and what's unspent carries on to the ne
   expect records(tab) == ["Expedition, Best: 1 site in 5 sols"]
   tab.visit("/?site=pass&seed=7")
   expect has_notice(tab)
+}
+
+test "an escape with little charge to spare earns one tool" {
+  tab = open_expedition("CC", sent: slow_escape_keys, seed: 20)
+  expect tab.is_visible("The dice were cruel: your orders climbed 9, and would average 10.9.")
+  expect tab.is_visible("That earns 1 tool, and makes 1 site in 8 sols.")
+
+  tab.click("On to Pebble Shoal")
+  expect tab.is_visible(
+    "Site 2 of 5: left wheel 3 deep in gravel, right wheel 5 deep in gravel, battery 24."
+  )
+  expect tab.has_text(css(".packing footer"), "Pack 1 more") and held(tab) == "0 0 2"
 }
 
 // Plays each site from its packing to its debrief.

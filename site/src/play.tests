@@ -1,5 +1,5 @@
-import test_tabs
-import ./playing { choose, game_json, open_save, records }
+import test_tabs { css, open_tab }
+import ./playing { choose, expedition_link, game_json, mission_link, open_save, records }
 import ./rules/playthroughs { escape_keys }
 import ./rules/sites { Site }
 
@@ -28,4 +28,12 @@ test "no way of starting a mission loses a record" {
   tab.reload()
   expect tab.is_visible("Draft sol 1")
   expect records(tab) == ["Amber Dunes, Best: 5 sols", "Winter Pass, Best: 8 sols"]
+}
+
+test "a button that starts a game moves the focus to the board, and a link doesn't" {
+  (link, entry) = each((mission_link, "Winter Pass"), (expedition_link, "Expedition"))
+  tab = open_tab(link)
+  expect not tab.is_focused(css("#board"))
+  choose(tab, entry)
+  expect tab.is_focused(css("#board"))
 }

@@ -1,9 +1,9 @@
 // No link, and no new expedition, loses a game that's under way without a question.
 import test_tabs { css, open_tab }
 import ./playing {
-  choose, drafted, expedition_caution, expedition_link, held, listed, mission_link, open_escape,
-  open_expedition, pack, pick, put_aside_after, question, save_key, saved_expedition, saved_text,
-  send_keys, set_out, waits_at,
+  choose, drafted, expedition_caution, expedition_link, held, listed, mission_caution, mission_link,
+  open_escape, open_expedition, pack, pick, put_aside_after, question, save_key, saved_expedition,
+  saved_text, send_keys, set_out, waits_at,
 }
 import ./rules/playthroughs { first_leg }
 
@@ -18,6 +18,22 @@ test "a link doesn't replace a mission that's under way without asking" {
   tab.visit("/?site=pass&seed=1")
   tab.click("Take it")
   expect tab.is_visible("Draft sol 1") and tab.is_visible("Winter Pass")
+}
+
+test "each link's question names its challenge, and the list only warns of a mission" {
+  tab = open_tab(mission_link)
+  tab.press("1")
+  tab.visit("/?site=pass&seed=1")
+  expect tab.is_visible("Take the challenge at Winter Pass?")
+  tab.click("Keep my mission")
+  tab.visit(expedition_link)
+  expect tab.is_visible("Take the challenge of an expedition?")
+  tab.click("Keep my mission")
+
+  tab.press("n")
+  expect tab.is_visible(mission_caution)
+  tab.click("Expedition")
+  expect tab.count(css("dialog")) == 0 and tab.is_visible("Pack for Amber Dunes")
 }
 
 test "another link asks before it replaces the cards picked for sol 1" {

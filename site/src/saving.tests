@@ -2,8 +2,9 @@
 import json
 import test_tabs { BrowserTab, css, open_blank_tab, open_tab }
 import ./playing {
-  choose, damage, drafted, held, mission_link, open_expedition, open_game, open_save, pack, pick,
-  press, put_aside_after, records, save_before_expeditions, save_key, send, send_keys, waits_at,
+  choose, damage, drafted, has_notice, held, mission_link, open_expedition, open_game, open_save,
+  pack, pick, press, put_aside_after, records, save_before_expeditions, save_key, send, send_keys,
+  waits_at,
 }
 import ./rules/playthroughs { escape_keys, first_leg, sols_after }
 import ./rules/sites { Site }
@@ -221,6 +222,19 @@ test "an expedition still waits when the mission can't be read" {
   expect tab.is_visible("Draft sol 1")
   choose(tab, "Resume expedition")
   expect held(tab) == "1 0 1"
+}
+
+test "deep nesting spoils only its own part of a save" {
+  tab = put_aside_after(first_leg.keys)
+  send_keys(tab, "365")
+  damage(tab, `"seen":[7]`, `"seen":` + "[".repeat(1000) + "]".repeat(1000))
+  expect tab.is_visible("Draft sol 2") and tab.count(css(".toast")) == 0
+  expect waits_at(tab) == "Site 1 of 5, Amber Dunes" and not has_notice(tab)
+  expect records(tab) == ["Expedition, Best: 1 site in 5 sols"]
+
+  tab.visit("/?site=pass&seed=7")
+  tab.click("Take it")
+  expect has_notice(tab)
 }
 
 test "a save from before there were expeditions plays on, with no tools" {

@@ -1,8 +1,8 @@
 // A mission warns before it can make a waiting expedition practice, and the page says once it has.
 import test_tabs { BrowserTab, css, open_tab }
 import ./playing {
-  choose, has_notice, listed, listen_if_offered, open_expedition, pack, put_aside_after, records,
-  saved_expedition, send_keys, take_link,
+  choose, damage, has_notice, listed, listen_if_offered, open_expedition, pack, put_aside_after,
+  records, saved_expedition, send_keys, take_link,
 }
 import ./rules/playthroughs { first_leg, first_sols, sols_after }
 
@@ -43,6 +43,26 @@ test "the seeds that warn are those of later sites, and of the site where it's s
   send_keys(tab, sols_after(first_leg.keys, 2))
   expect records(tab) == ["Expedition, Best: 1 site in 5 sols"]
   expect not warns_on(tab, 7) and warns_on(tab, 8)
+}
+
+test "the seeds that warn go on from 999999 to 0" {
+  tab = open_tab("/?expedition=999998")
+  pack(tab, "L")
+  expect [999_997, 999_998, 999_999, 0, 2, 3].filter(seed => warns_on(tab, seed))
+    == [999_998, 999_999, 0, 2]
+}
+
+test "a save whose mission has already shown the expedition's dice makes it practice" {
+  tab = open_expedition("LC", sent: "534 546")
+  tab.visit("/?site=pass&seed=20")
+  send_keys(tab, "123 123")
+  damage(tab, `"seed":20`, `"seed":8`)
+  expect tab.is_visible("Draft sol 3") and tab.count(css(".toast")) == 0
+  expect not tab.is_visible(warning) and tab.is_visible(practice_reminder)
+
+  choose(tab, "Resume expedition")
+  tab.visit("/?site=shoal&seed=8")
+  expect tab.is_visible("Pebble Shoal") and has_notice(tab)
 }
 
 test "an expedition that was practice from its start is said to be, and isn't warned for" {

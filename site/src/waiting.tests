@@ -5,7 +5,7 @@ import ./playing {
   mission_caution, mission_link, open_expedition, pack, put_aside_after, question, records,
   send_keys, set_out, waits_at,
 }
-import ./rules/playthroughs { all_five, first_leg, first_sols, sols_after }
+import ./rules/playthroughs { all_five, first_leg, first_sols, slow_escape_keys, sols_after }
 import ./rules/sites { Site }
 
 with test_tabs
@@ -76,7 +76,7 @@ test "between sites, it waits through two missions and plays on to its end, and 
   set_time_limit(240s)
   tab = open_expedition(all_five[0].packs, sent: all_five[0].keys)
   tab.visit(mission_link)
-  send_keys(tab, "365 142 362 253 613 567 467 416 567")
+  send_keys(tab, slow_escape_keys)
   expect tab.is_visible("Free on sol 8!") and records(tab)[0] == "Amber Dunes, Best: 8 sols"
   tab.click("Play again")
   expect waits_at(tab) == "Site 1 of 5, Amber Dunes"

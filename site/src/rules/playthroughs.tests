@@ -13,6 +13,9 @@ pub const losing_keys = "123 123 123 123 123"
 // With seed 13 at Amber Dunes, these free the rover on sol 10, whose report is listened for.
 pub const last_sol_escape_keys = "347 576 154 674 416 154 645 436 341 431"
 
+// With seed 20 at Amber Dunes, these free the rover on sol 8, with less than 10 charge to spare.
+pub const slow_escape_keys = "365 142 362 253 613 567 467 416 567"
+
 // `packs` has L, R or C for each tool, and `keys` has the number keys for each sol's orders.
 pub data Leg { packs: Text, keys: Text, result: Text, charge: Int }
 

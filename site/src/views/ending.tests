@@ -1,5 +1,7 @@
-import test_tabs { BrowserTab, css }
-import ../playing { open_escape, open_game, pick, send }
+import test_tabs { BrowserTab, css, open_tab }
+import ../playing {
+  actions, copy_challenge, open_escape, open_game, pick, records, send, send_keys,
+}
 import ../rules/playthroughs { escape_keys, last_sol_escape_keys, losing_keys }
 
 with test_tabs
@@ -67,4 +69,24 @@ test "a save can't end a mission that's still open, or get its report early" {
 test "orders that would average just under nothing aren't said to average -0.0" {
   tab = open_game("lakebed", 298, sent: "215 534 732 725 213 357 365", has_listened: true)
   expect tab.texts(css(".ending header p"))[1].ends_with("and would average 0.0.")
+}
+
+test "a loss on fair dice says so, and its challenge asks a friend to save the rover" {
+  tab = open_tab("/?site=dunes&seed=7")
+  send_keys(tab, losing_keys)
+  tab.click("Listen for the report")
+  expect tab.is_visible("The dice were fair: your orders climbed 2, and would average 2.6.")
+  expect copy_challenge(tab)
+    .starts_with("I lost a rover at Amber Dunes. Can you save it? Same cards, same dice:")
+  expect tab.texts(css(".toast"))
+    == ["Copied. Whoever opens the link gets the same cards and dice. ×"]
+}
+
+test "an escape from the last site leads on to no other" {
+  tab = open_tab("/?site=pass&seed=4")
+  send_keys(tab, "452 315 632 563 657 567")
+  expect tab.is_visible("Free on sol 5!")
+  expect tab.is_visible("Both wheels are clear, with 10 charge to spare.")
+  expect actions(tab) == ["Play again", "Challenge a friend"]
+  expect records(tab) == ["Winter Pass, Best: 5 sols"]
 }

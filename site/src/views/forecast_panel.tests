@@ -1,5 +1,5 @@
-import test_tabs { BrowserTab, css, role, wait }
-import ../playing { open_escape, open_game, pick, send }
+import test_tabs { BrowserTab, css, open_tab, role, wait }
+import ../playing { open_escape, open_game, pick, send, send_keys }
 import ../rules/forecast
 import ../rules/mission { Orders }
 import ../rules/samples { in_gravel }
@@ -70,6 +70,13 @@ test "the forecast says when the battery may be dead already" {
   // There's 6 charge left. The orders in flight spend it all if there's a pair, as 936 rolls have.
   tab = open_game("dunes", 34, sent: "215 754 352 243")
   expect tab.has_text(css(".footnote"), "Sol 4 may already have drained the battery (72%).")
+}
+
+test "the forecast says when either ending may have come already" {
+  tab = open_tab("/?site=dunes&seed=13")
+  send_keys(tab, "143 265 652 164 254 624")
+  expect tab.texts(css(".footnote"))[0]
+    .starts_with("Sol 6 may already have freed the rover (16%) or drained the battery (6%).")
 }
 
 test "a power that has two possible effects is drawn as a stack" {
