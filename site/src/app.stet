@@ -22,7 +22,7 @@ claim never uses game.roll_on except [game.Game.mission, game.Escape.is_true]
 claim never uses random.stream except [game.roll_on, game.hand_on]
 
 // Nor can a view get at them by playing on in a copy of the game. This also means that every way
-// to send allows for a card that's being held.
+// to send allows for a card that's lifted.
 claim never uses game.Game.send except [play.send]
 claim never uses game.Game.listen except [play.listen]
 
@@ -66,7 +66,7 @@ view Page() {
     on.keydown={
       available = commands.available(play.phase == :drafting, play.game.expedition is not none)
       if @keys.press(event, available) is some(chosen) {
-        // Each repeat of a held number key would undo the one before it.
+        // Each repeat of a number key would undo the one before it.
         if event.repeat and chosen is :toggle(_) { return }
         run(chosen)
       }

@@ -13,7 +13,7 @@ type Choice = link(Link) | new_expedition
 
 fn link_to(game: Game) -> Link {
   match game.expedition {
-    some(trip) => :expedition(trip.seed)
+    some(expedition) => :expedition(expedition.seed)
     none => :mission(game.site, game.seed)
   }
 }
@@ -62,7 +62,7 @@ pub fn accept_link() {
 
   if not await is_agreed(:link(link)) { return }
   if play.game.is_under_way() and link == link_to(play.game) { return }
-  if play.waiting_expedition is some(aside) and link == link_to(aside) { return play.resume() }
+  if play.waiting_expedition is some(waiting) and link == link_to(waiting) { return play.resume() }
   match link {
     :mission(site, seed) => play.start_with_seed(site, seed)
     :expedition(seed) => play.start_expedition_with_seed(seed)

@@ -25,7 +25,7 @@ fn hold(tab: BrowserTab, key: Str, repeats: Int) {
   tab.key_up(key)
 }
 
-test "each number key picks or puts back once, however long it's held" {
+test "each number key picks or puts back once, however long it's down" {
   repeats = each(0..=3)
   tab = open_tab("/?site=dunes&seed=7")
   for number in 1..=hand_size {
@@ -37,7 +37,7 @@ test "each number key picks or puts back once, however long it's held" {
   }
 }
 
-test "Backspace goes on putting cards back while it's held" {
+test "Backspace goes on putting cards back while it's down" {
   tab = open_tab("/?site=dunes&seed=7")
   for key in ["1", "2", "3"] { tab.press(key) }
   hold(tab, "backspace", 1)

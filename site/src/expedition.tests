@@ -64,7 +64,7 @@ test "a spare cell holds off the fade unless a stop skips it, and is spent eithe
   expect tab.texts(css(".battery strong")) == [battery] and held(tab) == "0 0 1"
 }
 
-test "a tool is picked by a click or a held key, once however many are held, and can be moved" {
+test "a tool is picked by a click or a repeating key, once however many are held, and can be moved" {
   tab = open_expedition("CC")
   for _ in 0..2 { tab.click("Spare cell") }
   expect tab.count(css(".instruction")) == 0

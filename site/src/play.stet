@@ -17,7 +17,7 @@ live career = storage.slot(save_key, Career(@first_seed), from_text: Career.read
 
 pub live hand = @career.value.game.hand()
 
-// The drafted cards, as a list in which one can be held in a new place before it's put down.
+// The drafted cards, as a list in which one can be lifted to a new place before it's put down.
 pub live rows = sortable.board(
   [@career.value.game.draft],
   slot => slot,
@@ -25,9 +25,9 @@ pub live rows = sortable.board(
   on.move: move(value.id, value.to.index),
 )
 
-// The game as it shows, with any held card in its new place. The saved order stays in this file,
+// The game as it shows, with any lifted card in its new place. The saved order stays in this file,
 // so that nothing on the page can go by it.
-pub live game = with_held_move(@career.value.game, @rows.planned)
+pub live game = with_lifted_card(@career.value.game, @rows.planned)
 pub live waiting_expedition = @career.value.waiting_expedition
 pub live begun_expedition = @career.value.begun_expedition()
 pub live is_expedition_at_risk = @career.value.is_expedition_at_risk()
@@ -41,8 +41,8 @@ pub live odds = @outlook.forecast(@game.drafted_cards())
 
 fn new_seed() -> Seed { Random.below(1_000_000) }
 
-fn with_held_move(take saved: Game, held: sortable.Move<Slot>?) -> Game {
-  if held is some(it) { saved.move(it.id, it.to.index) }
+fn with_lifted_card(take saved: Game, lifted: sortable.Move<Slot>?) -> Game {
+  if lifted is some(it) { saved.move(it.id, it.to.index) }
   saved
 }
 
@@ -70,20 +70,20 @@ pub fn toggle(slot: Slot) { @career.change(it => it.game.toggle(slot)) }
 
 fn move(slot: Slot, position: Size) { @career.change(it => it.game.move(slot, position)) }
 
-// Saves a held card in the place where it shows.
-pub fn keep_held_move() {
-  if @rows.planned is some(held) { move(held.id, held.to.index) }
+// Saves a lifted card in the place where it shows.
+pub fn keep_lifted_card() {
+  if @rows.planned is some(lifted) { move(lifted.id, lifted.to.index) }
 }
 
 pub fn put_back_last() {
-  keep_held_move()
+  keep_lifted_card()
   if @game.draft.last() is some(slot) { toggle(slot) }
 }
 
 pub fn clear_draft() { @career.change(it => it.game.clear_draft()) }
 
 pub fn send() {
-  keep_held_move()
+  keep_lifted_card()
   sent_before = @game.sent.size
   @career.change(it => it.send())
   if @game.sent.size > sent_before { show_board() }

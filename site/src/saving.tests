@@ -179,8 +179,8 @@ const sound_expedition = `{"site":"dunes","seed":9,"sent":[],"draft":[],"has_lis
 test "the mission and the waiting expedition each have their own warning, even by a link" {
   (is_mission_sound, is_expedition_sound) = (each(false, true), each(false, true))
   in_hand: Text = if is_mission_sound { sound_game } else { "null" }
-  aside: Text = if is_expedition_sound { sound_expedition } else { each("null", "7", sound_game) }
-  save = "\{\"game\":{in_hand},\"waiting_expedition\":{aside}}"
+  waiting: Text = if is_expedition_sound { sound_expedition } else { each("null", "7", sound_game) }
+  save = "\{\"game\":{in_hand},\"waiting_expedition\":{waiting}}"
   tab = open_save(save, address: each("/", "/?site=shoal&seed=7"))
   expect tab.is_visible(if is_mission_sound { "Draft sol 2" } else { "Draft sol 1" })
   expect warnings(tab).has(lost_warning) == not is_mission_sound

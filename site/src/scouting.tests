@@ -95,7 +95,7 @@ test "all through any mission, no move makes it practice unless the warning was 
   take_link(tab, "/?site=pass&seed={seed}")
   expect not is_practice(tab)
 
-  while tab.count(css(".ending:not(.waiting)")) == 0 {
+  while tab.count(css(".ending:not(.listening)")) == 0 {
     (was_practice, was_warned) = (is_practice(tab), tab.is_visible(warning))
     if tab.count(css(".playing-card")) > 0 { send_keys(tab, "123") } else { listen_if_offered(tab) }
     expect was_warned or is_practice(tab) == was_practice

@@ -36,15 +36,20 @@ pub fn Career.read(text: Str, new_seed: Seed) -> Career? {
     kept.seen.has(kept.game.seed)
   }
 
-  claim if result is some(kept) and kept.game.expedition is some(trip) {
-    every escape in trip.escapes { kept.seen.has(escape.seed) }
+  claim if result is some(kept) and kept.game.expedition is some(expedition) {
+    every escape in expedition.escapes { kept.seen.has(escape.seed) }
   }
 
-  claim if result is some(kept) { kept.waits_rightly() and kept.has_noted_scouting() }
-  claim if result is some(kept) and kept.waiting_expedition is some(aside) {
-    (aside.mission().reports.is_empty() or kept.seen.has(aside.seed))
-      and aside.expedition is some(trip)
-      and every escape in trip.escapes { kept.seen.has(escape.seed) }
+  claim if result is some(kept) {
+    kept.waits_only_if_under_way()
+      and kept.has_at_most_one_expedition()
+      and kept.has_noted_scouting()
+  }
+
+  claim if result is some(kept) and kept.waiting_expedition is some(waiting) {
+    (waiting.mission().reports.is_empty() or kept.seen.has(waiting.seed))
+      and waiting.expedition is some(expedition)
+      and every escape in expedition.escapes { kept.seen.has(escape.seed) }
   }
 
   var career = if json.try_decode<Career>(text) is some(whole) and whole.game.has_true_past() {
@@ -53,23 +58,25 @@ pub fn Career.read(text: Str, new_seed: Seed) -> Career? {
     try salvage(text, new_seed)
   }
 
-  if career.waiting_expedition is some(aside)
-      and not (aside.has_true_past() and career.waits_rightly()) {
+  if career.waiting_expedition is some(waiting)
+      and not (waiting.has_true_past()
+        and career.waits_only_if_under_way()
+        and career.has_at_most_one_expedition()) {
     career.waiting_expedition = none
   }
 
   // An older save has no list of seeds, and a faulty one may have lost its own.
   career.note_dice()
   add_reported_seeds(edit career.seen, career.game)
-  if career.waiting_expedition is some(aside) { add_reported_seeds(edit career.seen, aside) }
+  if career.waiting_expedition is some(waiting) { add_reported_seeds(edit career.seen, waiting) }
 
   career
 }
 
 fn add_reported_seeds(edit seen: Set<Seed>, game: Game) {
   if not game.mission().reports.is_empty() { seen.add(game.seed) }
-  if game.expedition is some(trip) {
-    for escape in trip.escapes { seen.add(escape.seed) }
+  if game.expedition is some(expedition) {
+    for escape in expedition.escapes { seen.add(escape.seed) }
   }
 }
 
@@ -118,21 +125,24 @@ pub fn Career.begun_expedition(self) -> Game? {
 
 // Whether playing on can make the waiting expedition practice.
 pub fn Career.is_expedition_at_risk(self) -> Bool {
-  aside = @waiting_expedition else return false
-  not aside.is_practice and aside.has_dice_to_hear(@game.seed) and @game.phase() != :over
+  waiting = @waiting_expedition else return false
+  not waiting.is_practice and waiting.has_dice_to_hear(@game.seed) and @game.phase() != :over
 }
 
 // If the mission's reports so far make the waiting expedition practice, they already have.
 spec fn Career.has_noted_scouting(self) -> Bool {
-  aside = @waiting_expedition else return true
-  aside.is_practice or not aside.is_spoiled_by(@game)
+  waiting = @waiting_expedition else return true
+  waiting.is_practice or not waiting.is_scouted_by(@game)
 }
 
-// All that waits is an expedition under way, and then there isn't a second one in hand. This can't
-// be a claim on the type, since other files make moves in `game`.
-fn Career.waits_rightly(self) -> Bool {
-  aside = @waiting_expedition else return true
-  aside.is_expedition_under_way() and @game.expedition is none
+// These two can't be claims on the type, since other files make moves in `game`.
+fn Career.waits_only_if_under_way(self) -> Bool {
+  waiting = @waiting_expedition else return true
+  waiting.is_expedition_under_way()
+}
+
+fn Career.has_at_most_one_expedition(self) -> Bool {
+  @waiting_expedition is none or @game.expedition is none
 }
 
 pub fn Career.start(edit self, site: Site, seed: Seed) {
@@ -156,8 +166,8 @@ pub fn Career.start(edit self, site: Site, seed: Seed) {
 
   // No mission costs the player an expedition, or leaves them with two.
   claim @begun_expedition() == old @begun_expedition()
-  claim if old @waits_rightly() { @waits_rightly() }
-  claim @has_noted_scouting()
+  claim if old @waits_only_if_under_way() { @waits_only_if_under_way() }
+  claim @has_at_most_one_expedition() and @has_noted_scouting()
 
   @waiting_expedition = @begun_expedition()
   @game = Game(site, seed, is_practice: @seen.has(seed))
@@ -171,19 +181,21 @@ pub fn Career.resume(edit self) {
     waiting_expedition: none,
   })
 
-  claim if old @waits_rightly() { @begun_expedition() == old @begun_expedition() }
+  claim if old @waits_only_if_under_way() and old @has_at_most_one_expedition() {
+    @begun_expedition() == old @begun_expedition()
+  }
 
-  if @waiting_expedition.take() is some(aside) { @game = aside }
+  if @waiting_expedition.take() is some(waiting) { @game = waiting }
 }
 
 pub fn Career.start_expedition(edit self, seed: Seed) {
   // It's at its first packing, and is practice just when any of its five seeds has been seen.
   claim @game.site == :dunes
     and @game.seed == seed
-    and @game.expedition is some(trip)
-    and trip.seed == seed
-    and trip.escapes.is_empty()
-    and trip.packed.is_empty()
+    and @game.expedition is some(expedition)
+    and expedition.seed == seed
+    and expedition.escapes.is_empty()
+    and expedition.packed.is_empty()
   claim @game.is_practice == any later in 0..5 { (old @seen).has((seed + later) % 1_000_000) }
   claim identical(self, Career { ..old self, game: @game, waiting_expedition: none })
 
@@ -261,11 +273,13 @@ fn Career.note_result(edit self) {
 
   // A waiting expedition is left as it is, but is practice once its dice have been shown early.
   claim @waiting_expedition == match old @waiting_expedition {
-    some(aside) => some(if aside.is_spoiled_by(@game) { aside.as_practice() } else { aside })
+    some(waiting) =>
+      some(if waiting.is_scouted_by(@game) { waiting.as_practice() } else { waiting })
     none => none
   }
 
-  claim if old @waits_rightly() { @waits_rightly() }
+  claim if old @waits_only_if_under_way() { @waits_only_if_under_way() }
+  claim if old @has_at_most_one_expedition() { @has_at_most_one_expedition() }
   claim @has_noted_scouting()
 
   @note_dice()
@@ -286,7 +300,7 @@ fn Career.note_dice(edit self) {
   if was_seen or not @game.mission().reports.is_empty() { @seen.add(@game.seed) }
 
   // Only a first try sets a record, so a mission can't scout for an expedition that counts.
-  if @waiting_expedition is some(aside) and aside.is_spoiled_by(@game) {
-    @waiting_expedition = aside.as_practice()
+  if @waiting_expedition is some(waiting) and waiting.is_scouted_by(@game) {
+    @waiting_expedition = waiting.as_practice()
   }
 }

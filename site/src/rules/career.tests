@@ -249,18 +249,18 @@ test "a fault in a waiting expedition loses nothing else" {
 test "a save can't make anything wait but the one expedition that's under way" {
   var ended = Career(0)
   play_expedition(edit ended, 7, all_five)
-  (game, aside) = each(
+  (game, waiting) = each(
     (Game(:pass, 20), escaped()),
     (Game(:pass, 20), Game.new_expedition(7)),
     (Game(:pass, 20), ended.game),
     (Game.new_expedition(100), midway().game),
   )
 
-  expect reread(json.encode(Career { game, waiting_expedition: aside })) == Career { game }
+  expect reread(json.encode(Career { game, waiting_expedition: waiting })) == Career { game }
 }
 
 test "a waiting expedition becomes practice just when a mission reports dice that it hasn't heard" {
-  (seed, sols_sent, is_spoiled) = each(
+  (seed, sols_sent, is_scouted) = each(
     // A site that's behind it, and the seeds on either side of its five.
     (7, 6, false),
     (6, 2, false),
@@ -279,7 +279,7 @@ test "a waiting expedition becomes practice just when a mission reports dice tha
   play_mission(edit career, :pass, seed, sols_sent)
   career.start(:pass, 20)
   career.resume()
-  expect career.game == if is_spoiled { before.as_practice() } else { before }
+  expect career.game == if is_scouted { before.as_practice() } else { before }
 }
 
 type NearbySeed = Int where 0 <= it <= 5

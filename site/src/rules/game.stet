@@ -8,7 +8,7 @@ import ./dice { Roll, numbered_roll, roll_count }
 import ./expedition { Expedition, seed_at, site_count }
 import ./forecast { is_sure_to_end }
 import ./mission { Mission, battery_limits_the_sols, orders_size }
-import ./replay { Sol, is_heard_of, listening_ends_the_wait, replay }
+import ./replay { Sol, is_heard_of, listening_brings_the_end, replay }
 import ./rover { Charge }
 import ./sites { Site }
 import ./tools { Tool, tool_at, tool_kinds }
@@ -23,9 +23,10 @@ pub type Draft = List<Slot> where it.size <= orders_size and has_no_repeats(it)
 
 fn has_no_repeats(slots: [Slot]) -> Bool { slots.all(slot => slots.count(it => it == slot) == 1) }
 
-// `has_listened` means that the last report was waited for, because no more orders could matter.
-// `is_practice` means that its dice had been seen before it started. On an `expedition`, the other
-// fields are about the site in hand.
+// `has_listened` means that the last report was listened for, because no more orders could matter.
+// A game that `is_practice` sets no record. Its dice had been seen before it started, or else it's
+// an expedition whose dice were scouted while it waited. On an `expedition`, the other fields are
+// about the site in hand.
 pub type Game {
   pub readonly site: Site,
   pub readonly seed: Seed,
@@ -40,7 +41,9 @@ pub type Game {
     tool => unspent(tool, @expedition, @sent) >= (if @draft.has(tool.slot()) { 1 } else { 0 })
   )
   // An expedition plays the site and the seed whose turn it is.
-  claim if @expedition is some(trip) { @site == trip.site() and @seed == trip.site_seed() }
+  claim if @expedition is some(expedition) {
+    @site == expedition.site() and @seed == expedition.site_seed()
+  }
   // No card is picked while the packing can still change.
   claim not is_packing(@expedition) or (@sent.is_empty() and @draft.is_empty())
   // No move makes a game practice, or makes practice count.
@@ -73,8 +76,8 @@ fn Escape.is_true(self) -> Bool {
 
 // Every site that the game has left behind was escaped. Only a save can say otherwise.
 pub fn Game.has_true_past(self) -> Bool {
-  trip = @expedition else return true
-  trip.escapes.all(escape => escape.is_true())
+  expedition = @expedition else return true
+  expedition.escapes.all(escape => escape.is_true())
 }
 
 pub fn Game.new(site: Site, seed: Seed, is_practice: Bool = false) -> Game {
@@ -86,19 +89,19 @@ pub fn Game.new_expedition(seed: Seed, is_practice: Bool = false) -> Game {
 }
 
 // The game at the site that an expedition has come to.
-fn arrival(take trip: Expedition, is_practice: Bool) -> Game {
-  (site, seed) = (trip.site(), trip.site_seed())
-  Game { site, seed, sent: [], draft: [], has_listened: false, is_practice, expedition: trip }
+fn arrival(take expedition: Expedition, is_practice: Bool) -> Game {
+  (site, seed) = (expedition.site(), expedition.site_seed())
+  Game { site, seed, sent: [], draft: [], has_listened: false, is_practice, expedition }
 }
 
 pub fn Game.held(self, tool: Tool) -> Int {
   // That's just those packed at every site so far, less those sent, and never fewer than none.
   claim result >= 0
   claim result == match @expedition {
-    some(trip) => trip.escapes.sum(
+    some(expedition) => expedition.escapes.sum(
       escape => tool.times_in(escape.packed) - tool.times_sent(escape.sent)
     )
-      + trip.packed.count(it => it == tool)
+      + expedition.packed.count(it => it == tool)
       - @sent.count(orders => orders.has(tool.slot()))
     none => 0
   }
@@ -107,11 +110,11 @@ pub fn Game.held(self, tool: Tool) -> Int {
 }
 
 // These two take fields, since a claim that calls a method on its type isn't tested on a save.
-fn unspent(tool: Tool, journey: Expedition?, sent: [Draft]) -> Int {
-  (journey?.stock(tool) else 0) - tool.times_sent(sent)
+fn unspent(tool: Tool, expedition: Expedition?, sent: [Draft]) -> Int {
+  (expedition?.stock(tool) else 0) - tool.times_sent(sent)
 }
 
-fn is_packing(journey: Expedition?) -> Bool { journey is some(trip) and not trip.has_set_out }
+fn is_packing(expedition: Expedition?) -> Bool { expedition is some(it) and not it.has_set_out }
 
 fn hand_on(seed: Seed, sol: Int) -> Hand {
   var rng = random.stream(seed, 2 * sol)
@@ -127,7 +130,8 @@ fn roll_on(seed: Seed, sol: Int) -> Roll {
 pub fn Game.hand(self) -> Hand { hand_on(@seed, @sent.size + 1) }
 
 pub fn Game.drafted_cards(self) -> List<Card> {
-  // The forecast is given the cards that `sols` will give the rover, once the draft has been sent.
+  // The forecast is given the cards that `sols_of` will give the rover, once the draft has been
+  // sent.
   claim result == cards_at(@draft, hand_on(@seed, @sent.size + 1))
 
   // A tool's card comes only from its own slot, and only if it's held.
@@ -194,24 +198,25 @@ pub proof fn single_missions_have_no_tools(game: Game) {
   battery_limits_the_sols(heard)
 }
 
-// The game is `waiting` when the orders in flight are sure to end it, one way or the other.
-pub type Phase = packing | drafting | waiting | over
+// The player is `listening` when the orders in flight are sure to end the game, one way or the
+// other.
+pub type Phase = packing | drafting | listening | over
 
 pub fn Game.phase(self) -> Phase {
   // A game is over just when a report has said that the rover is free or silent.
   claim (result == :over) == (@mission().fate() != :stuck)
 
-  // The player waits only if no roll at all leaves the rover stuck, and otherwise sends orders.
-  claim (result == :waiting) == (@mission().fate() == :stuck and @mission().is_settled())
+  // The player listens only if no roll at all leaves the rover stuck, and otherwise sends orders.
+  claim (result == :listening) == (@mission().fate() == :stuck and @mission().is_settled())
 
   // An expedition shows no hand until it has set out.
-  claim (result == :packing) == (@expedition is some(trip) and not trip.has_set_out)
+  claim (result == :packing) == (@expedition is some(expedition) and not expedition.has_set_out)
 
   mission = @mission()
   prove if @sent.is_empty() { mission.rover_after([1, 1, 1, 1]).fate() == :stuck }
   if is_packing(@expedition) { return :packing }
   if mission.fate() != :stuck { return :over }
-  if is_sure_to_end(mission) { :waiting } else { :drafting }
+  if is_sure_to_end(mission) { :listening } else { :drafting }
 }
 
 // The site that an expedition goes on to, once the one in hand has been escaped.
@@ -243,26 +248,26 @@ pub fn Game.go_on(edit self) {
 
   if @next_site() is none { return }
   mission = @mission()
-  var trip = copy @expedition else return
-  prove every tool: Tool { tool.times_sent(@sent) <= trip.stock(tool) } by { cases tool }
-  trip.go_on(Escape {
+  var expedition = copy @expedition else return
+  prove every tool: Tool { tool.times_sent(@sent) <= expedition.stock(tool) } by { cases tool }
+  expedition.go_on(Escape {
     site: @site,
     seed: @seed,
-    packed: trip.packed,
+    packed: expedition.packed,
     sent: @sent,
     has_listened: @has_listened,
     sols: mission.reports.size,
     charge: mission.last_heard().charge,
   })
 
-  self = arrival(trip, @is_practice)
+  self = arrival(expedition, @is_practice)
 }
 
 // A game that's under way isn't replaced without a warning.
 pub fn Game.is_under_way(self) -> Bool {
   // That's any unfinished game that has something to lose by being dealt again.
   spec dealt_again = match @expedition {
-    some(trip) => Game.new_expedition(trip.seed, is_practice: @is_practice)
+    some(expedition) => Game.new_expedition(expedition.seed, is_practice: @is_practice)
     none => Game(@site, @seed, is_practice: @is_practice)
   }
 
@@ -270,7 +275,7 @@ pub fn Game.is_under_way(self) -> Bool {
   claim result == (not is_finished and Game { ..self, has_listened: false } != dealt_again)
 
   has_begun = match @expedition {
-    some(trip) => not (trip.escapes.is_empty() and trip.packed.is_empty())
+    some(expedition) => not (expedition.escapes.is_empty() and expedition.packed.is_empty())
     none => not (@sent.is_empty() and @draft.is_empty())
   }
 
@@ -287,17 +292,17 @@ pub fn Game.has_dice_to_hear(self, seed: Seed) -> Bool {
     == (@expedition is not none
       and (0 < ahead < 5 - Int(@site) or (ahead == 0 and @mission().fate() == :stuck)))
 
-  trip = @expedition else return false
+  expedition = @expedition else return false
   if seed == @seed { return @mission().fate() == :stuck }
-  for at in trip.escapes.size + 1..site_count {
-    if seed == seed_at(trip.seed, at) { return true }
+  for at in expedition.escapes.size + 1..site_count {
+    if seed == seed_at(expedition.seed, at) { return true }
   }
 
   false
 }
 
 // Whether another game has reported dice that this expedition has yet to hear.
-pub fn Game.is_spoiled_by(self, other: Game) -> Bool {
+pub fn Game.is_scouted_by(self, other: Game) -> Bool {
   // Those are a later site's, or this site's beyond its last report while the rover is stuck.
   spec count = other.mission().reports.size
   spec ahead = (other.seed - @seed + 1_000_000) % 1_000_000
@@ -323,7 +328,7 @@ pub fn Game.pack(edit self, tool: Tool) {
     @held(kind) == old @held(kind) + if kind == tool and has_room { 1 } else { 0 }
   }
 
-  if edit @expedition is some(trip) { trip.pack(tool) }
+  if edit @expedition is some(expedition) { expedition.pack(tool) }
 }
 
 pub fn Game.unpack(edit self, tool: Tool) {
@@ -334,14 +339,14 @@ pub fn Game.unpack(edit self, tool: Tool) {
     @held(kind) == old @held(kind) - if kind == tool and is_pick { 1 } else { 0 }
   }
 
-  if edit @expedition is some(trip) { trip.unpack(tool) }
+  if edit @expedition is some(expedition) { expedition.unpack(tool) }
 }
 
 pub fn Game.set_out(edit self) {
   claim self == Game { ..old self, expedition: @expedition }
   claim every tool: Tool { @held(tool) == old @held(tool) }
 
-  if edit @expedition is some(trip) { trip.set_out() }
+  if edit @expedition is some(expedition) { expedition.set_out() }
 }
 
 // A dealt card can be picked once the packing is done, and so can a tool that's held.
@@ -433,20 +438,20 @@ pub fn Game.send(edit self) {
 }
 
 pub fn Game.listen(edit self) {
-  // Nobody can get a report early by waiting for it while there's still a choice to make.
-  claim old @phase() == :waiting or identical(self, old self)
+  // Nobody can get a report early by listening for it while there's still a choice to make.
+  claim old @phase() == :listening or identical(self, old self)
 
-  // Whoever has to wait can always hear the end.
-  claim if old @phase() == :waiting {
+  // Whoever has to listen can always hear the end.
+  claim if old @phase() == :listening {
     if @phase() returns next { next == :over }
   }
 
   claim @site == old @site and @seed == old @seed and @sent == old @sent
   claim @expedition == old @expedition
 
-  if @phase() != :waiting { return }
+  if @phase() != :listening { return }
   @has_listened = true
-  proof listening_ends_the_wait(
+  proof listening_brings_the_end(
     old @mission(),
     @mission(),
     @site.rover(),

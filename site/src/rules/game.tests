@@ -115,7 +115,7 @@ test "a save that says it listened too soon is played on as if it hadn't" {
 
   // Sol 5's orders are sure to end this game, and their report still has to be asked for.
   play_sols(edit game, sols_after(losing_keys, game.sent.size))
-  expect game.phase() == :waiting and game.mission().reports.size == 4
+  expect game.phase() == :listening and game.mission().reports.size == 4
 }
 
 test "a saved game with a repeated card or short orders isn't read" {

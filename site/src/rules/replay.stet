@@ -89,7 +89,7 @@ pub proof fn unreported_dice_are_hidden(
 }
 
 // Listening brings the end, if the orders in flight were sure to.
-pub proof fn listening_ends_the_wait(
+pub proof fn listening_brings_the_end(
   before: Mission,
   after: Mission,
   start: Rover,

@@ -19,13 +19,13 @@ pub fn score_of(game: Game) -> Score? {
   claim (result is none) == (game.expedition is none)
 
   // The site in hand counts only once its escape has been reported.
-  claim if game.expedition is some(trip) and result is some(score) {
-    behind = trip.escapes.sum(escape => Int(escape.sols))
+  claim if game.expedition is some(expedition) and result is some(score) {
+    behind = expedition.escapes.sum(escape => Int(escape.sols))
     (score.sites, score.sols)
       == if game.mission().fate() == :free {
-        (trip.escapes.size + 1, behind + game.mission().reports.size)
+        (expedition.escapes.size + 1, behind + game.mission().reports.size)
       } else {
-        (trip.escapes.size, behind)
+        (expedition.escapes.size, behind)
       }
   }
 

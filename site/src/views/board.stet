@@ -4,7 +4,7 @@ import ../rules/mission { Mission }
 import ../rules/wheels { Side }
 import ./downlink { Downlink }
 import ./draft { Draft }
-import ./ending { Debrief, LastWait }
+import ./ending { Debrief, Listening }
 import ./forecast_panel { ForecastPanel }
 import ./hand { Hand }
 import ./packing { Packing }
@@ -15,10 +15,10 @@ pub view Board() {
   <main id="board" class="board" tabindex="-1">
     <div>
       <div role="status">
-        if play.waiting_expedition is some(aside) {
+        if play.waiting_expedition is some(waiting) {
           <p class="panel reminder">
             "Your expedition is waiting under New mission."
-            if aside.is_practice { " It's practice, and sets no record." }
+            if waiting.is_practice { " It's practice, and sets no record." }
           </p>
         }
         if play.is_expedition_at_risk {
@@ -44,7 +44,7 @@ pub view Board() {
       match play.phase {
         :packing => <Packing/>
         :drafting => <Drafting/>
-        :waiting => <LastWait/>
+        :listening => <Listening/>
         :over => <Debrief/>
       }
     </div>

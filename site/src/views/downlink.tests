@@ -104,7 +104,7 @@ test "through a whole game, each report comes a turn late and accounts for every
     expect tab.texts(css(".battery strong")) == ["{report.after.charge} of {report.after.capacity}"]
   }
 
-  if game.phase() == :waiting { tab.click("Listen for the report") }
+  if game.phase() == :listening { tab.click("Listen for the report") }
   game.listen()
   for index, report in game.mission().reports {
     tab.click(role(:tab, "Sol {index + 1}"))

@@ -22,11 +22,11 @@ pub view Draft() {
         <p class="vacant"><span class="ordinal">"{position + 1}"</span> "Pick a card"</p>
       }
     </div>
-    // A press takes the focus from a held card, which would go back before the click came.
+    // A press takes the focus from a lifted card, which would go back before the click came.
     <button
       class="primary send"
       disabled={@missing > 0}
-      on.pointerdown={play.keep_held_move()}
+      on.pointerdown={play.keep_lifted_card()}
       on.click={play.send()}
     >
       <Icon name={icons.radio_tower}/>

@@ -58,7 +58,7 @@ test "a card that's been moved by the keys, and not put down, is sent where it s
   ]
 }
 
-// A part of each drafted card, from the top of the screen down. A card that's held keeps its old
+// A part of each drafted card, from the top of the screen down. A card that's lifted keeps its old
 // place in the document, so this goes by where each is drawn.
 fn as_shown(tab: BrowserTab, part: Str = ".title") -> List<Text> {
   parts = css(".instruction {part}")
@@ -71,18 +71,18 @@ fn as_shown(tab: BrowserTab, part: Str = ".title") -> List<Text> {
 
 fn handle(row: Int) -> Text { css(".drafted li:nth-child({row + 1}) [aria-label^=Move]") }
 
-type Gesture = held_by_keys | put_down | canceled | held_by_pointer | held_by_finger
+type Gesture = lifted_by_keys | put_down | canceled | lifted_by_pointer | lifted_by_finger
 
 fn move_card(tab: BrowserTab, from: Int, to: Int, gesture: Gesture) {
   y = F64(56 * to + if to > from { 45 } else { 5 })
-  if gesture == :held_by_pointer {
+  if gesture == :lifted_by_pointer {
     tab.hover(handle(from))
     tab.pointer_down()
     tab.point_at(css(".slots"), 18.0, y)
     return
   }
 
-  if gesture == :held_by_finger {
+  if gesture == :lifted_by_finger {
     tab.finger_down(handle(from), 10.0, 10.0)
     wait(600ms)
     tab.finger_move(css(".slots"), 18.0, y)
@@ -101,13 +101,13 @@ fn move_card(tab: BrowserTab, from: Int, to: Int, gesture: Gesture) {
 test "however a card is moved and the orders are sent, they go in the order on the screen" {
   set_time_limit(120s)
   (gesture, is_clicked) = each(
-    (Gesture.held_by_keys, false),
-    (Gesture.held_by_keys, true),
+    (Gesture.lifted_by_keys, false),
+    (Gesture.lifted_by_keys, true),
     (Gesture.put_down, false),
     (Gesture.put_down, true),
     (Gesture.canceled, false),
     (Gesture.canceled, true),
-    (Gesture.held_by_pointer, false),
+    (Gesture.lifted_by_pointer, false),
   )
 
   // Each move is made on a sol of its own, so that one which outlasted its sol would show.
@@ -124,16 +124,16 @@ test "however a card is moved and the orders are sent, they go in the order on t
     move_card(tab, from, to, gesture)
     expect as_shown(tab) == expected
     if is_clicked { tab.click("Send orders") } else { tab.press("s") }
-    if gesture == :held_by_pointer { tab.pointer_up() }
+    if gesture == :lifted_by_pointer { tab.pointer_up() }
     expect tab.texts(css(".in-flight .title")) == expected
   }
 }
 
 fn let_go(tab: BrowserTab, gesture: Gesture) {
   match gesture {
-    :held_by_keys => tab.press("space")
-    :held_by_pointer => tab.pointer_up()
-    :held_by_finger => tab.finger_up()
+    :lifted_by_keys => tab.press("space")
+    :lifted_by_pointer => tab.pointer_up()
+    :lifted_by_finger => tab.finger_up()
     :put_down | :canceled => {}
   }
 }
@@ -168,7 +168,7 @@ fn open_left_right_stop() -> BrowserTab {
   tab
 }
 
-test "the figures follow a card that's held by the keys, and go back if the move is canceled" {
+test "the figures follow a card that's lifted by the keys, and go back if the move is canceled" {
   tab = open_left_right_stop()
   tab.click("Move {stop_card}")
   for key in ["up", "up"] { tab.press(key) }
@@ -179,7 +179,7 @@ test "the figures follow a card that's held by the keys, and go back if the move
 }
 
 test "the figures follow a card that's dragged, and stay when it's let go" {
-  gesture = each(Gesture.held_by_pointer, Gesture.held_by_finger)
+  gesture = each(Gesture.lifted_by_pointer, Gesture.lifted_by_finger)
   tab = open_left_right_stop()
   move_card(tab, 0, 2, gesture)
   expect_figures(tab, :right_stop_left)
@@ -221,9 +221,9 @@ fn expect_as_if_picked(tab: BrowserTab, plain: BrowserTab) {
 
 type Sequel = let_go | cancel | backspace | number_key
 
-test "whatever is done with a held card, the page is as if its order had simply been picked" {
+test "whatever is done with a lifted card, the page is as if its order had simply been picked" {
   set_time_limit(120s)
-  gesture = each(Gesture.held_by_keys, Gesture.held_by_pointer, Gesture.held_by_finger)
+  gesture = each(Gesture.lifted_by_keys, Gesture.lifted_by_pointer, Gesture.lifted_by_finger)
   sequel = each(Sequel.let_go, Sequel.cancel, Sequel.backspace, Sequel.number_key)
 
   // These have tools to pick, and orders in flight.
@@ -234,8 +234,8 @@ test "whatever is done with a held card, the page is as if its order had simply 
     press(tab, "816")
     before = as_shown(tab)
     move_card(tab, from, to, gesture)
-    held = as_shown(tab)
-    expect held[to] == before[from]
+    lifted = as_shown(tab)
+    expect lifted[to] == before[from]
     expect_as_if_picked(tab, plain)
 
     match sequel {
@@ -246,14 +246,14 @@ test "whatever is done with a held card, the page is as if its order had simply 
     }
 
     match sequel {
-      :let_go => expect as_shown(tab) == held
+      :let_go => expect as_shown(tab) == lifted
       :cancel => expect as_shown(tab) == before
-      :backspace => expect as_shown(tab) == held[..2]
+      :backspace => expect as_shown(tab) == lifted[..2]
       :number_key => expect as_shown(tab).sorted() == before[1..].sorted()
     }
 
     expect_as_if_picked(tab, plain)
-    if sequel != :let_go and gesture != :held_by_keys { let_go(tab, gesture) }
+    if sequel != :let_go and gesture != :lifted_by_keys { let_go(tab, gesture) }
     tab.click("Clear")
   }
 }

@@ -15,7 +15,7 @@ header { display: flex; flex-wrap: wrap; align-items: start; justify-content: sp
 .logbook .lost { border-color: var(--bad) }
 .logbook span { color: var(--dim); font-size: 0.8rem }
 
-.waiting { place-content: center; justify-items: center; gap: 10px; min-height: 280px; text-align: center }
-.waiting p { max-width: 26rem; margin-bottom: 8px }
+.listening { place-content: center; justify-items: center; gap: 10px; min-height: 280px; text-align: center }
+.listening p { max-width: 26rem; margin-bottom: 8px }
 
 @keyframes arrive { from { opacity: 0 } }

@@ -1,4 +1,4 @@
-// The wait for the last report, and the look back once it has come.
+// Listening for the last report, and the look back once it has come.
 import icons { Icon }
 import ../challenge
 import ../play
@@ -10,8 +10,8 @@ import ../rules/score { Score, score_of }
 import ../rules/sites { Site }
 import ./history_chart { HistoryCharts }
 
-pub view LastWait() {
-  <section class="panel ending waiting" aria-labelledby="ending-title">
+pub view Listening() {
+  <section class="panel ending listening" aria-labelledby="ending-title">
     <h2 id="ending-title">"It's out of your hands"</h2>
     <p>
       "Sol {play.mission.next_sol() - 1} settles it, so no more orders can matter. "
@@ -38,9 +38,9 @@ pub view Debrief() {
         }
       </div>
     </header>
-    if play.game.expedition is some(trip) and score_of(play.game) is some(score) {
+    if play.game.expedition is some(expedition) and score_of(play.game) is some(score) {
       if play.game.next_site() is none {
-        <Logbook escapes={trip.escapes} score={score}/>
+        <Logbook escapes={expedition.escapes} score={score}/>
       } else {
         earned = picks_earned(play.mission.last_heard().charge).with_noun("tool", "tools")
         <p class="progress">"That earns {earned}, and makes {score.words()}."</p>

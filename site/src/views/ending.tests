@@ -31,7 +31,7 @@ test "a whole game can be won, and the debrief charts it" {
   expect tab.is_visible("Draft sol 1") and tab.is_visible("Nothing heard yet")
 }
 
-test "once no orders can matter, the last report is simply waited for" {
+test "once no orders can matter, the last report is simply listened for" {
   tab = open_game("dunes", 7, sent: losing_keys)
   expect tab.is_visible("It's out of your hands") and tab.count(css(".playing-card")) == 0
   expect tab.has_text(css(".ending p"), "freed the rover is 0%.")

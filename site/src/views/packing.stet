@@ -7,8 +7,8 @@ import ../rules/wheels { Side }
 import ./card_text
 
 pub view Packing() {
-  trip = play.game.expedition else return
-  (site, missing) = (play.game.site, trip.picks() - trip.packed.size)
+  expedition = play.game.expedition else return
+  (site, missing) = (play.game.site, expedition.picks() - expedition.packed.size)
   wheels = Side.all.map(side => {
     wheel = site.rover().wheels.on(side)
     "{side.name} wheel {wheel.depth} deep in {wheel.soil.name}"
@@ -21,7 +21,7 @@ pub view Packing() {
     </header>
     <ul>
       for tool in Tool.all {
-        <ToolBox tool={tool} can_pack={missing > 0} can_unpack={trip.packed.has(tool)}/>
+        <ToolBox tool={tool} can_pack={missing > 0} can_unpack={expedition.packed.has(tool)}/>
       }
     </ul>
     <footer>

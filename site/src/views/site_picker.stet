@@ -24,9 +24,13 @@ pub view SitePicker(on.choose: Site, on.expedition, on.resume, on.close) {
       <p class="caution">"A new expedition abandons the one that you've begun."</p>
     }
     <ul>
-      if play.waiting_expedition is some(aside) {
+      if play.waiting_expedition is some(waiting) {
         <li>
-          <ResumeButton site={aside.site} is_practice={aside.is_practice} on.click={on.resume()}/>
+          <ResumeButton
+            site={waiting.site}
+            is_practice={waiting.is_practice}
+            on.click={on.resume()}
+          />
         </li>
       }
       for site in Site.all {
