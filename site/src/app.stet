@@ -9,17 +9,19 @@ import ./challenge
 import ./commands { Action }
 import ./play
 import ./rules/career
+import ./rules/expedition
 import ./rules/game
+import ./rules/seed
 import ./views/board { Board }
 import ./views/help { Help }
 import ./views/site_picker { SitePicker }
 
 // Dice are rolled only to work out the mission, which is proved to hide those that are unreported,
 // and to check an escape that's been reported.
-claim never uses game.roll_on except [game.Game.mission, game.Escape.is_true]
+claim never uses seed.roll_on except [game.Game.mission, expedition.Escape.is_true]
 
 // Nor does other code draw the same numbers from the seed.
-claim never uses random.stream except [game.roll_on, game.hand_on]
+claim never uses random.stream except [seed.roll_on, seed.hand_on]
 
 // Nor can a view get at them by playing on in a copy of the game. This also means that every way
 // to send allows for a card that's lifted.

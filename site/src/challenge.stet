@@ -5,7 +5,8 @@ import router
 import widgets/dialog
 import widgets/toasts
 import ./play
-import ./rules/game { Game, Seed }
+import ./rules/game { Game }
+import ./rules/seed { Seed }
 import ./rules/sites { Site }
 
 type Link = mission(Site, Seed) | expedition(Seed)

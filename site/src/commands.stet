@@ -1,7 +1,7 @@
 // What the keyboard can do.
 import widgets/shortcuts { Command }
 import ./rules/deck { hand_size }
-import ./rules/game { Slot }
+import ./rules/draft { Slot }
 import ./rules/tools { Tool }
 
 pub type Action = toggle(Slot) | undo | send | choose_site | show_help

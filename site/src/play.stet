@@ -3,10 +3,12 @@ import storage
 import extra/sortable
 import widgets/toasts
 import ./rules/career { Career, mentions_waiting_expedition, read_game }
+import ./rules/draft { Slot }
 import ./rules/forecast
-import ./rules/game { Game, Seed, Slot, card_at }
+import ./rules/game { Game }
+import ./rules/seed { Seed, seed_count }
 import ./rules/sites { Site }
-import ./rules/tools { Tool }
+import ./rules/tools { Tool, card_at }
 import ./views/card_text
 
 const save_key = "orders-before-the-roll"
@@ -39,7 +41,7 @@ pub live mission = @game.mission()
 pub live outlook = forecast.outlook(@mission)
 pub live odds = @outlook.forecast(@game.drafted_cards())
 
-fn new_seed() -> Seed { Random.below(1_000_000) }
+fn new_seed() -> Seed { Random.below(seed_count) }
 
 fn with_lifted_card(take saved: Game, lifted: sortable.Move<Slot>?) -> Game {
   if lifted is some(it) { saved.move(it.id, it.to.index) }

@@ -3,8 +3,9 @@
 // arrived.
 import json { Json }
 import ./expedition { seed_at, site_count }
-import ./game { Game, Seed }
+import ./game { Game }
 import ./score { Score, score_of }
+import ./seed { Seed }
 import ./sites { Site }
 
 pub type Career {
@@ -52,14 +53,14 @@ pub fn Career.read(text: Str, new_seed: Seed) -> Career? {
       and every escape in expedition.escapes { kept.seen.has(escape.seed) }
   }
 
-  var career = if json.try_decode<Career>(text) is some(whole) and whole.game.has_true_past() {
+  var career = if json.try_decode<Career>(text) is some(whole) and has_true_past(whole.game) {
     whole
   } else {
     try salvage(text, new_seed)
   }
 
   if career.waiting_expedition is some(waiting)
-      and not (waiting.has_true_past()
+      and not (has_true_past(waiting)
         and career.waits_only_if_under_way()
         and career.has_at_most_one_expedition()) {
     career.waiting_expedition = none
@@ -72,6 +73,8 @@ pub fn Career.read(text: Str, new_seed: Seed) -> Career? {
 
   career
 }
+
+fn has_true_past(game: Game) -> Bool { game.expedition?.has_true_past() else true }
 
 fn add_reported_seeds(edit seen: Set<Seed>, game: Game) {
   if not game.mission().reports.is_empty() { seen.add(game.seed) }
@@ -87,7 +90,7 @@ const lenient = json.Options { allow_duplicates: true, keep_deeper_raw: true }
 pub fn read_game(text: Str) -> Game? {
   save = json.parse_with(text, lenient) catch _ { return none }
   saved = try json.try_decode<Game>(save.at("game").json())
-  if saved.has_true_past() { saved } else { none }
+  if has_true_past(saved) { saved } else { none }
 }
 
 // Whether a save has anything where its waiting expedition goes, sound or not.

@@ -1,7 +1,10 @@
 // What an expedition adds to the game at the site in hand: the escapes behind it, and its packing.
 import json { Json }
-import ./game { Escape, Seed }
+import ./draft { Draft }
+import ./mission { Mission, orders_size }
+import ./replay { replay }
 import ./rover { Charge }
+import ./seed { Seed, seed_count, sols_of }
 import ./sites { Site }
 import ./tools { Tool }
 
@@ -10,6 +13,46 @@ pub const first_picks = 2
 
 // An escape with this much charge to spare earns a second pick.
 pub const bonus_charge = 10
+
+// A site that an expedition has left behind. Its orders are kept, so that a save can be checked.
+pub type Escape {
+  pub readonly site: Site,
+  pub readonly seed: Seed,
+  pub readonly packed: List<Tool>,
+  pub readonly sent: List<Draft>,
+  has_listened: Bool,
+  pub readonly sols: Size,
+  pub readonly charge: Charge,
+} where sent.all(orders => orders.size == orders_size)
+
+pub Escape is Json
+
+// Records the escape from an expedition's site in hand. `heard` is what came of the orders `sent`.
+internal fn Escape.new(
+  from: Expedition,
+  sent: [Draft],
+  has_listened: Bool,
+  heard: Mission,
+) -> Escape {
+  require sent.all(orders => orders.size == orders_size)
+
+  Escape {
+    site: from.site(),
+    seed: from.site_seed(),
+    packed: from.packed,
+    sent,
+    has_listened,
+    sols: heard.reports.size,
+    charge: heard.last_heard().charge,
+  }
+}
+
+// Whether its orders did free the rover, as it says. This isn't in the type's `where`, since saved/
+// would then hold a copy of all the rules.
+fn Escape.is_true(self) -> Bool {
+  heard = replay(@site.rover(), sols_of(@seed, @sent), @has_listened)
+  heard.fate() == :free and heard.reports.size == @sols and heard.last_heard().charge == @charge
+}
 
 // `packed` has the picks for the site in hand, which can change until it `has_set_out`.
 pub type Expedition {
@@ -36,11 +79,14 @@ pub fn Expedition.new(seed: Seed) -> Expedition {
   Expedition { seed, escapes: [], packed: [], has_set_out: false }
 }
 
+// Every site that it has left behind was escaped. Only a save can say otherwise.
+pub fn Expedition.has_true_past(self) -> Bool { @escapes.all(escape => escape.is_true()) }
+
 // The seed that a site plays, counting the sites from 0.
 pub fn seed_at(first: Seed, at: Size) -> Seed {
   claim if at == 0 { result == first }
 
-  (first + at) % 1_000_000
+  (first + at) % seed_count
 }
 
 pub fn Expedition.site(self) -> Site {

@@ -1,6 +1,7 @@
 import ./cards { Card }
 import ./career { read_game }
-import ./game { Game, Slot }
+import ./draft { Slot }
+import ./game { Game }
 import ./playthroughs {
   Leg, all_five, first_leg, losing_keys, lost_at_last, lost_at_last_seed, play_leg,
 }

@@ -1,27 +1,16 @@
 // A game is a site, a seed and the player's choices. Everything else is worked out from those, so
-// they're all that has to be saved, and a friend with the same seed gets the same cards and dice.
+// they're all that has to be saved.
 import json { Json }
-import random
 import ./cards { Card }
 import ./deck { Hand, hand_size }
-import ./dice { Roll, numbered_roll, roll_count }
-import ./expedition { Expedition, seed_at, site_count }
+import ./draft { Draft, Slot }
+import ./expedition { Escape, Expedition, seed_at, site_count }
 import ./forecast { is_sure_to_end }
 import ./mission { Mission, battery_limits_the_sols, orders_size }
-import ./replay { Sol, is_heard_of, listening_brings_the_end, replay }
-import ./rover { Charge }
+import ./replay { is_heard_of, listening_brings_the_end, replay }
+import ./seed { Seed, hand_on, sols_of }
 import ./sites { Site }
-import ./tools { Tool, tool_at, tool_kinds }
-
-pub type Seed = Int where 0 <= it <= 999_999
-
-// A card's place in the hand, where the tools come after the cards that were dealt.
-pub type Slot = Int where 0 <= it < hand_size + tool_kinds
-
-// The cards that have been chosen from a hand, in the order that they'll run.
-pub type Draft = List<Slot> where it.size <= orders_size and has_no_repeats(it)
-
-fn has_no_repeats(slots: [Slot]) -> Bool { slots.all(slot => slots.count(it => it == slot) == 1) }
+import ./tools { Tool, cards_at, tool_at }
 
 // `has_listened` means that the last report was listened for, because no more orders could matter.
 // A game that `is_practice` sets no record. Its dice had been seen before it started, or else it's
@@ -53,32 +42,6 @@ pub type Game {
 
 // A null in a save is a fault, and isn't taken for "not practice".
 pub Game is Json { null_is_none = false }
-
-// A site that an expedition has left behind. Its orders are kept, so that a save can be checked.
-pub type Escape {
-  pub readonly site: Site,
-  pub readonly seed: Seed,
-  pub readonly packed: List<Tool>,
-  pub readonly sent: List<Draft>,
-  has_listened: Bool,
-  pub readonly sols: Size,
-  pub readonly charge: Charge,
-} where sent.all(orders => orders.size == orders_size)
-
-pub Escape is Json
-
-// Whether its orders did free the rover, as it says. This isn't in the type's `where`, since saved/
-// would then hold a copy of all the rules.
-fn Escape.is_true(self) -> Bool {
-  heard = replay(@site.rover(), sols_of(@seed, @sent), @has_listened)
-  heard.fate() == :free and heard.reports.size == @sols and heard.last_heard().charge == @charge
-}
-
-// Every site that the game has left behind was escaped. Only a save can say otherwise.
-pub fn Game.has_true_past(self) -> Bool {
-  expedition = @expedition else return true
-  expedition.escapes.all(escape => escape.is_true())
-}
 
 pub fn Game.new(site: Site, seed: Seed, is_practice: Bool = false) -> Game {
   Game { site, seed, sent: [], draft: [], has_listened: false, is_practice }
@@ -116,17 +79,6 @@ fn unspent(tool: Tool, expedition: Expedition?, sent: [Draft]) -> Int {
 
 fn is_packing(expedition: Expedition?) -> Bool { expedition is some(it) and not it.has_set_out }
 
-fn hand_on(seed: Seed, sol: Int) -> Hand {
-  var rng = random.stream(seed, 2 * sol)
-  deck.deal(edit rng)
-}
-
-// This is private, so the only way to learn a roll is from its report.
-fn roll_on(seed: Seed, sol: Int) -> Roll {
-  var rng = random.stream(seed, 2 * sol + 1)
-  numbered_roll(rng.below(roll_count))
-}
-
 pub fn Game.hand(self) -> Hand { hand_on(@seed, @sent.size + 1) }
 
 pub fn Game.drafted_cards(self) -> List<Card> {
@@ -142,31 +94,6 @@ pub fn Game.drafted_cards(self) -> List<Card> {
   claim every tool: Tool { @held(tool) > 0 or not result.has(tool.card) }
 
   cards_at(@draft, @hand())
-}
-
-fn cards_at(slots: [Slot], hand: Hand) -> List<Card> {
-  claim result.size == slots.size and every at, slot in slots { result[at] == card_at(slot, hand) }
-
-  slots.map(slot => card_at(slot, hand))
-}
-
-pub fn card_at(slot: Slot, hand: Hand) -> Card {
-  if tool_at(slot) is some(tool) { tool.card } else { hand[slot] }
-}
-
-// Each sol for which orders have gone.
-fn sols_of(seed: Seed, sent: [Draft]) -> List<Sol> {
-  require sent.all(orders => orders.size == orders_size)
-
-  claim result.size == sent.size
-  claim every at, sol in result {
-    sol.roll == roll_on(seed, at + 1) and sol.orders == cards_at(sent[at], hand_on(seed, at + 1))
-  }
-
-  List.filled_by(sent.size, at => Sol {
-    orders: cards_at(sent[at], hand_on(seed, at + 1)),
-    roll: roll_on(seed, at + 1),
-  })
 }
 
 pub fn Game.mission(self) -> Mission {
@@ -247,19 +174,10 @@ pub fn Game.go_on(edit self) {
   claim every tool: Tool { @held(tool) == old @held(tool) }
 
   if @next_site() is none { return }
-  mission = @mission()
   var expedition = copy @expedition else return
   prove every tool: Tool { tool.times_sent(@sent) <= expedition.stock(tool) } by { cases tool }
-  expedition.go_on(Escape {
-    site: @site,
-    seed: @seed,
-    packed: expedition.packed,
-    sent: @sent,
-    has_listened: @has_listened,
-    sols: mission.reports.size,
-    charge: mission.last_heard().charge,
-  })
-
+  escape = Escape(expedition, @sent, @has_listened, @mission())
+  expedition.go_on(escape)
   self = arrival(expedition, @is_practice)
 }
 

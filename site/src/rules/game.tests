@@ -1,6 +1,6 @@
-import ./dice { Face }
 import ./playthroughs { first_sols, losing_keys, play_sols, sols_after }
 import ./rover { fade_per_sol }
+import ./seed { peek_at_roll }
 
 fn drafted(site: Site, seed: Seed, slots: [Slot]) -> Game {
   var game = Game(site, seed)
@@ -45,32 +45,12 @@ test "the dice in flight make no difference to what Earth sees" {
   first = drafted(:shoal, 0, [0, 2, 6])
   var seed: Seed = 1
   while drafted(:shoal, seed, [0, 2, 6]).drafted_cards() != first.drafted_cards() { seed += 1 }
-  expect roll_on(0, 1) != roll_on(seed, 1)
+  expect peek_at_roll(0, 1) != peek_at_roll(seed, 1)
 
   var one = first, other = drafted(:shoal, seed, [0, 2, 6])
   one.send()
   other.send()
   expect one.mission() == other.mission()
-}
-
-// The forecast takes every roll to be as likely as any other, whatever the player has seen.
-test "the dice are fair, and don't follow from the last roll or the next hand" {
-  var rolls = Map<Roll, Int>()
-  var faces_in_turn = Map<(Face, Face), Int>()
-  var by_card = Map<(Card, Face), Int>()
-  for seed in 0..3240 {
-    for sol in 1..=12 {
-      roll = roll_on(seed, sol)
-      rolls.get_or_insert(roll, 0) += 1
-      faces_in_turn.get_or_insert((roll[3], roll_on(seed, sol + 1)[3]), 0) += 1
-      by_card.get_or_insert((hand_on(seed, sol + 1)[0], roll[3]), 0) += 1
-    }
-  }
-
-  // Those 38,880 rolls should have each roll about 30 times, and each of 36 pairs about 1,080.
-  expect rolls.size == 1296 and rolls.all((_, times) => 8 <= times <= 60)
-  expect faces_in_turn.size == 36 and faces_in_turn.all((_, times) => 930 <= times <= 1230)
-  expect by_card.size == 36 and by_card.all((_, times) => 930 <= times <= 1230)
 }
 
 test "every game ends before its battery has faded away" (site: Site, seed: Seed, shift: u8) {
@@ -88,7 +68,7 @@ test "every game ends before its battery has faded away" (site: Site, seed: Seed
   reports = game.mission().reports
   expect game.phase() == :over and game.mission().fate() != :stuck
   expect reports.size <= Int(site.battery) / fade_per_sol
-  for index, report in reports { expect report.roll == roll_on(seed, index + 1) }
+  for index, report in reports { expect report.roll == peek_at_roll(seed, index + 1) }
   expect json.try_decode<Game>(json.encode(game)) == game
 }
 

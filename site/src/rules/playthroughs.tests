@@ -1,6 +1,7 @@
 // Whole games that the tests of the rules and of the page share. Orders are always written as the
 // number keys that pick them, with a group for each sol, as in "534 546".
-import ./game { Game, Slot }
+import ./draft { Slot }
+import ./game { Game }
 import ./tools { Tool }
 
 // With seed 7 at Amber Dunes, the first five rolls are 1 3 2 6, 5 1 3 4, 3 6 3 4, 2 6 6 4 and

@@ -1,7 +1,9 @@
 import random
 import ./dice { numbered_roll, roll_count }
-import ./game { Game, Seed, Slot }
+import ./draft { Slot }
+import ./game { Game }
 import ./rover { work_sol }
+import ./seed { Seed }
 
 const slots: List<Slot> = [0, 1, 2, 3, 4, 5, 6]
 

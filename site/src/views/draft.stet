@@ -2,8 +2,9 @@
 import icons { Icon }
 import extra/sortable
 import ../play
-import ../rules/game { Slot, card_at }
+import ../rules/draft { Slot }
 import ../rules/mission { orders_size }
+import ../rules/tools { card_at }
 import ./card_text
 
 pub view Draft() {

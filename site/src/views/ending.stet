@@ -2,8 +2,8 @@
 import icons { Icon }
 import ../challenge
 import ../play
-import ../rules/expedition { picks_earned }
-import ../rules/game { Escape, Game }
+import ../rules/expedition { Escape, picks_earned }
+import ../rules/game { Game }
 import ../rules/luck
 import ../rules/mission { Mission }
 import ../rules/score { Score, score_of }

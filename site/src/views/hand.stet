@@ -3,7 +3,7 @@ import icons { Icon }
 import ../play
 import ../rules/cards { Card }
 import ../rules/dice { Roll, all_dice }
-import ../rules/game { Slot }
+import ../rules/draft { Slot }
 import ../rules/mission { orders_size }
 import ../rules/rover { cell_charge, rest_bonus }
 import ../rules/tools { Tool }
