@@ -2,7 +2,7 @@
 import storage
 import extra/sortable
 import widgets/toasts
-import ./rules/career { Career, mentions_waiting_expedition, read_game }
+import ./rules/career { Career }
 import ./rules/draft { Slot }
 import ./rules/forecast
 import ./rules/game { Game }
@@ -49,12 +49,12 @@ fn with_lifted_card(take saved: Game, lifted: sortable.Move<Slot>?) -> Game {
 }
 
 pub fn warn_of_lost_games() {
-  save = Storage.get(:local, save_key) else return
-  if read_game(save) is none {
+  losses = @career.value.losses
+  if losses.game or @career.is_unreadable {
     toasts.show("Your saved mission couldn't be read, so here's a new one.", kind: :warning)
   }
 
-  if @waiting_expedition is none and mentions_waiting_expedition(save) {
+  if losses.waiting_expedition {
     toasts.show("Your waiting expedition couldn't be read.", kind: :warning)
   }
 }

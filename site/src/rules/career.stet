@@ -8,12 +8,15 @@ import ./score { Score, score_of }
 import ./seed { Seed }
 import ./sites { Site }
 
+part save
+
 pub type Career {
   pub game: Game,
   pub readonly waiting_expedition: Game? = none,
   pub readonly records: Map<Site, Int> = Map(),
   pub readonly best_expedition: Score? = none,
   seen: Set<Seed> = Set(),
+  pub readonly losses: Losses = Losses {},
 }
   // A record is never lost, and never gets worse.
   claim every method {
@@ -27,99 +30,10 @@ pub type Career {
     every known in old @seen { @seen.has(known) }
   }
 
-pub Career is Json
+// `losses` tells how the save was read, and isn't saved itself.
+pub Career is Json { skip losses }
 
 pub fn Career.new(seed: Seed) -> Career { Career { game: Game(:dunes, seed) } }
-
-// Reads a save, or else each part of it that's sound. If its game isn't, one starts on `new_seed`.
-pub fn Career.read(text: Str, new_seed: Seed) -> Career? {
-  claim if result is some(kept) and not kept.game.mission().reports.is_empty() {
-    kept.seen.has(kept.game.seed)
-  }
-
-  claim if result is some(kept) and kept.game.expedition is some(expedition) {
-    every escape in expedition.escapes { kept.seen.has(escape.seed) }
-  }
-
-  claim if result is some(kept) {
-    kept.waits_only_if_under_way()
-      and kept.has_at_most_one_expedition()
-      and kept.has_noted_scouting()
-  }
-
-  claim if result is some(kept) and kept.waiting_expedition is some(waiting) {
-    (waiting.mission().reports.is_empty() or kept.seen.has(waiting.seed))
-      and waiting.expedition is some(expedition)
-      and every escape in expedition.escapes { kept.seen.has(escape.seed) }
-  }
-
-  var career = if json.try_decode<Career>(text) is some(whole) and has_true_past(whole.game) {
-    whole
-  } else {
-    try salvage(text, new_seed)
-  }
-
-  if career.waiting_expedition is some(waiting)
-      and not (has_true_past(waiting)
-        and career.waits_only_if_under_way()
-        and career.has_at_most_one_expedition()) {
-    career.waiting_expedition = none
-  }
-
-  // An older save has no list of seeds, and a faulty one may have lost its own.
-  career.note_dice()
-  add_reported_seeds(edit career.seen, career.game)
-  if career.waiting_expedition is some(waiting) { add_reported_seeds(edit career.seen, waiting) }
-
-  career
-}
-
-fn has_true_past(game: Game) -> Bool { game.expedition?.has_true_past() else true }
-
-fn add_reported_seeds(edit seen: Set<Seed>, game: Game) {
-  if not game.mission().reports.is_empty() { seen.add(game.seed) }
-  if game.expedition is some(expedition) {
-    for escape in expedition.escapes { seen.add(escape.seed) }
-  }
-}
-
-// A repeated name or deep nesting spoils only the part of a save that it's in.
-const lenient = json.Options { allow_duplicates: true, keep_deeper_raw: true }
-
-// A save's game, if that can be read.
-pub fn read_game(text: Str) -> Game? {
-  save = json.parse_with(text, lenient) catch _ { return none }
-  saved = try json.try_decode<Game>(save.at("game").json())
-  if has_true_past(saved) { saved } else { none }
-}
-
-// Whether a save has anything where its waiting expedition goes, sound or not.
-pub fn mentions_waiting_expedition(text: Str) -> Bool {
-  save = json.parse_with(text, lenient) catch _ { return false }
-  save.root().get("waiting_expedition") is not none
-}
-
-fn salvage(text: Str, new_seed: Seed) -> Career? {
-  save = json.parse_with(text, lenient) catch _ { return none }
-  var career = Career(new_seed)
-  for entry in save.at("records").as_list() else json.no_items {
-    (site, sols) = json.try_decode<(Site, Int)>(entry.json()) else continue
-    career.records[site] = sols
-  }
-
-  career.best_expedition = json.try_decode<Score>(save.at("best_expedition").json())
-  for entry in save.at("seen").as_list() else json.no_items {
-    career.seen.add(json.try_decode<Seed>(entry.json()) else continue)
-  }
-
-  match read_game(text) {
-    some(game) => career.game = game
-    none => career.start(career.game.site, new_seed)
-  }
-
-  career.waiting_expedition = json.try_decode<Game>(save.at("waiting_expedition").json())
-  career
-}
 
 // The expedition that's under way, whether it's in hand or waiting.
 pub fn Career.begun_expedition(self) -> Game? {

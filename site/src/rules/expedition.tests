@@ -1,5 +1,5 @@
 import ./cards { Card }
-import ./career { read_game }
+import ./career { Career }
 import ./draft { Slot }
 import ./game { Game }
 import ./playthroughs {
@@ -15,7 +15,10 @@ fn set_out_with(tools: [Tool]) -> Game {
 
 fn held(game: Game) -> List<Int> { Tool.all.map(tool => game.held(tool)) }
 
-fn reread(saved: Str) -> Game? { read_game("\{\"game\":{saved}}") }
+fn reread(saved: Str) -> Game? {
+  career = try Career.read("\{\"game\":{saved}}", 0)
+  if career.losses.game { none } else { career.game }
+}
 
 test "two tools are packed at first, and can change until setting out, which needs both" {
   var game = set_out_with([:left_fit])
