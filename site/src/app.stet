@@ -38,8 +38,8 @@ claim never uses career.Career.start_expedition except [
   challenge.ask_for_expedition,
 ]
 
-// A game that has started becomes practice only when another's dice are noted.
-claim never uses game.Game.as_practice except [career.Career.note_dice]
+// A game that has started becomes practice only by being scouted.
+claim never uses game.Game.as_practice except [career.Career.note_scouting]
 
 type Overlay = help | sites
 

@@ -8,7 +8,7 @@ import ./score { Score, score_of }
 import ./seed { Seed }
 import ./sites { Site }
 
-part save
+part career/results, career/save
 
 pub type Career {
   pub game: Game,
@@ -139,85 +139,4 @@ pub fn Career.listen(edit self) {
 
   @game.listen()
   @note_result()
-}
-
-// Notes that the game's dice have been seen, and keeps its result if it's a first try and the
-// quickest escape from its site, or the best expedition, so far.
-fn Career.note_result(edit self) {
-  // Practice sets and improves no record.
-  claim if old @game.is_practice {
-    identical(@records, old @records) and @best_expedition == old @best_expedition
-  }
-
-  // An expedition never touches a site's record, nor a single mission the expedition's.
-  spec is_single = old @game.expedition is none
-  claim if is_single {
-    @best_expedition == old @best_expedition
-  } else {
-    identical(@records, old @records)
-  }
-
-  // Only an escape sets a record, and only at its own site.
-  spec heard = old @game.mission()
-  spec here = old @game.site
-  claim every other: Site {
-    if other != here or heard.fate() != :free { @records.get(other) == old @records.get(other) }
-  }
-
-  claim if heard.fate() == :free and not old @game.is_practice and is_single {
-    @records.get(here) == min(heard.reports.size, old @records.get(here) else heard.reports.size)
-  }
-
-  // Each escape of an expedition leaves the better of its score so far and the best before it.
-  claim if heard.fate() != :free { @best_expedition == old @best_expedition }
-  claim if heard.fate() == :free
-      and not old @game.is_practice
-      and score_of(old @game) is some(score) {
-    @best_expedition
-      == if old @best_expedition is some(was) and not score.beats(was) { was } else { score }
-  }
-
-  // A first try's seed is seen from its first report and no sooner, and so is each seed of an
-  // expedition, even in practice. No other seed is added.
-  claim if not heard.reports.is_empty() { @seen.has(@game.seed) }
-  claim if heard.reports.is_empty() and not (is_single and old @game.is_practice) {
-    identical(@seen, old @seen)
-  }
-
-  claim every seed in @seen { seed == @game.seed or (old @seen).has(seed) }
-
-  claim identical(@game, old @game)
-
-  // A waiting expedition is left as it is, but is practice once its dice have been shown early.
-  claim @waiting_expedition == match old @waiting_expedition {
-    some(waiting) =>
-      some(if waiting.is_scouted_by(@game) { waiting.as_practice() } else { waiting })
-    none => none
-  }
-
-  claim if old @waits_only_if_under_way() { @waits_only_if_under_way() }
-  claim if old @has_at_most_one_expedition() { @has_at_most_one_expedition() }
-  claim @has_noted_scouting()
-
-  @note_dice()
-  mission = @game.mission()
-  if @game.is_practice or mission.fate() != :free { return }
-  if score_of(@game) is some(score) {
-    if @best_expedition.map(best => score.beats(best)) else true { @best_expedition = score }
-    return
-  }
-
-  sols = mission.reports.size
-  @records[@game.site] = min(sols, @records.get(@game.site) else sols)
-}
-
-fn Career.note_dice(edit self) {
-  // A practice expedition may be on a site whose own dice haven't been seen.
-  was_seen = @game.is_practice and @game.expedition is none
-  if was_seen or not @game.mission().reports.is_empty() { @seen.add(@game.seed) }
-
-  // Only a first try sets a record, so a mission can't scout for an expedition that counts.
-  if @waiting_expedition is some(waiting) and waiting.is_scouted_by(@game) {
-    @waiting_expedition = waiting.as_practice()
-  }
 }

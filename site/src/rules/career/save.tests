@@ -1,5 +1,5 @@
-// The helpers that play a career are in career.tests.
-import ./playthroughs { all_five, escape_keys, play_sols }
+// The helpers that play a career are in ../career.tests.
+import ../playthroughs { all_five, escape_keys, play_sols }
 
 fn escaped(is_practice: Bool = false) -> Game {
   var game = Game(:dunes, 7, is_practice: is_practice)

@@ -21,7 +21,7 @@ pub fn Career.read(text: Str, new_seed: Seed) -> Career? {
 
   var career = read_whole(text) else try salvage(text, new_seed)
   career.drop_impossible_expedition()
-  career.note_dice()
+  career.note_scouting()
 
   // An older save has no list of seeds, and a faulty one may have lost its own.
   recover_seen_seeds(edit career.seen, career.game)
@@ -81,8 +81,12 @@ fn Career.drop_impossible_expedition(edit self) {
   @losses.waiting_expedition = true
 }
 
+// Adds the seeds that a game shows to have been seen.
 fn recover_seen_seeds(edit seen: Set<Seed>, game: Game) {
-  if not game.mission().reports.is_empty() { seen.add(game.seed) }
+  // A single mission is practice only if its seed was seen. Were that forgotten, starting it over
+  // would count as a first try. An expedition may be practice for another site's seed.
+  is_practice_mission = game.is_practice and game.expedition is none
+  if is_practice_mission or not game.mission().reports.is_empty() { seen.add(game.seed) }
   if game.expedition is some(expedition) {
     for escape in expedition.escapes { seen.add(escape.seed) }
   }
