@@ -8,6 +8,7 @@ import widgets/tooltips
 import ./challenge
 import ./commands { Action }
 import ./play
+import ./questions
 import ./rules/career
 import ./rules/expedition
 import ./rules/game
@@ -35,7 +36,7 @@ claim never uses game.Game.new_expedition except [career.Career.start_expedition
 // Only a new expedition can lose one that's begun, and both ways to start one ask first.
 claim never uses career.Career.start_expedition except [
   challenge.accept_link,
-  challenge.ask_for_expedition,
+  questions.ask_for_expedition,
 ]
 
 // A game that has started becomes practice only by being scouted.
@@ -95,7 +96,7 @@ view Page() {
         }
         on.expedition={
           @overlay = none
-          challenge.ask_for_expedition()
+          questions.ask_for_expedition()
         }
         on.resume={
           play.resume()

@@ -1,28 +1,17 @@
-// Links that give a friend the same site or expedition, the same cards and the same dice, and the
-// question that's asked before a link or a new expedition abandons a game.
+// Links that give a friend the same site or expedition, the same cards and the same dice.
 import browser
 import router
-import widgets/dialog
 import widgets/toasts
 import ./play
-import ./rules/game { Game }
+import ./questions { Question }
+import ./rules/game { GameId }
 import ./rules/seed { Seed }
 import ./rules/sites { Site }
-
-type Link = mission(Site, Seed) | expedition(Seed)
-type Choice = link(Link) | new_expedition
-
-fn link_to(game: Game) -> Link {
-  match game.expedition {
-    some(expedition) => :expedition(expedition.seed)
-    none => :mission(game.site, game.seed)
-  }
-}
 
 pub action copy_link(boast: Text) {
   skip if running
 
-  query = match link_to(play.game) {
+  query = match play.game.id() {
     :mission(site, seed) => "site={site.name}&seed={seed}"
     :expedition(seed) => "expedition={seed}"
   }
@@ -41,7 +30,7 @@ fn names_a_mission() -> Bool {
   router.query("site") is not none or router.query("seed") is not none
 }
 
-fn linked_game() -> Link? {
+fn linked_game() -> GameId? {
   if router.query("expedition") is none {
     return :mission(try Site.from_name(try router.query("site")), try linked_seed("seed"))
   }
@@ -56,65 +45,27 @@ pub fn accept_link() {
 
   // The link is used only once, so that a reload doesn't start its game over.
   router.replace("./")
-  link = linked else {
+  wanted = linked else {
     toasts.show("That challenge link is damaged, so it couldn't be opened.", kind: :warning)
     return
   }
 
-  if not await is_agreed(:link(link)) { return }
-  if play.game.is_under_way() and link == link_to(play.game) { return }
-  if play.waiting_expedition is some(waiting) and link == link_to(waiting) { return play.resume() }
-  match link {
-    :mission(site, seed) => play.start_with_seed(site, seed)
-    :expedition(seed) => play.start_expedition_with_seed(seed)
+  if await questions.is_agreed(question_about(wanted), other => displaces(wanted, other)) {
+    play.open(wanted)
   }
 }
 
-// Starts an expedition on a new seed, but asks first if one is under way.
-pub action ask_for_expedition() {
-  skip if running
-
-  if play.begun_expedition is none or await is_agreed(:new_expedition) { play.start_expedition() }
-}
-
-// Whether the player gives up all that a choice would lose, which may be nothing.
-fn is_agreed(choice: Choice) -> Bool {
-  // Another tab may put more at stake while the question is open.
-  var given_up = List<Link>()
-  while abandoned_by(choice).any(game => not given_up.has(game)) {
-    given_up = abandoned_by(choice)
-    if not await agrees_to_abandon(choice, given_up) { return false }
+fn question_about(wanted: GameId) -> Question {
+  title = match wanted {
+    :mission(site, _) => "Take the challenge at {site.title}?"
+    :expedition(_) => "Take the challenge of an expedition?"
   }
 
-  true
+  Question { title, accept: "Take it", decline: "Keep my mission" }
 }
 
-// The games under way that a choice would lose, each known by its own link.
-fn abandoned_by(choice: Choice) -> List<Link> {
-  var games = List<Link>()
-  if play.is_mission_under_way { games.push(link_to(play.game)) }
-  if choice is not :link(:mission(_, _)) and play.begun_expedition is some(begun) {
-    games.push(link_to(begun))
-  }
-
-  games.filter(game => choice != :link(game))
-}
-
-fn agrees_to_abandon(choice: Choice, games: [Link]) -> Bool {
-  names = games.map(game => match game {
-    :mission(_, _) => "the mission that you're on"
-    :expedition(_) if play.waiting_expedition is none => "the expedition that you're on"
-    :expedition(_) => "your waiting expedition"
-  })
-
-  await dialog.confirm(
-    match choice {
-      :link(:mission(site, _)) => "Take the challenge at {site.title}?"
-      :link(:expedition(_)) => "Take the challenge of an expedition?"
-      :new_expedition => "Start a new expedition?"
-    },
-    detail: "That abandons {names.join(" and ")}.",
-    accept: if choice == :new_expedition { "Start it" } else { "Take it" },
-    decline: if choice == :new_expedition { "Keep my expedition" } else { "Keep my mission" },
-  )
+// A link carries on with its own game, and an expedition can wait behind a mission.
+fn displaces(wanted: GameId, other: GameId) -> Bool {
+  can_wait = other is :expedition(_) and wanted is :mission(_, _)
+  other != wanted and not can_wait
 }

@@ -5,7 +5,7 @@ import widgets/toasts
 import ./rules/career { Career }
 import ./rules/draft { Slot }
 import ./rules/forecast
-import ./rules/game { Game }
+import ./rules/game { Game, GameId }
 import ./rules/seed { Seed, seed_count }
 import ./rules/sites { Site }
 import ./rules/tools { Tool, card_at }
@@ -102,18 +102,29 @@ pub fn go_on() {
 }
 
 pub fn start(site: Site) {
-  start_with_seed(site, new_seed())
+  seed = new_seed()
+  @career.change(it => it.start(site, seed))
   show_board()
 }
-
-pub fn start_with_seed(site: Site, seed: Seed) { @career.change(it => it.start(site, seed)) }
 
 pub fn start_expedition() {
-  start_expedition_with_seed(new_seed())
+  seed = new_seed()
+  @career.change(it => it.start_expedition(seed))
   show_board()
 }
 
-pub fn start_expedition_with_seed(seed: Seed) { @career.change(it => it.start_expedition(seed)) }
+// Carries on with the game that a link names, resumes it, or else starts it.
+pub fn open(wanted: GameId) {
+  if @game.is_under_way() and @game.id() == wanted { return }
+  if @waiting_expedition?.id() == wanted { return resume() }
+
+  // Unlike the two above, these leave the focus alone. A link is taken as the page opens, so the
+  // focus isn't on a button of the old game, which would now be gone.
+  match wanted {
+    :mission(site, seed) => @career.change(it => it.start(site, seed))
+    :expedition(seed) => @career.change(it => it.start_expedition(seed))
+  }
+}
 
 pub fn resume() {
   @career.change(it => it.resume())

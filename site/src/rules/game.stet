@@ -56,6 +56,16 @@ pub fn Game.new(site: Site, seed: Seed, is_practice: Bool = false) -> Game {
   Game { site, seed, sent: [], draft: [], has_listened: false, is_practice }
 }
 
+// All that it takes to deal a game again, and so what tells one game from another.
+pub type GameId = mission(Site, Seed) | expedition(Seed)
+
+pub fn Game.id(self) -> GameId {
+  match @expedition {
+    some(expedition) => :expedition(expedition.seed)
+    none => :mission(@site, @seed)
+  }
+}
+
 pub fn Game.hand(self) -> Hand { hand_on(@seed, @sent.size + 1) }
 
 pub fn Game.mission(self) -> Mission {

@@ -2,6 +2,7 @@
 import icons { Icon }
 import ../challenge
 import ../play
+import ../questions
 import ../rules/expedition { Escape, picks_earned }
 import ../rules/game { Game }
 import ../rules/luck
@@ -65,7 +66,7 @@ view ExpeditionActions(score: Score) {
     <button class="primary" on.click={play.go_on()}>"On to {site.title}"</button>
   } else {
     opening = if play.game.is_practice { "In practice, my" } else { "My" }
-    <button class="primary" on.click={challenge.ask_for_expedition()}>"Play again"</button>
+    <button class="primary" on.click={questions.ask_for_expedition()}>"Play again"</button>
     <ChallengeButton boast="{opening} expedition escaped {score.words()}. Can you beat that?"/>
   }
 }
