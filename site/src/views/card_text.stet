@@ -52,7 +52,10 @@ pub fn tone(card: Card) -> Text {
 
 pub fn small_print(card: Card) -> Text {
   match card {
-    :send(pick, target) => "{pick_rule(pick)}{target_rule(target)}"
+    :send(pick, target) => match target_rule(target) {
+      some(rule) => "{pick_rule(pick)} {rule}"
+      none => pick_rule(pick)
+    }
     :stop_if(condition) =>
       "{condition_rule(condition)}, skips the rest and gains {rest_bonus} charge."
     :best_fit(_) => "Claims the one or two dice that make the wheel climb furthest, counting the power that it has."
@@ -66,8 +69,7 @@ pub fn glossary() -> List<(Text, Text)> {
   var entries = List<(Text, Text)>()
   for pick in Pick.all { entries.push((pick_name(pick), pick_rule(pick))) }
   for target in Target.all {
-    rule = target_rule(target).trim()
-    if not rule.is_empty() { entries.push(("To the {target_name(target)}", rule)) }
+    if target_rule(target) is some(rule) { entries.push(("To the {target_name(target)}", rule)) }
   }
 
   for condition in Condition.all {
@@ -88,10 +90,10 @@ table pick_rule(pick: Pick) -> Str {
   :pair         => "Claims two dice that match, the higher pair if there are two."
 }
 
-table target_rule(target: Target) -> Str {
-  :deeper  => " The rover knows which wheel is deeper, and a tie goes to the left."
-  :battery => " Each pip adds 1 charge."
-  else     => ""
+table target_rule(target: Target) -> Str? {
+  :deeper  => "The rover knows which wheel is deeper, and a tie goes to the left."
+  :battery => "Each pip adds 1 charge."
+  else     => none
 }
 
 table condition_rule(condition: Condition) -> Str {

@@ -16,6 +16,12 @@ test title {
   :spare_cell                    => "Spare cell"
 }
 
+test "a target's rule follows the pick's after one space, if it has one" {
+  expect small_print(:send(:lowest, :left)) == "Claims the lowest die that remains."
+  expect small_print(:send(:lowest, :battery))
+    == "Claims the lowest die that remains. Each pip adds 1 charge."
+}
+
 test "a card's small print gives its own rule" {
   (card, words) = each(
     (Card.send(:highest, :left), "highest die that remains"),

@@ -6,7 +6,7 @@ import ../rules/dice { Roll, all_dice }
 import ../rules/draft { Slot }
 import ../rules/mission { orders_size }
 import ../rules/rover { cell_charge, rest_bonus }
-import ../rules/tools { Tool }
+import ../rules/tools { Tool, tool_at }
 import ./card_text
 import ./die { Die }
 
@@ -20,10 +20,10 @@ pub view Hand() {
       <p>{advice(@sol)}</p>
     </header>
     <div class="cards" class.with-tools={@has_tools} key={(play.game.seed, @sol)}>
-      for slot, card in play.hand key slot { <HandCard slot={slot} card={card} held={none}/> }
+      for slot, card in play.hand key slot { <HandCard slot={slot} card={card}/> }
       if @has_tools {
         for tool in Tool.all {
-          <HandCard slot={tool.slot()} card={tool.card} held={play.game.held(tool)}/>
+          <HandCard slot={tool.slot()} card={tool.card}/>
         }
       }
     </div>
@@ -38,17 +38,17 @@ fn advice(sol: Int) -> Text {
   }
 }
 
-// `held` is how many there are of a tool, and is none for a card that was dealt.
-view HandCard(slot: Slot, card: Card, held: Int?) {
+view HandCard(slot: Slot, card: Card) {
+  tool = tool_at(slot)
   position = play.game.draft.find(slot)
   is_shut_out = position is none and play.game.draft.size == orders_size
-  is_spent = held == 0
+  is_spent = tool is some(kind) and play.game.held(kind) == 0
 
   <button
     class="plain playing-card tone-{card_text.tone(card)}"
-    class.tool={held is not none}
+    class.tool={tool is not none}
     aria-label={card_text.title(card)}
-    aria-description={held.map(count => "{count} held")}
+    aria-description={tool.map(kind => "{play.game.held(kind)} held")}
     aria-pressed={position is not none}
     aria-disabled={is_shut_out or is_spent}
     data-tip={
@@ -69,8 +69,8 @@ view HandCard(slot: Slot, card: Card, held: Int?) {
       if card is :stop_if(_) {
         <span class="bonus">"+{rest_bonus}" <Icon name={icons.zap}/></span>
       }
-      if held is some(count) {
-        <span class="bonus">"×" <span class="held">"{count}"</span></span>
+      if tool is some(kind) {
+        <span class="bonus">"×" <span class="held">"{play.game.held(kind)}"</span></span>
       }
       if position is some(at) { <span class="ordinal">"{at + 1}"</span> }
     </span>

@@ -1,23 +1,22 @@
 // The choice of tools, which comes before a site's first hand.
 import icons { Icon }
 import ../play
-import ../rules/expedition { site_count }
 import ../rules/tools { Tool }
 import ../rules/wheels { Side }
 import ./card_text
+import ./site_text
 
 pub view Packing() {
   expedition = play.game.expedition else return
   (site, missing) = (play.game.site, expedition.picks() - expedition.packed.size)
   wheels = Side.all.map(side => {
-    wheel = site.rover().wheels.on(side)
-    "{side.name} wheel {wheel.depth} deep in {wheel.soil.name}"
+    "{side.name} wheel {site_text.depth_in_soil(site.rover().wheels.on(side))}"
   })
 
   <section class="panel packing" aria-labelledby="packing-title">
     <header>
       <h2 id="packing-title">"Pack for {site.title}"</h2>
-      <p>"Site {Int(site) + 1} of {site_count}: {wheels.join(", ")}, battery {site.battery}."</p>
+      <p>"{site_text.place_in_expedition(site)}: {wheels.join(", ")}, battery {site.battery}."</p>
     </header>
     <ul>
       for tool in Tool.all {

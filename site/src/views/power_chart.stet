@@ -3,6 +3,7 @@ import widgets/list_keys
 import ../rules/forecast { Chance, Forecast }
 import ../rules/wheels { Depth, Side, Soil, Traction, Wheel }
 import ./report_text
+import ./site_text
 
 // What a sol can do to a wheel, in the few groups that matter to someone who's planning.
 pub table Effect | label: Str {
@@ -133,9 +134,7 @@ view Band(wheel: Wheel, chance: Chance, y: Int) {
   width = (wheel.most_power() - least + 1) * column_width - 1
 
   <g class="band" class.clear={wheel.depth == 0} transform="translate(0 {y})">
-    <text class="label" y="9">
-      if wheel.depth == 0 { "Clear" } else { "Depth {wheel.depth}" }
-    </text>
+    <text class="label" y="9">{site_text.depth_label(wheel)}</text>
     if chance.percent() < 100 {
       <text class="likelihood" x={label_width - 5} y="9">"{chance.percent()}%"</text>
     }

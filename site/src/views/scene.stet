@@ -7,6 +7,7 @@ import ../rules/sites { Site }
 import ../rules/wheels { Side, Traction, Wheel, bedrock }
 import ./landscape { surface_y }
 import ./rover_art { direction, half_track, wheel_radius }
+import ./site_text
 
 // How far down the picture a wheel goes for each notch of depth.
 const notch = 10
@@ -110,9 +111,7 @@ view Ruler(side: Side, wheel: Wheel) {
       <g transform="translate({@outward * 68} 0)">
         <rect x="-52" y="-20" width="104" height="40" rx="7"/>
         <text class="soil" y="-5">"{side.name}, {wheel.soil.name}"</text>
-        <text class="depth" y="13">
-          if wheel.depth == 0 { "Clear" } else { "Depth {wheel.depth}" }
-        </text>
+        <text class="depth" y="13">{site_text.depth_label(wheel)}</text>
       </g>
     </g>
   </g>

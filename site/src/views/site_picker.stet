@@ -1,10 +1,10 @@
 // The dialog in which to choose where the next rover is stuck.
 import widgets/dialog
 import ../play
-import ../rules/expedition { site_count }
 import ../rules/rover { fade_per_sol }
 import ../rules/sites { Site }
 import ../rules/wheels { Side }
+import ./site_text
 
 table blurb(site: Site) -> Str {
   :dunes   => "Firm sand forgives a rough guess. Start here."
@@ -48,7 +48,7 @@ view ResumeButton(site: Site, is_practice: Bool, ...button) {
     <span class="about">
       <strong>"Resume expedition"</strong>
       <span id="about-resume">
-        "Site {Int(site) + 1} of {site_count}, {site.title}"
+        "{site_text.place_in_expedition(site)}, {site.title}"
         if is_practice { ", practice" }
       </span>
     </span>
@@ -56,9 +56,7 @@ view ResumeButton(site: Site, is_practice: Bool, ...button) {
 }
 
 view SiteButton(site: Site, ...button) {
-  wheels = Side.all
-    .map(side => site.rover().wheels.on(side))
-    .map(it => "{it.depth} deep in {it.soil.name}")
+  wheels = Side.all.map(side => site_text.depth_in_soil(site.rover().wheels.on(side)))
 
   <button class="plain site" aria-label={site.title} aria-describedby="about-{site.name}" ...>
     <span class="postcard site-{site.name}"></span>
