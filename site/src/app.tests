@@ -1,7 +1,26 @@
-import test_tabs { css, role, wait }
-import ./playing { open_escape, open_game, pick, send }
+import test_tabs { css, open_tab, role, wait }
+import ./playing { drafted, open_escape, open_game, pick, press, send, send_keys }
+import ./rules/playthroughs { escape_keys, first_sols, groups, sols_after }
 
 with test_tabs
+
+test "the first game in README.md goes as it says" {
+  tab = open_tab("/?site=dunes&seed=7")
+  expect tab.texts(css(".marker .depth")) == ["Depth 5", "Depth 4"]
+  press(tab, first_sols(escape_keys, 1))
+  expect drafted(tab)[0] == "Highest safe die to the deeper wheel"
+  expect tab.texts(css("#odds-left .effect-climbs b")) == ["52%"]
+  tab.press("s")
+  expect tab.is_visible("Sol 1: sent, no report yet")
+
+  send_keys(tab, groups(escape_keys)[1])
+  expect tab.texts(css(".steps .why"))[0] == "Claimed 6 for the left wheel."
+  expect tab.texts(css(".marker .depth")) == ["Depth 4", "Depth 3"]
+
+  send_keys(tab, sols_after(escape_keys, 2))
+  expect tab.is_visible("Free on sol 5!")
+  expect tab.is_visible("Both wheels are clear, with 11 charge to spare.")
+}
 
 test "every tip that a mouse can open can be opened with Tab and the arrows" {
   set_time_limit(120s)

@@ -1,6 +1,5 @@
 import ./playthroughs {
-  Leg, all_five, begin_leg, escape_keys, first_sols, groups, losing_keys, lost_at_last, play_sols,
-  slots,
+  Leg, all_five, begin_leg, escape_keys, first_sols, groups, losing_keys, lost_at_last, slots,
 }
 
 // These make their moves through the career, as the page does.
